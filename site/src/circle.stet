@@ -47,7 +47,7 @@ pub fn Circle.next(self, from: Int, direction: Direction) -> Int {
   }
 }
 
-pub fn Circle.without(self, child: Int) -> Circle {
+pub fn Circle.without(take self, child: Int) -> Circle {
   require @seats.size >= 2 and @seats.has(child)
   claim result.seats.size == @seats.size - 1
   claim every seat: Int {
