@@ -1,0 +1,85 @@
+// What the smallest child wants, and which cheats she may use to get it.
+import ./count { ChildCount, Count, count_out }
+import ./verse { Cheat, Trick, WordCount }
+
+// Friends want to be on one side, and rivals on different sides.
+pub type Wish = friends(seats: List<Int>) | rivals(first: Int, second: Int)
+
+pub fn Wish.seats(self) -> List<Int> {
+  match self {
+    :friends(seats) => seats
+    :rivals(first, second) => [first, second]
+  }
+}
+
+// The captain is on neither side, so a wish that names the captain is never met.
+pub fn Wish.is_met(self, count: Count) -> Bool {
+  match self {
+    :friends(seats) => seats.all(seat => count.side_of(seat) == :suns)
+      or seats.all(seat => count.side_of(seat) == :moons)
+    :rivals(first, second) =>
+      count.side_of(first) is some(one) and count.side_of(second) is some(other) and one != other
+  }
+}
+
+// How many times each trick may be played.
+pub data Pocket { extra: u8 = 0, skip: u8 = 0, reverse: u8 = 0 }
+
+pub fn Pocket.holds(self, trick: Trick) -> Int {
+  match trick {
+    :extra => @extra
+    :skip => @skip
+    :reverse => @reverse
+  }
+}
+
+pub fn times_played(cheats: [Cheat], trick: Trick) -> Int {
+  cheats.count(cheat => cheat.trick == trick)
+}
+
+pub data Setup {
+  children: ChildCount,
+  words: WordCount,
+  smallest: Int,  // The seat of the child who counts.
+  wishes: List<Wish>,
+  pocket: Pocket,
+  watched: List<Int> = [],  // The verses in which the teacher is looking.
+}
+
+pub fn Setup.count(self, cheats: [Cheat]) -> Count { count_out(@children, @words, cheats) }
+
+pub fn Setup.is_goal_met(self, count: Count) -> Bool {
+  count.captain == @smallest and @wishes.all(wish => wish.is_met(count))
+}
+
+// Whether the cheat is on a word that's really said, at a time when the teacher isn't looking.
+pub fn Setup.has_moment_for(self, cheat: Cheat) -> Bool {
+  0 <= cheat.verse < @children - 1 and 0 <= cheat.word < @words and not @watched.has(cheat.verse)
+}
+
+// A verse has room for one cheat, and no trick is played more often than the pocket allows.
+pub fn Setup.allows(self, cheats: [Cheat]) -> Bool {
+  cheats.all(cheat => @has_moment_for(cheat))
+    and cheats.all(cheat => cheats.count(other => other.verse == cheat.verse) <= 1)
+    and times_played(cheats, :extra) <= @pocket.extra
+    and times_played(cheats, :skip) <= @pocket.skip
+    and times_played(cheats, :reverse) <= @pocket.reverse
+}
+
+pub fn Setup.is_won_by(self, cheats: [Cheat]) -> Bool {
+  @allows(cheats) and @is_goal_met(@count(cheats))
+}
+
+// A setup that's fit to play. No other file can build one, so every puzzle keeps these rules.
+pub type Puzzle { pub readonly setup: Setup, pub readonly solution: List<Cheat> }
+  // An honest count never meets the goal, and the allowed cheats always can.
+  claim not @setup.is_goal_met(@setup.count([]))
+  claim @setup.is_won_by(@solution)
+
+pub fn Puzzle.checked(take setup: Setup, take solution: List<Cheat>) -> Puzzle? {
+  claim (result is not none) == (setup.is_won_by(solution) and not setup.is_won_by([]))
+  claim if result is some(puzzle) { puzzle.setup == setup }
+
+  if setup.is_goal_met(setup.count([])) or not setup.is_won_by(solution) { return none }
+  Puzzle { setup, solution }
+}
