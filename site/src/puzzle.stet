@@ -33,6 +33,16 @@ pub fn Pocket.holds(self, trick: Trick) -> Int {
   }
 }
 
+pub fn Pocket.without_one(self, trick: Trick) -> Pocket {
+  require @holds(trick) > 0
+
+  match trick {
+    :extra => Pocket { ..self, extra: @extra - 1 }
+    :skip => Pocket { ..self, skip: @skip - 1 }
+    :reverse => Pocket { ..self, reverse: @reverse - 1 }
+  }
+}
+
 pub fn times_played(cheats: [Cheat], trick: Trick) -> Int {
   cheats.count(cheat => cheat.trick == trick)
 }
