@@ -70,7 +70,7 @@ pub fn Setup.has_moment_for(self, cheat: Cheat) -> Bool {
 // A verse has room for one cheat, and no trick is played more often than the pocket allows.
 pub fn Setup.allows(self, cheats: [Cheat]) -> Bool {
   cheats.all(cheat => @has_moment_for(cheat))
-    and cheats.all(cheat => cheats.count(other => other.verse == cheat.verse) <= 1)
+    and cheats.all(cheat => cheats.all(other => other.verse != cheat.verse or other == cheat))
     and times_played(cheats, :extra) <= @pocket.extra
     and times_played(cheats, :skip) <= @pocket.skip
     and times_played(cheats, :reverse) <= @pocket.reverse

@@ -27,7 +27,7 @@ pub fn puzzle_from(setup: Setup) -> Puzzle? { Puzzle.checked(setup, try solve(se
 pub fn needs_every_cheat(setup: Setup) -> Bool {
   Trick.all.all(
     trick => setup.pocket.holds(trick) == 0
-      or solve(Setup { ..setup, pocket: setup.pocket.without_one(trick) }) is none
+      or solve(Setup { ..copy setup, pocket: setup.pocket.without_one(trick) }) is none
   )
 }
 
@@ -64,6 +64,7 @@ fn choices(setup: Setup, cheats: [Cheat], verse: Int) -> List<Cheat?> {
 }
 
 fn Position.after(self, verse: Int, cheat: Cheat?, end: Finger) -> Position {
+  // allow(slow-guard): The check looks at no more than a circle of children.
   var next = Position { ..self, circle: @circle.without(end.seat), finger: end }
   next.sides[end.seat] = side_after(verse)
   if cheat is some(played) and not @cheats.has(played) { next.cheats.push(played) }

@@ -1,0 +1,39 @@
+import ./puzzle { Pocket }
+
+const seven = Setup {
+  children: 7,
+  words: 3,
+  smallest: 4,
+  wishes: [:friends([2, 5])],
+  pocket: Pocket { extra: 2, skip: 1 },
+  watched: [4],
+}
+
+fn extra(verse: Int) -> Cheat { Cheat { verse, word: 1, trick: :extra } }
+
+fn after(cheats: [Cheat]) -> Game {
+  var game = Game(seven)
+  for cheat in cheats { game.mark(cheat) }
+  game
+}
+
+test "the right cheat wins, and taking it back undoes that" {
+  var game = after([extra(1)])
+  expect game.is_won() and game.left(:extra) == 1
+  game.take_back(1)
+  expect not game.is_won() and game.left(:extra) == 2
+}
+
+test "a second cheat in a verse replaces the first" {
+  skip = Cheat { verse: 1, word: 0, trick: :skip }
+  expect after([extra(1), extra(2), skip]).cheats == [extra(2), skip]
+}
+
+test "when a trick has run out, the one that was marked last moves" {
+  expect after([extra(3), extra(0), extra(5)]).cheats == [extra(3), extra(5)]
+}
+
+test "a cheat is refused while the teacher watches, or if the pocket never had it" {
+  reverse = Cheat { verse: 1, word: 0, trick: :reverse }
+  expect after([extra(1), extra(4), reverse]).cheats == [extra(1)]
+}
