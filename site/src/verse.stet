@@ -28,6 +28,12 @@ pub fn word_of(cheat: Cheat?, trick: Trick) -> Int? {
   if played.trick == trick { played.word } else { none }
 }
 
+// The word of the rhyme that's said on a beat, which is none for an extra word.
+pub fn Verse.word_on(self, beat: Int) -> Int? {
+  extra = word_of(@cheat, :extra) else return beat
+  if beat < extra { beat } else if beat > extra { beat - 1 } else { none }
+}
+
 pub fn say_verse(circle: Circle, start: Finger, words: WordCount, cheat: Cheat?) -> Verse {
   require circle.seats.size >= 2
   claim result.circle == circle and result.start == start and result.cheat == cheat

@@ -43,3 +43,8 @@ test "a reverse on the last word only turns the verses that follow" {
   verse = round_five(3, Cheat { verse: 0, word: 2, trick: :reverse })
   expect verse.end == Finger { seat: 2, direction: :anticlockwise }
 }
+
+test "an extra word pushes the rest of the rhyme a beat later" {
+  verse = round_five(3, Cheat { verse: 0, word: 1, trick: :extra })
+  expect List.filled_by(4, beat => verse.word_on(beat)) == [0, none, 1, 2]
+}

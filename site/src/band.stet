@@ -1,0 +1,86 @@
+// Lays out one verse as a band of the chart. The chart is the circle cut open and laid flat, with a
+// column for each seat. Each word is written in the column of the child that it lands on, and a new
+// line begins whenever the finger goes off an edge or turns round.
+import ./circle { Direction }
+import ./verse { Finger, Verse, word_of }
+
+// The width of a column and the height of a line, in the units of the band's drawing.
+pub const cell = 100
+
+pub type Kind = word(Int) | extra | skipped
+
+pub data Mark { kind: Kind, beat: Int, seat: Int, line: Int, direction: Direction, is_cheat: Bool }
+
+// A word keeps its id when a cheat moves it, so that it can slide to its new place.
+pub fn Mark.id(self) -> Text {
+  match @kind {
+    :word(word) => "word-{word}"
+    :extra => "extra"
+    :skipped => "skipped-{@beat}"
+  }
+}
+
+pub data Band { marks: List<Mark> }
+
+pub fn Band.new(verse: Verse) -> Band {
+  var band = Band { marks: [] }
+  for index, beat in verse.beats {
+    if beat.skipped is some(seat) { band.add(:skipped, index, seat, beat.direction, true) }
+    if verse.word_on(index) is some(word) {
+      turns = word_of(verse.cheat, :reverse) == word
+      band.add(:word(word), index, beat.child, beat.direction, turns)
+    } else {
+      band.add(:extra, index, beat.child, beat.direction, true)
+    }
+  }
+
+  band
+}
+
+fn Band.add(edit self, kind: Kind, beat: Int, seat: Int, direction: Direction, is_cheat: Bool) {
+  line = match @marks.last() {
+    none => 0
+    some(last) if last.direction != direction or wraps(last.seat, seat, direction) => last.line + 1
+    some(last) => last.line
+  }
+
+  @marks.push(Mark { kind, beat, seat, line, direction, is_cheat })
+}
+
+pub fn Band.lines(self) -> Int { (@marks.last()?.line else 0) + 1 }
+
+// Whether the finger crosses the place where the circle was cut.
+fn wraps(from: Int, to: Int, direction: Direction) -> Bool {
+  if direction == :clockwise { to <= from } else { to >= from }
+}
+
+// The middle of a column or a line.
+pub fn middle(index: Int) -> Int { index * cell + cell / 2 }
+
+// The finger's route as an SVG path. It drops in from the child who went out before, and where it
+// leaves by one edge it comes back by the other.
+pub fn Band.thread(self, start: Finger, children: Int) -> Text {
+  var path = "", from = (middle(start.seat), 0), seat = start.seat
+  for index, mark in @marks {
+    (x, y) = (middle(mark.seat), middle(mark.line))
+    (entry, exit) = if mark.direction == :clockwise {
+      (0, children * cell)
+    } else {
+      (children * cell, 0)
+    }
+
+    if wraps(seat, mark.seat, mark.direction) {
+      if index > 0 { path.add("H{exit}") }
+      path.add("M{entry} {y}")
+    } else if from.1 != y {
+      ahead = if x > from.0 { from.0 + cell / 2 } else { from.0 - cell / 2 }
+      path.add("M{from.0} {from.1}Q{from.0} {y} {ahead} {y}")
+    }
+
+    path.add("H{x}")
+    from = (x, y)
+    seat = mark.seat
+  }
+
+  path
+}
