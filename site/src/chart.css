@@ -1,0 +1,98 @@
+.chart {
+  --line-height: 2.125rem;
+  --word-height: 1.6rem;
+  --gutters: 2.25rem minmax(0, 1fr) 9.5rem;
+  border: 1px solid var(--edge);
+  border-radius: 1rem;
+  background: var(--paper);
+  box-shadow: var(--lift);
+}
+
+ol { margin: 0; padding: 0; list-style: none }
+
+.heads, .verse { display: grid; grid-template-columns: var(--gutters) }
+
+.heads {
+  position: sticky;
+  top: 0;
+  z-index: 3;
+  padding: 0.6rem 0 0.3rem;
+  border-bottom: 1px solid var(--edge);
+  border-radius: 1rem 1rem 0 0;
+  background: var(--paper);
+  font-size: 0.8rem;
+  font-weight: 700;
+}
+
+.columns-of-children { grid-column: 2; display: grid; grid-template-columns: repeat(var(--columns), minmax(0, 1fr)) }
+.head { display: grid; justify-items: center }
+.heading { align-self: end; padding-left: 0.9rem; color: var(--faint) }
+
+.verse { background: color-mix(in srgb, var(--side) 8%, transparent) }
+.verse + .verse { border-top: 1px solid color-mix(in srgb, var(--edge) 60%, transparent) }
+.captain { --side: var(--gold); border-radius: 0 0 1rem 1rem }
+
+.number { display: grid; place-content: center; justify-items: center; color: var(--faint); font-size: 0.8rem; font-weight: 700 }
+
+.track {
+  position: relative;
+  box-sizing: content-box;
+  height: calc(var(--lines) * var(--line-height) + 0.5rem);
+  transition: height 0.35s;
+}
+
+.track > svg { position: absolute; inset: 0.25rem 0; width: 100%; height: calc(100% - 0.5rem); overflow: visible }
+.lifeline, .thread { fill: none; vector-effect: non-scaling-stroke }
+.lifeline { stroke: var(--ink); stroke-opacity: 0.16; stroke-width: 1.5 }
+.thread { stroke: var(--side); stroke-width: 2.5; stroke-linejoin: round; animation: appear 0.6s ease-in }
+
+.word {
+  position: absolute;
+  top: calc((var(--line) + 0.5) * var(--line-height) + 0.25rem);
+  left: calc((var(--seat) + 0.5) * 100% / var(--columns));
+  display: flex;
+  align-items: center;
+  justify-content: center;
+  gap: 0.1em;
+  width: min(100% / var(--columns) - 0.5rem, 4.5rem);
+  height: var(--word-height);
+  min-height: 0;
+  padding: 0;
+  translate: -50% -50%;
+  border: 1.5px solid var(--side);
+  border-radius: 0.8rem;
+  background: var(--paper);
+  color: var(--ink);
+  font-size: 0.82rem;
+  font-weight: 600;
+  line-height: 1;
+  white-space: nowrap;
+  transition: left 0.35s, top 0.35s, background-color 0.2s, scale 0.15s;
+}
+
+/* A word's round end points the way that the finger is going. */
+.clockwise { border-radius: 0.2rem 0.8rem 0.8rem 0.2rem }
+.anticlockwise { border-radius: 0.8rem 0.2rem 0.2rem 0.8rem }
+.last { background: var(--side); color: var(--on-side); font-weight: 800 }
+
+.outcome {
+  --portrait: 2.1rem;
+  display: flex;
+  align-items: center;
+  gap: 0.5rem;
+  padding-left: 0.9rem;
+  font-size: 0.9rem;
+  line-height: 1.15;
+  animation: appear 0.5s;
+}
+
+.outcome small { display: block; color: var(--side); font-size: 0.72rem; font-weight: 700 }
+
+@media (max-width: 40rem) {
+  .chart { --gutters: 1.1rem minmax(0, 1fr) 2.6rem; --line-height: 2.25rem; --word-height: 1.9rem }
+  .heads { --portrait: 1.9rem; font-size: 0.68rem }
+  .heading { padding: 0; line-height: 1.1; text-align: center }
+  .word { width: min(100% / var(--columns) - 2px, 3.5rem); font-size: 0.68rem; letter-spacing: -0.03em }
+  .outcome { --portrait: 1.6rem; flex-direction: column; justify-content: center; gap: 0; padding: 0.15rem 0; font-size: 0.68rem; text-align: center }
+  .outcome small { font-size: 0.6rem }
+}

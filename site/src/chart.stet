@@ -1,0 +1,99 @@
+// The chart of the whole count, with a column for each child and a band for each verse.
+import icons { Icon }
+import ./band { Band, Mark, cell, middle }
+import ./cast { child_at }
+import ./count { side_after }
+import ./figures { Portrait }
+import ./play
+import ./verse { Verse }
+
+fn name_at(seat: Int) -> Str { child_at(play.setup, seat).title }
+
+pub view Chart() {
+  <section class="chart" aria-label="The whole count" style.--columns={play.setup.children}>
+    <div class="heads">
+      <div class="columns-of-children">
+        for seat in 0..play.setup.children {
+          <div class="head"><Portrait setup={play.setup} seat={seat}/>{name_at(seat)}</div>
+        }
+      </div>
+      <span class="heading">"Goes out"</span>
+    </div>
+    <ol>
+      for index, verse in play.count.verses key index { <VerseRow index={index} verse={verse}/> }
+      <CaptainRow/>
+    </ol>
+  </section>
+}
+
+view VerseRow(index: Int, verse: Verse) {
+  live band = Band(verse)
+  live side = side_after(index)
+
+  <li class="verse {@side.name}" id="verse-{index + 1}" aria-label="Verse {index + 1}">
+    <div class="number">{index + 1}</div>
+    <div class="track" style.--lines={@band.lines()}>
+      <Threads verse={verse} band={@band}/>
+      for mark in @band.marks key mark.id() {
+        <Word mark={mark} is_last={mark == @band.marks.last()}/>
+      }
+    </div>
+    <Outcome seat={verse.out()} role={@side.title}/>
+  </li>
+}
+
+// Behind the words are a line down from each child who's still in, and the finger's route.
+view Threads(verse: Verse, band: Band) {
+  height = band.lines() * cell
+  route = band.thread(verse.start, play.setup.children)
+
+  <svg
+    viewBox="0 0 {play.setup.children * cell} {height}"
+    preserveAspectRatio="none"
+    aria-hidden="true"
+  >
+    for seat in verse.circle.seats {
+      bottom = if seat == verse.out() { height - cell / 2 } else { height }
+      <line class="lifeline" x1={middle(seat)} x2={middle(seat)} y1="0" y2={bottom}/>
+    }
+    <path class="thread" key={route} d={route}/>
+  </svg>
+}
+
+fn text_of(mark: Mark) -> Text {
+  match mark.kind {
+    :word(word) => play.words[word]
+    :extra => play.level.rhyme.filler
+    :skipped => "skip"
+  }
+}
+
+view Word(mark: Mark, is_last: Bool) {
+  <span
+    class="word {mark.direction.name}"
+    class.last={is_last}
+    style.--seat={mark.seat}
+    style.--line={mark.line}
+  >
+    {text_of(mark)}
+  </span>
+}
+
+view Outcome(seat: Int, role: Str) {
+  <div class="outcome" key={seat}>
+    <Portrait setup={play.setup} seat={seat}/>
+    <div><b>{name_at(seat)}</b><small>{role}</small></div>
+  </div>
+}
+
+view CaptainRow() {
+  <li class="verse captain" aria-label="Last one standing">
+    <div class="number"></div>
+    <div class="track" style.--lines="1">
+      <span class="word last" style.--seat={play.count.captain} style.--line="0">
+        <Icon name={icons.crown}/>
+      </span>
+    </div>
+    <Outcome seat={play.count.captain} role="Captain"/>
+  </li>
+}
