@@ -4,7 +4,7 @@
 
 :root {
   --font-sans: ui-rounded, "Nunito", "Trebuchet MS", "Liberation Sans", system-ui, sans-serif;
-  --font-heading: "Iowan Old Style", Georgia, "DejaVu Serif", serif;
+  --font-heading: "Iowan Old Style", Georgia, "Liberation Serif", serif;
   --radius: 0.7rem;
 
   --table: light-dark(#f7efdf, #1c2227);
@@ -29,9 +29,10 @@
 .wears-crown { --worn: #e5a50a }
 .wears-plain { --worn: #9aa0a8 }
 
-body { background: var(--table); color: var(--ink) }
+html, body { background: var(--table); color: var(--ink) }
 
 @keyframes appear { from { opacity: 0 } }
+@keyframes pop { from { scale: 0.4 } 60% { scale: 1.2 } }
 
 @media (prefers-reduced-motion: reduce) {
   *, ::before, ::after { animation: none !important; transition: none !important }

@@ -14,7 +14,7 @@ ol { margin: 0; padding: 0; list-style: none }
 
 .heads {
   position: sticky;
-  top: 0;
+  top: var(--dock-height);
   z-index: 3;
   padding: 0.6rem 0 0.3rem;
   border-bottom: 1px solid var(--edge);
@@ -63,7 +63,8 @@ ol { margin: 0; padding: 0; list-style: none }
   border-radius: 0.8rem;
   background: var(--paper);
   color: var(--ink);
-  font-size: 0.82rem;
+  font-family: var(--font-heading);
+  font-size: 0.92rem;
   font-weight: 600;
   line-height: 1;
   white-space: nowrap;
@@ -74,6 +75,31 @@ ol { margin: 0; padding: 0; list-style: none }
 .clockwise { border-radius: 0.2rem 0.8rem 0.8rem 0.2rem }
 .anticlockwise { border-radius: 0.8rem 0.2rem 0.2rem 0.8rem }
 .last { background: var(--side); color: var(--on-side); font-weight: 800 }
+button.word:hover { z-index: 1; scale: 1.12 }
+
+.cheat { border-color: var(--crayon); background: var(--crayon); color: var(--on-side); font-style: italic; animation: pop 0.4s }
+.cheat.last { background: var(--side); box-shadow: 0 0 0 2px var(--crayon) }
+.silent { border-style: dashed; background: var(--paper); color: var(--crayon) }
+
+.sticker {
+  position: absolute;
+  top: -0.5rem;
+  right: -0.4rem;
+  display: grid;
+  place-items: center;
+  width: 1.1rem;
+  height: 1.1rem;
+  border: 1.5px solid var(--crayon);
+  border-radius: 50%;
+  background: var(--paper);
+  color: var(--crayon);
+}
+
+.sticker :global(svg) { width: 0.7rem; height: 0.7rem; stroke-width: 3 }
+
+.watched { background-image: repeating-linear-gradient(135deg, transparent 0 7px, color-mix(in srgb, var(--ink) 9%, transparent) 7px 9px) }
+.watched .word { cursor: not-allowed }
+.watched button.word:hover { scale: none }
 
 .outcome {
   --portrait: 2.1rem;

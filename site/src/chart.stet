@@ -1,13 +1,14 @@
 // The chart of the whole count, with a column for each child and a band for each verse.
 import icons { Icon }
 import ./band { Band, Mark, cell, middle }
-import ./cast { child_at }
 import ./count { side_after }
 import ./figures { Portrait }
 import ./play
+import ./tricks { TrickIcon }
 import ./verse { Verse }
+import ./wording
 
-fn name_at(seat: Int) -> Str { child_at(play.setup, seat).title }
+fn name_at(seat: Int) -> Str { wording.name_at(play.setup, seat) }
 
 pub view Chart() {
   <section class="chart" aria-label="The whole count" style.--columns={play.setup.children}>
@@ -29,13 +30,26 @@ pub view Chart() {
 view VerseRow(index: Int, verse: Verse) {
   live band = Band(verse)
   live side = side_after(index)
+  live is_watched = play.setup.watched.has(index)
 
-  <li class="verse {@side.name}" id="verse-{index + 1}" aria-label="Verse {index + 1}">
-    <div class="number">{index + 1}</div>
+  <li
+    class="verse {@side.name}"
+    class.watched={@is_watched}
+    id="verse-{index + 1}"
+    aria-label="Verse {index + 1}"
+  >
+    <div class="number">
+      {index + 1}
+      if @is_watched {
+        <span role="img" aria-label="Miss Finch is watching" data-tip="Miss Finch is watching">
+          <Icon name={icons.eye}/>
+        </span>
+      }
+    </div>
     <div class="track" style.--lines={@band.lines()}>
       <Threads verse={verse} band={@band}/>
       for mark in @band.marks key mark.id() {
-        <Word mark={mark} is_last={mark == @band.marks.last()}/>
+        <Word verse={index} mark={mark} is_last={mark == @band.marks.last()}/>
       }
     </div>
     <Outcome seat={verse.out()} role={@side.title}/>
@@ -68,15 +82,36 @@ fn text_of(mark: Mark) -> Text {
   }
 }
 
-view Word(mark: Mark, is_last: Bool) {
-  <span
+// What a screen reader says for a mark, since it can't see which column that's in.
+fn label_of(mark: Mark) -> Text {
+  if mark.kind == :skipped { return "{name_at(mark.seat)} is skipped" }
+  said = "“{text_of(mark)}” on {name_at(mark.seat)}"
+  if mark.kind == :extra {
+    "Extra word {said}"
+  } else if mark.is_cheat {
+    "{said}, then turn round"
+  } else {
+    said
+  }
+}
+
+view Word(verse: Int, mark: Mark, is_last: Bool) {
+  <button
     class="word {mark.direction.name}"
     class.last={is_last}
+    class.cheat={mark.is_cheat}
+    class.silent={mark.kind == :skipped}
+    id="verse-{verse + 1}-{mark.id()}"
+    aria-label={label_of(mark)}
     style.--seat={mark.seat}
     style.--line={mark.line}
+    on.click={play.press(verse, mark)}
   >
     {text_of(mark)}
-  </span>
+    if mark.is_cheat and play.count.verses[verse].cheat is some(cheat) {
+      <span class="sticker"><TrickIcon trick={cheat.trick}/></span>
+    }
+  </button>
 }
 
 view Outcome(seat: Int, role: Str) {

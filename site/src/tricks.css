@@ -1,0 +1,21 @@
+.tricks { display: flex; align-items: center; gap: 0.25rem }
+.pocket { display: flex; gap: 0.5rem; margin-right: auto }
+
+.trick {
+  gap: 0.55rem;
+  height: auto;
+  padding: 0.35rem 0.9rem 0.35rem 0.7rem;
+  border: 1.5px solid var(--crayon);
+  background: var(--paper);
+  color: var(--crayon);
+  font-weight: 700;
+  line-height: 1.15;
+  text-align: left;
+}
+
+.trick small { display: block; color: inherit; font-size: 0.72rem; font-weight: 500 }
+.trick.spent { border-style: dashed }
+.trick[aria-pressed="true"] { background: var(--crayon); color: var(--on-side) }
+
+.advice { display: flex; align-items: center; gap: 0.75rem; min-height: 2.25rem; margin: 0; font-size: 0.9rem; line-height: 1.25 }
+.advice b { color: var(--good) }

@@ -1,0 +1,46 @@
+// What the page calls things.
+import ./cast { child_at }
+import ./count { Count }
+import ./puzzle { Setup, Wish }
+import ./verse { Trick }
+
+pub table trick_title(trick: Trick) -> Str {
+  :extra   => "Extra word"
+  :skip    => "Skip a child"
+  :reverse => "Turn round"
+}
+
+pub table trick_advice(trick: Trick) -> Str {
+  :extra   => "Pick a word on the chart. Dot slips an extra one in before it."
+  :skip    => "Pick a word on the chart. Dot skips that child for the rest of the verse."
+  :reverse => "Pick a word on the chart. After it, Dot counts the other way from then on."
+}
+
+pub table trick_noun(trick: Trick) -> Str {
+  :extra   => "extra word"
+  :skip    => "skip"
+  :reverse => "turn"
+}
+
+pub fn name_at(setup: Setup, seat: Int) -> Str { child_at(setup, seat).title }
+
+// As in "Ada, Ben and Cleo".
+pub fn names(setup: Setup, seats: [Int]) -> Text {
+  all = seats.map(seat => Text(name_at(setup, seat)))
+  if all.size < 2 {
+    all.join("")
+  } else {
+    "{all[..all.size - 1].join(", ")} and {all[all.size - 1]}"
+  }
+}
+
+pub fn wish_text(setup: Setup, wish: Wish) -> Text {
+  "{names(setup, wish.seats())} {if wish is :friends(_) { "together" } else { "apart" }}"
+}
+
+// Where a count leaves some children, as in "Ada: Suns · Ben: captain".
+pub fn fates(setup: Setup, count: Count, seats: [Int]) -> Text {
+  seats
+    .map(seat => "{name_at(setup, seat)}: {count.side_of(seat)?.title else "captain"}")
+    .join(" · ")
+}
