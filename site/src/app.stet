@@ -2,6 +2,7 @@ import widgets/toasts
 import widgets/tooltips
 import ./chart { Chart }
 import ./play
+import ./stage { Stage }
 import ./tricks { Advice, Tricks }
 import ./wishes { Wishes }
 
@@ -10,7 +11,7 @@ view Page() {
     <header class="masthead"><h1>"The Smallest Child Counts"</h1></header>
     <main>
       <hgroup class="story"><h2>{play.level.title}</h2><p>{play.level.story}</p></hgroup>
-      <div class="playground"><Wishes/></div>
+      <div class="playground"><Stage/><Wishes/></div>
       <div class="desk">
         <div class="dock"><Tricks/><Advice/></div>
         <Chart/>

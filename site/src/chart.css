@@ -1,7 +1,7 @@
 .chart {
   --line-height: 2.125rem;
   --word-height: 1.6rem;
-  --gutters: 2.25rem minmax(0, 1fr) 9.5rem;
+  --gutters: 2.25rem minmax(0, 1fr) 10rem;
   border: 1px solid var(--edge);
   border-radius: 1rem;
   background: var(--paper);
@@ -114,6 +114,9 @@ button.word:hover { z-index: 1; scale: 1.12 }
 
 .outcome small { display: block; color: var(--side); font-size: 0.72rem; font-weight: 700 }
 
+.would-be { --portrait: 1.55rem; display: flex; align-items: center; margin: 0 0.5rem 0 auto; color: var(--crayon); font-size: 0.68rem; font-weight: 700; animation: appear 0.2s }
+.would-be > div { display: grid; justify-items: center; width: 1.9rem }
+
 @media (max-width: 40rem) {
   .chart { --gutters: 1.1rem minmax(0, 1fr) 2.6rem; --line-height: 2.25rem; --word-height: 1.9rem }
   .heads { --portrait: 1.9rem; font-size: 0.68rem }
@@ -121,4 +124,5 @@ button.word:hover { z-index: 1; scale: 1.12 }
   .word { width: min(100% / var(--columns) - 2px, 3.5rem); font-size: 0.68rem; letter-spacing: -0.03em }
   .outcome { --portrait: 1.6rem; flex-direction: column; justify-content: center; gap: 0; padding: 0.15rem 0; font-size: 0.68rem; text-align: center }
   .outcome small { font-size: 0.6rem }
+  .would-be { display: none }
 }

@@ -52,7 +52,11 @@ view VerseRow(index: Int, verse: Verse) {
         <Word verse={index} mark={mark} is_last={mark == @band.marks.last()}/>
       }
     </div>
-    <Outcome seat={verse.out()} role={@side.title}/>
+    <Outcome
+      seat={verse.out()}
+      would_be={play.preview.map(count => count.verses[index].out())}
+      role={@side.title}
+    />
   </li>
 }
 
@@ -106,6 +110,10 @@ view Word(verse: Int, mark: Mark, is_last: Bool) {
     style.--seat={mark.seat}
     style.--line={mark.line}
     on.click={play.press(verse, mark)}
+    on.pointerenter={play.point_at(verse, mark)}
+    on.pointerleave={play.point_away()}
+    on.focus={play.point_at(verse, mark)}
+    on.blur={play.point_away()}
   >
     {text_of(mark)}
     if mark.is_cheat and play.count.verses[verse].cheat is some(cheat) {
@@ -114,10 +122,16 @@ view Word(verse: Int, mark: Mark, is_last: Bool) {
   </button>
 }
 
-view Outcome(seat: Int, role: Str) {
+view Outcome(seat: Int, would_be: Int?, role: Str) {
   <div class="outcome" key={seat}>
     <Portrait setup={play.setup} seat={seat}/>
     <div><b>{name_at(seat)}</b><small>{role}</small></div>
+    if would_be is some(other) and other != seat {
+      <div class="would-be" aria-hidden="true">
+        <Icon name={icons.arrow_right}/>
+        <div><Portrait setup={play.setup} seat={other}/><span>{name_at(other)}</span></div>
+      </div>
+    }
   </div>
 }
 
@@ -129,6 +143,6 @@ view CaptainRow() {
         <Icon name={icons.crown}/>
       </span>
     </div>
-    <Outcome seat={play.count.captain} role="Captain"/>
+    <Outcome seat={play.count.captain} would_be={play.preview?.captain} role="Captain"/>
   </li>
 }

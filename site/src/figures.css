@@ -15,3 +15,7 @@
 .backdrop { fill: color-mix(in srgb, var(--worn) 35%, #fff) }
 .pin { fill: var(--worn); stroke: var(--paper); stroke-width: 2.5 }
 .emblem { fill: #fff }
+
+.limbs, .shoes { fill: none; stroke-width: 6; stroke-linecap: round }
+.shoes { stroke: #2b2028 }
+.jumper { fill: var(--worn) }

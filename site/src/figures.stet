@@ -83,3 +83,22 @@ pub view Portrait(setup: Setup, seat: Int, mood: Mood = :calm) {
     }
   </svg>
 }
+
+// A whole child, standing on the origin, and about 80 tall.
+pub view Figure(child: Child, badge: Badge, mood: Mood) {
+  arms = if mood == :glad {
+    "M-11 -35L-27 -50M11 -35L27 -50"
+  } else if child == :dot {
+    "M-11 -35L-18 -20M11 -35L28 -41"
+  } else {
+    "M-11 -35L-18 -20M11 -35L18 -20"
+  }
+
+  <g class="wears-{badge.name}">
+    <path class="limbs" stroke={child.skin} d="M-6 -16V-3M6 -16V-3{arms}"/>
+    <path class="shoes" d="M-10 -2h5M5 -2h5"/>
+    <path class="jumper" d="M-10 -42h20q4 2 6 26q0 3 -3 3h-26q-3 0 -3 -3q2 -24 6 -26Z"/>
+    <path class="emblem" d={badge_shape(badge)} transform="translate(0 -25)"/>
+    <g transform="translate(0 -57)"><Face child={child} mood={mood}/></g>
+  </g>
+}

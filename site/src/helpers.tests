@@ -8,3 +8,5 @@ pub fn outs(tab: BrowserTab) -> Text { tab.texts(css(".outcome b")).join(" ") }
 pub fn word(verse: Int, index: Int) -> Text { css("#verse-{verse}-word-{index}") }
 
 pub fn advice(tab: BrowserTab) -> Text { tab.texts(css(".advice")).join(" ") }
+
+pub fn caption(tab: BrowserTab) -> Text { tab.texts(css(".caption")).join(" ") }

@@ -3,7 +3,9 @@ import extra/undo
 import widgets/toasts
 import ./band { Mark }
 import ./game { Game }
-import ./levels { Level }
+import ./count { Count }
+import ./levels
+import ./scene { Cue }
 import ./verse { Cheat, Trick }
 
 pub var level = levels.all[0]
@@ -13,11 +15,36 @@ pub var history = undo.History<Game>.new()
 // The trick that a click on a word plays.
 pub var held = Trick.extra
 
+// The mark on the chart that the pointer or the focus is on, and its verse.
+var pointed: (Int, Mark)? = none
+
 pub live setup = @game.setup
 pub live words = @level.rhyme.words()
 pub live count = @game.count()
 pub live is_won = @game.is_won()
 pub live tricks = Trick.all.filter(trick => @setup.pocket.holds(trick) > 0)
+
+// The moment that the playground shows.
+pub live cue: Cue = if @is_won {
+  :end
+} else if @pointed is some((verse, mark)) {
+  :beat(verse, mark.beat)
+} else {
+  :start
+}
+
+// The count as it would be if the word that's pointed at were picked.
+pub live preview: Count? = count_if_pressed()
+
+fn count_if_pressed() -> Count? {
+  (verse, mark) = try @pointed
+  var tried = copy @game
+  if tried.mark(try new_cheat_at(verse, mark)) { tried.count() } else { none }
+}
+
+pub fn point_at(verse: Int, mark: Mark) { @pointed = (verse, mark) }
+
+pub fn point_away() { @pointed = none }
 
 pub fn hold(trick: Trick) {
   if @tricks.has(trick) { @held = trick }
@@ -31,7 +58,7 @@ pub fn press(verse: Int, mark: Mark) {
   }
 
   cheat = new_cheat_at(verse, mark) else return take_back(verse)
-  @history.change(edit @game, it => it.mark(cheat))
+  change(it => it.mark(cheat))
 }
 
 // The cheat that pressing a mark would add, which is none if it would take one back.
@@ -41,8 +68,17 @@ fn new_cheat_at(verse: Int, mark: Mark) -> Cheat? {
   if mark.is_cheat or @game.cheats.has(cheat) { none } else { cheat }
 }
 
-pub fn take_back(verse: Int) { @history.change(edit @game, it => it.take_back(verse)) }
+pub fn take_back(verse: Int) { change(it => it.take_back(verse)) }
 
-pub fn start_again() { @history.change(edit @game, it => it = Game(it.setup)) }
+pub fn start_again() { change(it => it = Game(it.setup)) }
 
-pub fn undo() { @history.undo(edit @game) }
+pub fn undo() {
+  @history.undo(edit @game)
+  point_away()
+}
+
+// After a change, the mark that was pointed at may have moved or gone.
+fn change(make_change: fn(edit Game)) {
+  @history.change(edit @game, make_change)
+  point_away()
+}

@@ -1,7 +1,9 @@
 // What the page calls things.
 import ./cast { child_at }
-import ./count { Count }
+import ./count { Count, side_after }
 import ./puzzle { Setup, Wish }
+import ./rhymes { Rhyme }
+import ./scene { Cue }
 import ./verse { Trick }
 
 pub table trick_title(trick: Trick) -> Str {
@@ -43,4 +45,29 @@ pub fn fates(setup: Setup, count: Count, seats: [Int]) -> Text {
   seats
     .map(seat => "{name_at(setup, seat)}: {count.side_of(seat)?.title else "captain"}")
     .join(" · ")
+}
+
+// The word that Dot is saying, if she's saying one.
+pub fn spoken(rhyme: Rhyme, count: Count, cue: Cue) -> Text? {
+  :beat(verse, beat) = cue else return none
+  if count.verses[verse].word_on(beat) is some(word) {
+    rhyme.words()[word]
+  } else {
+    Text(rhyme.filler)
+  }
+}
+
+pub fn caption(setup: Setup, rhyme: Rhyme, count: Count, cue: Cue) -> Text {
+  match cue {
+    :start => "“{rhyme.text}.” Whoever gets the last word goes out."
+    :beat(verse, index) => {
+      beat = count.verses[verse].beats[index]
+      hop = if beat.skipped is some(seat) { "skips {name_at(setup, seat)} and " } else { "" }
+      word = spoken(rhyme, count, cue) else never
+      "Verse {verse + 1}: “{word}” {hop}lands on {name_at(setup, beat.child)}."
+    }
+    :out(verse) =>
+      "{name_at(setup, count.verses[verse].out())} goes to the {side_after(verse).title}."
+    :end => "{name_at(setup, count.captain)} is the last one standing, and is captain."
+  }
 }

@@ -1,0 +1,16 @@
+.stage { margin: 0; border-radius: 1rem; background: var(--paper); box-shadow: var(--lift) }
+
+figcaption {
+  display: flex;
+  align-items: center;
+  gap: 0.4rem;
+  min-height: 3.75rem;
+  margin: 0;
+  padding: 0.3rem 0.6rem 0.3rem 1rem;
+  border: 1px solid var(--edge);
+  border-top: 0;
+  border-radius: 0 0 1rem 1rem;
+  color: var(--ink);
+}
+
+.caption { flex: 1; margin: 0; font-size: 0.88rem; line-height: 1.25 }

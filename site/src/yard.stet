@@ -1,0 +1,114 @@
+// The playground, drawn as it stands at one moment of the count.
+import math { tau }
+import ./cast { badge_at, child_at }
+import ./figures { Figure, Mood, badge_shape }
+import ./play
+import ./scene { Cue, Place }
+import ./scenery { Confetti, Scenery, SchoolWindow, side_x }
+import ./wording
+
+// The chalk circle is seen from an angle, so it's drawn as an ellipse.
+const ring_x = 300.0
+const ring_y = 304.0
+const ring_radius = 158.0
+const tilt = 0.76
+
+pub view Yard(cue: Cue) {
+  watched = play.setup.watched
+
+  <svg
+    class="yard"
+    viewBox="0 0 {scenery.width} {scenery.height}"
+    role="img"
+    aria-label="The playground"
+  >
+    <Scenery/>
+    <SchoolWindow
+      has_teacher={not watched.is_empty()}
+      is_watching={cue.verse() is some(verse) and watched.has(verse)}
+    />
+    <Chalk cue={cue}/>
+    for seat in 0..play.setup.children { <Kid seat={seat} cue={cue}/> }
+    if cue == :end and play.is_won { <Confetti/> }
+  </svg>
+}
+
+// How far round a seat is, in turns clockwise from the back. The gap before seat 0 is at the front,
+// so the children run from left to right as they do on the chart.
+fn turns_to(seat: Int) -> F64 { 0.5 + (F64(seat) + 0.5) / F64(play.setup.children) }
+
+view Chalk(cue: Cue) {
+  <g transform="translate({ring_x} {ring_y}) scale(1 {tilt})">
+    <circle class="ring" r={ring_radius}/>
+    if cue != :end {
+      <path
+        class="pointer"
+        style.rotate="{turns_to(if cue == :start { 0 } else { cue.wound_seat(play.count) })}turn"
+        d="M0 -68V-118M-13 -102L0 -120L13 -102"
+      />
+    }
+  </g>
+  if cue is :start | :beat(_, _) {
+    <text class="spoken" class.cheat={cue.is_cheat(play.count)} x={ring_x} y={ring_y + 2.0}>
+      {wording.spoken(play.level.rhyme, play.count, cue) else "{play.words[0]}…"}
+    </text>
+  }
+}
+
+fn position(place: Place, seat: Int) -> (F64, F64) {
+  angle = tau * turns_to(seat)
+  match place {
+    :circle => (ring_x + ring_radius * angle.sin(), ring_y - ring_radius * tilt * angle.cos())
+    :side(side, rank) => (F64(side_x(side)), 222.0 + 70.0 * F64(rank))
+    :middle => (ring_x, ring_y + 40.0)
+  }
+}
+
+fn mood_of(seat: Int, cue: Cue) -> Mood {
+  is_dot = seat == play.setup.smallest
+  if cue == :end {
+    if is_dot {
+      return if play.is_won { :glad } else { :glum }
+    }
+
+    is_let_down =
+      play.setup.wishes.any(wish => wish.seats().has(seat) and not wish.is_met(play.count))
+    return if is_let_down { :glum } else { :glad }
+  }
+
+  beat = cue.beat_of(play.count)
+  if is_dot and (cue == :start or cue.is_cheat(play.count)) { return :sly }
+  if beat?.skipped == seat { return :glum }
+  if beat?.child == seat and cue.is_last_beat(play.count) { :startled } else { :calm }
+}
+
+view Kid(seat: Int, cue: Cue) {
+  child = child_at(play.setup, seat)
+  place = cue.place_of(play.count, seat)
+  (x, y) = position(place, seat)
+  beat = cue.beat_of(play.count)
+
+  <g
+    class="kid"
+    class.smallest={child == :dot}
+    class.aside={place is :side(_, _)}
+    class.captain={place == :middle}
+    class.pointed={beat?.child == seat}
+    class.unseen={beat?.skipped == seat}
+    id="kid-{child.name}"
+    style.translate="{x.round()}px {y.round()}px"
+  >
+    <g class="body">
+      <ellipse class="shadow" rx="22" ry="7"/>
+      <g class="hop">
+        <Figure child={child} badge={badge_at(play.setup, seat)} mood={mood_of(seat, cue)}/>
+        if place == :middle {
+          <path class="crown" d={badge_shape(:crown)} transform="translate(0 -84) scale(1.9)"/>
+        }
+      </g>
+    </g>
+    <text class="name" y={if place == :middle { 34 } else if place == :circle { 20 } else { 13 }}>
+      {child.title}
+    </text>
+  </g>
+}

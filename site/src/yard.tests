@@ -1,0 +1,36 @@
+import test_tabs { BrowserTab, css, open_tab }
+import ./helpers { caption, word }
+
+with test_tabs
+
+// Where a child is drawn, as "X Y".
+fn spot(tab: BrowserTab, name: Str) -> Text {
+  style = tab.attribute(css("#kid-{name}"), "style") else ""
+  style.replace("translate:", "").replace("px", "").replace(";", "").trim()
+}
+
+test "the playground shows the moment that's pointed at" {
+  tab = open_tab("/")
+  expect tab.count(css(".kid")) == 6 and tab.count(css(".kid.aside")) == 0
+  tab.hover(word(3, 2))
+  expect caption(tab) == "Verse 3: “sky” lands on Dot."
+  expect tab.texts(css(".kid.pointed")) == ["Dot"] and tab.texts(css(".spoken")) == ["sky"]
+  expect tab.texts(css(".kid.aside")) == ["Ben", "Eli"]
+  tab.hover(css("h1"))
+  expect tab.count(css(".kid.aside")) == 0
+}
+
+test "pointing at a word shows who would go out instead" {
+  tab = open_tab("/")
+  tab.hover(word(2, 0))
+  expect tab.texts(css(".would-be")) == ["Cleo", "Ben", "Fay", "Ada", "Dot"]
+  expect tab.count(css("#verse-1 .would-be")) == 0 and tab.count(css(".cheat")) == 0
+}
+
+test "after a win the sides line up in order, with Dot crowned between them" {
+  tab = open_tab("/")
+  tab.click(word(2, 0))
+  expect ["eli", "ben", "ada"].map(name => spot(tab, name)) == ["54 222", "54 292", "54 362"]
+  expect ["cleo", "fay"].map(name => spot(tab, name)) == ["546 222", "546 292"]
+  expect tab.texts(css(".kid.captain")) == ["Dot"] and tab.count(css(".confetti")) == 1
+}
