@@ -1,6 +1,6 @@
 @import "stet/look";
 
-@palette { color: #c2334d; gray: warm }
+@palette { color: #c81e5b; gray: warm }
 
 :root {
   --font-sans: ui-rounded, "Nunito", "Trebuchet MS", "Liberation Sans", system-ui, sans-serif;
@@ -12,14 +12,14 @@
   --edge: light-dark(#e2d6bd, #414b54);
   --ink: light-dark(#33292b, #f1ece2);
   --faint: light-dark(#6f625c, #b0b4b5);
-  --crayon: light-dark(#c2334d, #ff8a9d);
+  --crayon: light-dark(#c81e5b, #ff8fb1);
   --gold: light-dark(#8f6a00, #f2c744);
   --good: light-dark(#24784a, #6fd69b);
   --on-side: light-dark(#fff, #1c2227);
   --lift: 0 2px 0 light-dark(#e9dec6, #14181c);
 }
 
-.suns { --side: light-dark(#b85409, #ffb066) }
+.suns { --side: light-dark(#ab5c00, #ffb066) }
 .moons { --side: light-dark(#2f62b8, #8fb8ff) }
 
 .wears-heart { --worn: #e0528f }

@@ -75,6 +75,7 @@ ol { margin: 0; padding: 0; list-style: none }
 .clockwise { border-radius: 0.2rem 0.8rem 0.8rem 0.2rem }
 .anticlockwise { border-radius: 0.8rem 0.2rem 0.2rem 0.8rem }
 .last { background: var(--side); color: var(--on-side); font-weight: 800 }
+button.spoken { z-index: 1; scale: 1.2; box-shadow: 0 0 0 4px #ffd23e }
 button.word:hover { z-index: 1; scale: 1.12 }
 
 .cheat { border-color: var(--crayon); background: var(--crayon); color: var(--on-side); font-style: italic; animation: pop 0.4s }

@@ -4,6 +4,7 @@ import ./band { Band, Mark, cell, middle }
 import ./count { side_after }
 import ./figures { Portrait }
 import ./play
+import ./recital
 import ./tricks { TrickIcon }
 import ./verse { Verse }
 import ./wording
@@ -104,6 +105,7 @@ view Word(verse: Int, mark: Mark, is_last: Bool) {
     class="word {mark.direction.name}"
     class.last={is_last}
     class.cheat={mark.is_cheat}
+    class.spoken={recital.cue == :beat(verse, mark.beat) and mark.kind != :skipped}
     class.silent={mark.kind == :skipped}
     id="verse-{verse + 1}-{mark.id()}"
     aria-label={label_of(mark)}

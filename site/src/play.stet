@@ -5,6 +5,7 @@ import ./band { Mark }
 import ./game { Game }
 import ./count { Count }
 import ./levels
+import ./recital
 import ./scene { Cue }
 import ./verse { Cheat, Trick }
 
@@ -25,12 +26,12 @@ pub live is_won = @game.is_won()
 pub live tricks = Trick.all.filter(trick => @setup.pocket.holds(trick) > 0)
 
 // The moment that the playground shows.
-pub live cue: Cue = if @is_won {
-  :end
-} else if @pointed is some((verse, mark)) {
+pub live cue = recital.cue else cue_at_rest()
+
+fn cue_at_rest() -> Cue {
+  if @is_won { return :end }
+  (verse, mark) = @pointed else return :start
   :beat(verse, mark.beat)
-} else {
-  :start
 }
 
 // The count as it would be if the word that's pointed at were picked.
@@ -42,7 +43,10 @@ fn count_if_pressed() -> Count? {
   if tried.mark(try new_cheat_at(verse, mark)) { tried.count() } else { none }
 }
 
-pub fn point_at(verse: Int, mark: Mark) { @pointed = (verse, mark) }
+pub fn point_at(verse: Int, mark: Mark) {
+  @pointed = (verse, mark)
+  if not recital.is_playing { recital.stop() }
+}
 
 pub fn point_away() { @pointed = none }
 
@@ -74,11 +78,16 @@ pub fn start_again() { change(it => it = Game(it.setup)) }
 
 pub fn undo() {
   @history.undo(edit @game)
-  point_away()
+  forget_old_count()
 }
 
-// After a change, the mark that was pointed at may have moved or gone.
 fn change(make_change: fn(edit Game)) {
   @history.change(edit @game, make_change)
+  forget_old_count()
+}
+
+// A recital and a mark both belong to one count, and may name a beat that the next hasn't got.
+fn forget_old_count() {
+  recital.stop()
   point_away()
 }

@@ -14,3 +14,4 @@ figcaption {
 }
 
 .caption { flex: 1; margin: 0; font-size: 0.88rem; line-height: 1.25 }
+.recite { flex: none; width: 8.6rem; font-weight: 700; white-space: nowrap }

@@ -56,7 +56,7 @@ pub view Advice() {
     if play.is_won {
       <b>"Rigged! Dot is captain, and nobody suspects a thing."</b>
     } else if play.game.left(play.held) == 0 {
-      "None of those left. Pick another word to move one there, or pick a red cheat to take it back."
+      "None of those left. Pick another word to move one, or pick a cheat to take it back."
     } else {
       {trick_advice(play.held)}
     }

@@ -3,6 +3,7 @@
 .ring, .pointer { fill: none; stroke: #fff; stroke-linecap: round; stroke-linejoin: round }
 .ring { stroke-width: 3; stroke-opacity: 0.5; stroke-dasharray: 90 5 34 4 150 6 }
 .pointer { stroke: #ffe9a0; stroke-width: 6 }
+.swinging { transition: rotate 0.18s ease-out }
 
 text { fill: #fff; text-anchor: middle }
 .spoken { font: italic 700 34px var(--font-heading) }

@@ -3,6 +3,7 @@ import math { tau }
 import ./cast { badge_at, child_at }
 import ./figures { Figure, Mood, badge_shape }
 import ./play
+import ./recital
 import ./scene { Cue, Place }
 import ./scenery { Confetti, Scenery, SchoolWindow, side_x }
 import ./wording
@@ -43,6 +44,7 @@ view Chalk(cue: Cue) {
     if cue != :end {
       <path
         class="pointer"
+        class.swinging={recital.is_playing and cue != :start}
         style.rotate="{turns_to(if cue == :start { 0 } else { cue.wound_seat(play.count) })}turn"
         d="M0 -68V-118M-13 -102L0 -120L13 -102"
       />

@@ -14,7 +14,7 @@ test "the playground shows the moment that's pointed at" {
   expect tab.count(css(".kid")) == 6 and tab.count(css(".kid.aside")) == 0
   tab.hover(word(3, 2))
   expect caption(tab) == "Verse 3: “sky” lands on Dot."
-  expect tab.texts(css(".kid.pointed")) == ["Dot"] and tab.texts(css(".spoken")) == ["sky"]
+  expect tab.texts(css(".kid.pointed")) == ["Dot"] and tab.texts(css(".yard .spoken")) == ["sky"]
   expect tab.texts(css(".kid.aside")) == ["Ben", "Eli"]
   tab.hover(css("h1"))
   expect tab.count(css(".kid.aside")) == 0
