@@ -1,6 +1,7 @@
 import widgets/toasts
 import widgets/tooltips
 import ./chart { Chart }
+import ./hopscotch { Hopscotch }
 import ./play
 import ./stage { Stage }
 import ./tricks { Advice, Tricks }
@@ -8,8 +9,8 @@ import ./wishes { Wishes }
 
 view Page() {
   <div class="page">
-    <header class="masthead"><h1>"The Smallest Child Counts"</h1></header>
-    <main>
+    <header class="masthead"><h1>"The Smallest Child Counts"</h1><Hopscotch/></header>
+    <main key={play.level.key()}>
       <hgroup class="story"><h2>{play.level.title}</h2><p>{play.level.story}</p></hgroup>
       <div class="playground"><Stage/><Wishes/></div>
       <div class="desk">

@@ -3,7 +3,9 @@ import ./puzzle { Pocket, Puzzle, Setup, Wish }
 import ./rhymes { Rhyme }
 import ./solver
 
-pub data Level { title: Text, story: Text, rhyme: Rhyme, puzzle: Puzzle }
+pub data Level { number: Int, title: Text, story: Text, rhyme: Rhyme, puzzle: Puzzle }
+
+pub fn Level.key(self) -> Text { "playtime-{@number}" }
 
 data Draft {
   title: Text,
@@ -16,14 +18,17 @@ data Draft {
   watched: List<Int> = [],
 }
 
-fn finished(draft: Draft) -> Level {
+fn finished(number: Int, draft: Draft) -> Level {
   Draft { title, story, rhyme, children, smallest, wishes, pocket, watched } = draft
   setup = Setup { children, words: rhyme.words().size, smallest, wishes, pocket, watched }
   puzzle = solver.puzzle_from(setup) else panic("a level can't be won, or can be won honestly")
-  Level { title, story, rhyme, puzzle }
+  Level { number, title, story, rhyme, puzzle }
 }
 
-pub const all: List<Level> = drafts.map(finished)
+pub const all: List<Level> =
+  List.filled_by(drafts.size, index => finished(index + 1, drafts[index]))
+
+pub fn numbered(number: Int) -> Level? { all.first_where(level => level.number == number) }
 
 const drafts: List<Draft> = [
   Draft {

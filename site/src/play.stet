@@ -1,20 +1,23 @@
 // The level that's open, and what the player has done to it.
+import router
 import extra/undo
 import widgets/toasts
 import ./band { Mark }
 import ./game { Game }
 import ./count { Count }
-import ./levels
+import ./hopscotch { wanted_level }
+import ./levels { Level }
+import ./progress
 import ./recital
 import ./scene { Cue }
 import ./verse { Cheat, Trick }
 
-pub var level = levels.all[0]
-pub var game = Game(levels.all[0].puzzle.setup)
+pub var level = wanted_level()
+pub var game = progress.game_for(@level)
 pub var history = undo.History<Game>.new()
 
 // The trick that a click on a word plays.
-pub var held = Trick.extra
+pub var held = first_trick(@game)
 
 // The mark on the chart that the pointer or the focus is on, and its verse.
 var pointed: (Int, Mark)? = none
@@ -41,6 +44,25 @@ fn count_if_pressed() -> Count? {
   (verse, mark) = try @pointed
   var tried = copy @game
   if tried.mark(try new_cheat_at(verse, mark)) { tried.count() } else { none }
+}
+
+task follow_address {
+  restart on router.url
+
+  wanted = wanted_level()
+  if wanted.key() != @level.key() { open(wanted) }
+}
+
+fn open(level: Level) {
+  forget_old_count()
+  @level = level
+  @game = progress.game_for(level)
+  @held = first_trick(@game)
+  @history.clear()
+}
+
+fn first_trick(game: Game) -> Trick {
+  Trick.all.first_where(trick => game.setup.pocket.holds(trick) > 0) else :extra
 }
 
 pub fn point_at(verse: Int, mark: Mark) {
@@ -78,12 +100,17 @@ pub fn start_again() { change(it => it = Game(it.setup)) }
 
 pub fn undo() {
   @history.undo(edit @game)
-  forget_old_count()
+  after_change()
 }
 
 fn change(make_change: fn(edit Game)) {
   @history.change(edit @game, make_change)
+  after_change()
+}
+
+fn after_change() {
   forget_old_count()
+  progress.save(@level, @game)
 }
 
 // A recital and a mark both belong to one count, and may name a beat that the next hasn't got.

@@ -1,5 +1,6 @@
 // The pocket of tricks that the player picks from, and the buttons that undo them.
 import icons { Icon }
+import ./hopscotch { NextLink }
 import ./play
 import ./verse { Trick }
 import ./wording { trick_advice, trick_title }
@@ -55,6 +56,7 @@ pub view Advice() {
   <p class="advice" role="status">
     if play.is_won {
       <b>"Rigged! Dot is captain, and nobody suspects a thing."</b>
+      <NextLink/>
     } else if play.game.left(play.held) == 0 {
       "None of those left. Pick another word to move one, or pick a cheat to take it back."
     } else {

@@ -1,4 +1,5 @@
 // One verse: the rhyme is said once, and the child that it lands on goes out.
+import json { Json }
 import ./circle { Circle, Direction }
 
 // - extra: one more word is slipped in before the chosen word.
@@ -6,9 +7,11 @@ import ./circle { Circle, Direction }
 //   verse ends.
 // - reverse: the finger turns round after the chosen word, and stays turned in later verses.
 pub type Trick = extra | skip | reverse
+pub Trick is Json
 
 // Verses and words are numbered from 0.
 pub data Cheat { verse: Int, word: Int, trick: Trick }
+pub Cheat is Json
 
 pub type WordCount = Int where 1 <= it <= 100
 

@@ -1,0 +1,78 @@
+import json
+import test_tabs { BrowserTab, css, open_blank_tab, open_tab, wait }
+import ./helpers { advice, outs, word }
+import ./verse { Cheat }
+
+with test_tabs
+
+fn title(tab: BrowserTab) -> Text { tab.texts(css("h2")).join("") }
+
+test "every level starts unsolved, and is won by marking its solution" {
+  tab = open_tab("/")
+  for level in levels.all {
+    expect title(tab) == level.title and not advice(tab).starts_with("Rigged!")
+    for cheat in level.puzzle.solution {
+      tab.click(css("#trick-{cheat.trick.name}"))
+      tab.click(word(cheat.verse + 1, cheat.word))
+    }
+
+    expect advice(tab).starts_with("Rigged!") and tab.count(css(".wish:not(.met)")) == 0
+    expect tab.count(css(".solved")) == level.number
+    if level.number < 12 { tab.click("Next playtime") }
+  }
+}
+
+test "cheats are kept through a reload, and a visit to another level" {
+  tab = open_tab("/?playtime=1")
+  tab.click(word(5, 0))
+  tab.click("12. The last day of term")
+  expect tab.count(css(".cheat")) == 0 and tab.is_disabled("Undo")
+  tab.back()
+  expect outs(tab) == "Eli Ben Ada Cleo Fay Dot"
+  tab.reload()
+  expect outs(tab) == "Eli Ben Ada Cleo Fay Dot"
+}
+
+test "a level stays solved when it's rubbed out, and the next visit opens the one after" {
+  tab = open_tab("/")
+  tab.click(word(2, 0))
+  tab.click("Rub out every cheat")
+  expect title(tab) == "One little um" and tab.texts(css(".solved")) == ["1"]
+  tab.reload()
+  expect title(tab) == "Didn’t see you there"
+}
+
+test "two tabs don't lose each other's wins" {
+  (first, second) = (open_tab("/?playtime=1"), open_tab("/?playtime=3"))
+  first.click(word(2, 0))
+  second.click(word(2, 1))
+  first.reload()
+  expect first.texts(css(".solved")) == ["1", "3"]
+}
+
+test "an address that names no level opens the first" {
+  for query in ["0", "13", "-1", "two", "99999999999999999999"] {
+    expect title(open_tab("/?playtime={query}")) == "One little um"
+  }
+}
+
+test "saved cheats that the level doesn't allow are dropped" {
+  tab = open_blank_tab()
+  cheats: List<Cheat> = [
+    Cheat { verse: 1, word: 9, trick: :extra },
+    Cheat { verse: 4, word: 0, trick: :extra },
+    Cheat { verse: 0, word: 0, trick: :skip },
+  ]
+  tab.store(:local, "progress", `{"marked": {"playtime-1": ` + json.encode(cheats) + "}}")
+  tab.visit("/")
+  expect outs(tab) == "Eli Ben Ada Cleo Fay Dot"
+}
+
+test "leaving for a smaller level stops a recital" {
+  tab = open_tab("/?playtime=12")
+  tab.click("Count it out")
+  wait(25s)
+  tab.click("1. One little um")
+  wait(2s)
+  expect tab.is_visible("Count it out") and tab.count(css(".kid.aside")) == 0
+}
