@@ -28,7 +28,7 @@ ol { margin: 0; padding: 0; list-style: none }
 .head { display: grid; justify-items: center }
 .heading { align-self: end; padding-left: 0.9rem; color: var(--faint) }
 
-.verse { background: color-mix(in srgb, var(--side) 8%, transparent) }
+.verse { scroll-margin: 11rem; background: color-mix(in srgb, var(--side) 8%, transparent) }
 .verse + .verse { border-top: 1px solid color-mix(in srgb, var(--edge) 60%, transparent) }
 .captain { --side: var(--gold); border-radius: 0 0 1rem 1rem }
 
@@ -75,7 +75,8 @@ ol { margin: 0; padding: 0; list-style: none }
 .clockwise { border-radius: 0.2rem 0.8rem 0.8rem 0.2rem }
 .anticlockwise { border-radius: 0.8rem 0.2rem 0.2rem 0.8rem }
 .last { background: var(--side); color: var(--on-side); font-weight: 800 }
-button.spoken { z-index: 1; scale: 1.2; box-shadow: 0 0 0 4px #ffd23e }
+.hinted { box-shadow: inset 0 0 0 3px #ffd23e }
+button.spoken, button.ringed { z-index: 1; scale: 1.2; box-shadow: 0 0 0 4px #ffd23e }
 button.word:hover { z-index: 1; scale: 1.12 }
 
 .cheat { border-color: var(--crayon); background: var(--crayon); color: var(--on-side); font-style: italic; animation: pop 0.4s }

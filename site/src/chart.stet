@@ -36,6 +36,7 @@ view VerseRow(index: Int, verse: Verse) {
   <li
     class="verse {@side.name}"
     class.watched={@is_watched}
+    class.hinted={play.hint?.cheat().verse == index}
     id="verse-{index + 1}"
     aria-label="Verse {index + 1}"
   >
@@ -100,12 +101,22 @@ fn label_of(mark: Mark) -> Text {
   }
 }
 
+fn is_ringed(verse: Int, mark: Mark) -> Bool {
+  match play.hint {
+    some(:mark(cheat)) =>
+      play.is_hint_exact and cheat.verse == verse and mark.kind == :word(cheat.word)
+    some(:take_back(cheat)) => cheat.verse == verse and mark.is_cheat
+    none => false
+  }
+}
+
 view Word(verse: Int, mark: Mark, is_last: Bool) {
   <button
     class="word {mark.direction.name}"
     class.last={is_last}
     class.cheat={mark.is_cheat}
     class.spoken={recital.cue == :beat(verse, mark.beat) and mark.kind != :skipped}
+    class.ringed={is_ringed(verse, mark)}
     class.silent={mark.kind == :skipped}
     id="verse-{verse + 1}-{mark.id()}"
     aria-label={label_of(mark)}

@@ -36,7 +36,7 @@ test "cheats are kept through a reload, and a visit to another level" {
 test "a level stays solved when it's rubbed out, and the next visit opens the one after" {
   tab = open_tab("/")
   tab.click(word(2, 0))
-  tab.click("Rub out every cheat")
+  tab.click("Rub out")
   expect title(tab) == "One little um" and tab.texts(css(".solved")) == ["1"]
   tab.reload()
   expect title(tab) == "Didn’t see you there"

@@ -5,6 +5,7 @@ import widgets/toasts
 import ./band { Mark }
 import ./game { Game }
 import ./count { Count }
+import ./hints { Hint, hint_for }
 import ./hopscotch { wanted_level }
 import ./levels { Level }
 import ./progress
@@ -21,6 +22,10 @@ pub var held = first_trick(@game)
 
 // The mark on the chart that the pointer or the focus is on, and its verse.
 var pointed: (Int, Mark)? = none
+
+// A hint names a verse at first, and the very word if it's asked for again.
+pub var hint: Hint? = none
+pub var is_hint_exact = false
 
 pub live setup = @game.setup
 pub live words = @level.rhyme.words()
@@ -76,6 +81,13 @@ pub fn hold(trick: Trick) {
   if @tricks.has(trick) { @held = trick }
 }
 
+pub fn ask_for_hint() {
+  @is_hint_exact = @hint is not none
+  @hint = hint_for(@game)
+  if @hint is some(:mark(cheat)) { hold(cheat.trick) }
+  if @hint is some(given) { Window.scroll_into_view("verse-{given.cheat().verse + 1}") }
+}
+
 // Plays the held trick on a word, or takes back the cheat that's there already.
 pub fn press(verse: Int, mark: Mark) {
   if @setup.watched.has(verse) {
@@ -113,8 +125,9 @@ fn after_change() {
   progress.save(@level, @game)
 }
 
-// A recital and a mark both belong to one count, and may name a beat that the next hasn't got.
+// These all belong to one count, and may name a beat that the next one hasn't got.
 fn forget_old_count() {
   recital.stop()
   point_away()
+  @hint = none
 }

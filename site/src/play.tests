@@ -50,9 +50,9 @@ test "with none left, picking another word moves the cheat" {
 
 test "undo goes back a step at a time, even over rubbing everything out" {
   tab = open_tab("/")
-  expect tab.is_disabled("Undo") and tab.is_disabled("Rub out every cheat")
+  expect tab.is_disabled("Undo") and tab.is_disabled("Rub out")
   tab.click(word(5, 0))
-  tab.click("Rub out every cheat")
+  tab.click("Rub out")
   expect outs(tab) == honest
   tab.click("Undo")
   expect outs(tab) == "Eli Ben Ada Cleo Fay Dot"

@@ -19,3 +19,7 @@
 
 .advice { display: flex; align-items: center; gap: 0.75rem; min-height: 2.25rem; margin: 0; font-size: 0.9rem; line-height: 1.25 }
 .advice b { color: var(--good) }
+.hint { color: var(--gold); font-weight: 700 }
+
+.tool { display: grid; justify-items: center; gap: 0.1rem; height: auto; padding: 0.3rem 0.55rem; font-size: 0.72rem; white-space: nowrap }
+.tool :global(svg) { width: 1.1rem; height: 1.1rem }

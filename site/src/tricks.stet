@@ -3,7 +3,7 @@ import icons { Icon }
 import ./hopscotch { NextLink }
 import ./play
 import ./verse { Trick }
-import ./wording { trick_advice, trick_title }
+import ./wording { hint_text, trick_advice, trick_title }
 
 pub view TrickIcon(trick: Trick) {
   match trick {
@@ -18,25 +18,20 @@ pub view Tricks() {
     <div class="pocket" role="group" aria-label="Dot’s cheats">
       for trick in play.tricks { <TrickButton trick={trick}/> }
     </div>
-    <button
-      class="ghost icon"
-      aria-label="Undo"
-      data-tip="Undo"
-      disabled={not play.history.can_undo()}
-      on.click={play.undo()}
-    >
+    <Tool label="Hint" disabled={play.is_won} on.click={play.ask_for_hint()}>
+      <Icon name={icons.lightbulb}/>
+    </Tool>
+    <Tool label="Undo" disabled={not play.history.can_undo()} on.click={play.undo()}>
       <Icon name={icons.undo_2}/>
-    </button>
-    <button
-      class="ghost icon"
-      aria-label="Rub out every cheat"
-      data-tip="Rub out every cheat"
-      disabled={play.game.cheats.is_empty()}
-      on.click={play.start_again()}
-    >
+    </Tool>
+    <Tool label="Rub out" disabled={play.game.cheats.is_empty()} on.click={play.start_again()}>
       <Icon name={icons.eraser}/>
-    </button>
+    </Tool>
   </div>
+}
+
+view Tool(label: Str, children: view(), ...button) {
+  <button class="ghost tool" ...>children()<span>{label}</span></button>
 }
 
 view TrickButton(trick: Trick) {
@@ -57,6 +52,8 @@ pub view Advice() {
     if play.is_won {
       <b>"Rigged! Dot is captain, and nobody suspects a thing."</b>
       <NextLink/>
+    } else if play.hint is some(hint) {
+      <span class="hint">{hint_text(hint, play.is_hint_exact, play.level.rhyme)}</span>
     } else if play.game.left(play.held) == 0 {
       "None of those left. Pick another word to move one, or pick a cheat to take it back."
     } else {

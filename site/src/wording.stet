@@ -1,10 +1,11 @@
 // What the page calls things.
 import ./cast { child_at }
 import ./count { Count, side_after }
+import ./hints { Hint }
 import ./puzzle { Setup, Wish }
 import ./rhymes { Rhyme }
 import ./scene { Cue }
-import ./verse { Trick }
+import ./verse { Cheat, Trick }
 
 pub table trick_title(trick: Trick) -> Str {
   :extra   => "Extra word"
@@ -18,7 +19,7 @@ pub table trick_advice(trick: Trick) -> Str {
   :reverse => "Pick a word on the chart. After it, Dot counts the other way from then on."
 }
 
-pub table trick_noun(trick: Trick) -> Str {
+table trick_noun(trick: Trick) -> Str {
   :extra   => "extra word"
   :skip    => "skip"
   :reverse => "turn"
@@ -69,5 +70,20 @@ pub fn caption(setup: Setup, rhyme: Rhyme, count: Count, cue: Cue) -> Text {
     :out(verse) =>
       "{name_at(setup, count.verses[verse].out())} goes to the {side_after(verse).title}."
     :end => "{name_at(setup, count.captain)} is the last one standing, and is captain."
+  }
+}
+
+pub fn hint_text(hint: Hint, is_exact: Bool, rhyme: Rhyme) -> Text {
+  Cheat { verse, word, trick } = hint.cheat()
+  if hint is :take_back(_) {
+    return "Take back the {trick_noun(trick)} in verse {verse + 1}."
+  }
+
+  suggestion =
+    "Try {if trick == :extra { "an" } else { "a" }} {trick_noun(trick)} in verse {verse + 1}"
+  if is_exact {
+    "{suggestion}, on the ringed “{rhyme.words()[word]}”."
+  } else {
+    "{suggestion}. Ask again for the very word."
   }
 }

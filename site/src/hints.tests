@@ -1,0 +1,52 @@
+import test_tabs { css, open_tab }
+import ./helpers { advice, word }
+import ./levels
+import ./verse { Trick }
+
+test "following the hints wins from wherever the player has got to" (
+  pick: u8,
+  marks: List<(u8, u8, Trick)>,
+) {
+  setup = levels.all[Int(pick) % 12].puzzle.setup
+  var game = Game(setup)
+  for (verse, index, trick) in marks {
+    game.mark(Cheat { verse: Int(verse) % setup.children, word: Int(index) % setup.words, trick })
+  }
+
+  // At worst, four cheats are taken back and four are marked.
+  for _ in 0..8 {
+    match hint_for(game) {
+      some(:take_back(cheat)) => game.take_back(cheat.verse)
+      some(:mark(cheat)) => game.mark(cheat)
+      none => break
+    }
+  }
+
+  expect game.is_won() and hint_for(game) is none
+}
+
+test "a hint names a verse, and then rings a word" with test_tabs {
+  tab = open_tab("/?playtime=3")
+  tab.click("Hint")
+  expect advice(tab) == "Try a turn in verse 2. Ask again for the very word."
+  expect tab.texts(css(".hinted .number")) == ["2"] and tab.count(css(".ringed")) == 0
+  tab.click("Hint")
+  expect advice(tab) == "Try a turn in verse 2, on the ringed “white”."
+  tab.click(css(".ringed"))
+  expect advice(tab).starts_with("Rigged!") and tab.is_disabled("Hint")
+}
+
+test "a hint rings a cheat that's in the way, and goes once that's taken back" with test_tabs {
+  tab = open_tab("/")
+  tab.click(word(4, 0))
+  tab.click("Hint")
+  expect advice(tab) == "Take back the extra word in verse 4."
+  tab.click(css(".ringed"))
+  expect tab.count(css(".hinted, .cheat")) == 0
+}
+
+test "a hint picks up the trick that it suggests" with test_tabs {
+  tab = open_tab("/?playtime=12")
+  tab.click("Hint")
+  expect tab.attribute(css("#trick-reverse"), "aria-pressed") == "true"
+}
