@@ -1,10 +1,13 @@
 .hopscotch { display: flex; gap: 0.25rem; margin-left: auto }
 
-.hopscotch a {
+.hopscotch > * {
   display: grid;
   place-items: center;
   width: 2rem;
   height: 2rem;
+  min-height: 0;
+  padding: 0;
+  background: none;
   rotate: -2deg;
   border: 1.5px solid color-mix(in srgb, var(--faint) 55%, transparent);
   border-radius: 0.35rem;
@@ -15,8 +18,8 @@
   transition: translate 0.15s;
 }
 
-.hopscotch a:nth-child(even) { rotate: 2deg }
-.hopscotch a:hover { translate: 0 -2px }
+.hopscotch > :nth-child(even) { rotate: 2deg }
+.hopscotch > :hover { translate: 0 -2px }
 .hopscotch .solved { border-color: var(--good); background: var(--good); color: var(--on-side) }
 .hopscotch [aria-current] { border-color: var(--ink); box-shadow: 0 0 0 1.5px var(--table), 0 0 0 3.5px var(--ink) }
 

@@ -4,10 +4,21 @@ import router
 import ./levels { Level }
 import ./play
 import ./progress
+import ./surprises
 
 // The level that the address asks for, or else the one that the player has got up to.
 pub fn wanted_level() -> Level {
-  levels.numbered(router.query("playtime")?.to_int() else 0) else progress.first_unsolved()
+  levels.numbered(number_in_address("playtime"))
+    else surprises.numbered(number_in_address("surprise"))
+    else progress.first_unsolved()
+}
+
+fn number_in_address(name: Str) -> Int { router.query(name)?.to_int() else 0 }
+
+// Goes to any surprise but the one that's open.
+fn open_surprise() {
+  step = 1 + Random.below(surprises.how_many - 1)
+  router.push("?surprise={(play.level.number - 1 + step) % surprises.how_many + 1}")
 }
 
 pub view Hopscotch() {
@@ -24,13 +35,25 @@ pub view Hopscotch() {
         {level.number}
       </a>
     }
+    <button
+      aria-label="Surprise me"
+      data-tip="Surprise me"
+      aria-current={if play.level.series == :surprise { "page" }}
+      on.click={open_surprise()}
+    >
+      <Icon name={icons.dices}/>
+    </button>
   </nav>
 }
 
 pub view NextLink() {
-  if levels.numbered(play.level.number + 1) is some(next) {
+  if play.level.series == :playtime and levels.numbered(play.level.number + 1) is some(next) {
     <a class="button primary next" href="?playtime={next.number}">
       "Next playtime"<Icon name={icons.arrow_right}/>
     </a>
+  } else {
+    <button class="primary next" on.click={open_surprise()}>
+      "Try a surprise"<Icon name={icons.dices}/>
+    </button>
   }
 }

@@ -3,9 +3,18 @@ import ./puzzle { Pocket, Puzzle, Setup, Wish }
 import ./rhymes { Rhyme }
 import ./solver
 
-pub data Level { number: Int, title: Text, story: Text, rhyme: Rhyme, puzzle: Puzzle }
+pub type Series = playtime | surprise
 
-pub fn Level.key(self) -> Text { "playtime-{@number}" }
+pub data Level {
+  series: Series,
+  number: Int,
+  title: Text,
+  story: Text,
+  rhyme: Rhyme,
+  puzzle: Puzzle,
+}
+
+pub fn Level.key(self) -> Text { "{@series.name}-{@number}" }
 
 data Draft {
   title: Text,
@@ -22,7 +31,7 @@ fn finished(number: Int, draft: Draft) -> Level {
   Draft { title, story, rhyme, children, smallest, wishes, pocket, watched } = draft
   setup = Setup { children, words: rhyme.words().size, smallest, wishes, pocket, watched }
   puzzle = solver.puzzle_from(setup) else panic("a level can't be won, or can be won honestly")
-  Level { number, title, story, rhyme, puzzle }
+  Level { series: :playtime, number, title, story, rhyme, puzzle }
 }
 
 pub const all: List<Level> =
