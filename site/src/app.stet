@@ -1,15 +1,17 @@
 import widgets/toasts
 import widgets/tooltips
 import ./chart { Chart }
+import ./help { Help }
 import ./hopscotch { Hopscotch }
+import ./keys
 import ./play
 import ./stage { Stage }
 import ./tricks { Advice, Tricks }
 import ./wishes { Wishes }
 
 view Page() {
-  <div class="page">
-    <header class="masthead"><h1>"The Smallest Child Counts"</h1><Hopscotch/></header>
+  <div class="page" on.keydown={keys.press_on_page(event)}>
+    <header class="masthead"><h1>"The Smallest Child Counts"</h1><Hopscotch/><Help/></header>
     <main key={play.level.key()}>
       <hgroup class="story"><h2>{play.level.title}</h2><p>{play.level.story}</p></hgroup>
       <div class="playground"><Stage/><Wishes/></div>

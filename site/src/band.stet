@@ -20,6 +20,11 @@ pub fn Mark.id(self) -> Text {
   }
 }
 
+// The word of the rhyme that a mark shows, or else the one that comes straight after it.
+pub fn Mark.word(self) -> Int {
+  if @kind is :word(word) { word } else { @beat }
+}
+
 pub data Band { marks: List<Mark> }
 
 pub fn Band.new(verse: Verse) -> Band {

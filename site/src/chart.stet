@@ -3,6 +3,7 @@ import icons { Icon }
 import ./band { Band, Mark, cell, middle }
 import ./count { side_after }
 import ./figures { Portrait }
+import ./keys
 import ./play
 import ./recital
 import ./tricks { TrickIcon }
@@ -12,6 +13,9 @@ import ./wording
 fn name_at(seat: Int) -> Str { wording.name_at(play.setup, seat) }
 
 pub view Chart() {
+  // The verse and the word where Tab stops, so that it doesn't have to go through them all.
+  var tab_stop = (0, 0)
+
   <section class="chart" aria-label="The whole count" style.--columns={play.setup.children}>
     <div class="heads">
       <div class="columns-of-children">
@@ -22,13 +26,15 @@ pub view Chart() {
       <span class="heading">"Goes out"</span>
     </div>
     <ol>
-      for index, verse in play.count.verses key index { <VerseRow index={index} verse={verse}/> }
+      for index, verse in play.count.verses key index {
+        <VerseRow index={index} verse={verse} tab_stop={edit @tab_stop}/>
+      }
       <CaptainRow/>
     </ol>
   </section>
 }
 
-view VerseRow(index: Int, verse: Verse) {
+view VerseRow(index: Int, verse: Verse, edit tab_stop: (Int, Int)) {
   live band = Band(verse)
   live side = side_after(index)
   live is_watched = play.setup.watched.has(index)
@@ -51,7 +57,12 @@ view VerseRow(index: Int, verse: Verse) {
     <div class="track" style.--lines={@band.lines()}>
       <Threads verse={verse} band={@band}/>
       for mark in @band.marks key mark.id() {
-        <Word verse={index} mark={mark} is_last={mark == @band.marks.last()}/>
+        <Word
+          verse={index}
+          mark={mark}
+          is_last={mark == @band.marks.last()}
+          tab_stop={edit @tab_stop}
+        />
       }
     </div>
     <Outcome
@@ -110,7 +121,12 @@ fn is_ringed(verse: Int, mark: Mark) -> Bool {
   }
 }
 
-view Word(verse: Int, mark: Mark, is_last: Bool) {
+view Word(verse: Int, mark: Mark, is_last: Bool, edit tab_stop: (Int, Int)) {
+  fn pick() {
+    play.press(verse, mark)
+    if mark.kind is not :word(_) { keys.focus_word(verse, mark.word()) }
+  }
+
   <button
     class="word {mark.direction.name}"
     class.last={is_last}
@@ -122,10 +138,15 @@ view Word(verse: Int, mark: Mark, is_last: Bool) {
     aria-label={label_of(mark)}
     style.--seat={mark.seat}
     style.--line={mark.line}
-    on.click={play.press(verse, mark)}
+    tabindex={if mark.kind is :word(word) and @tab_stop == (verse, word) { 0 } else { -1 }}
+    on.click={pick()}
+    on.keydown={keys.press_on_word(event, verse, mark.word())}
     on.pointerenter={play.point_at(verse, mark)}
     on.pointerleave={play.point_away()}
-    on.focus={play.point_at(verse, mark)}
+    on.focus={
+      @tab_stop = (verse, mark.word())
+      play.point_at(verse, mark)
+    }
     on.blur={play.point_away()}
   >
     {text_of(mark)}

@@ -3,7 +3,7 @@ import icons { Icon }
 import ./hopscotch { NextLink }
 import ./play
 import ./verse { Trick }
-import ./wording { hint_text, trick_advice, trick_title }
+import ./wording { hint_text, trick_effect, trick_title }
 
 pub view TrickIcon(trick: Trick) {
   match trick {
@@ -57,7 +57,7 @@ pub view Advice() {
     } else if play.game.left(play.held) == 0 {
       "None of those left. Pick another word to move one, or pick a cheat to take it back."
     } else {
-      {trick_advice(play.held)}
+      "Pick a word on the chart. {trick_effect(play.held)}"
     }
   </p>
 }

@@ -13,10 +13,10 @@ pub table trick_title(trick: Trick) -> Str {
   :reverse => "Turn round"
 }
 
-pub table trick_advice(trick: Trick) -> Str {
-  :extra   => "Pick a word on the chart. Dot slips an extra one in before it."
-  :skip    => "Pick a word on the chart. Dot skips that child for the rest of the verse."
-  :reverse => "Pick a word on the chart. After it, Dot counts the other way from then on."
+pub table trick_effect(trick: Trick) -> Str {
+  :extra   => "Dot slips in one more word before the one you pick."
+  :skip    => "Dot skips the child at the word you pick, for the rest of that verse."
+  :reverse => "After the word you pick, Dot counts the other way from then on."
 }
 
 table trick_noun(trick: Trick) -> Str {

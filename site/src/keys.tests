@@ -1,0 +1,56 @@
+import test_tabs { css, open_tab, role }
+import ./helpers { advice, caption, outs, word }
+
+with test_tabs
+
+test "a level can be won with the keyboard alone" {
+  tab = open_tab("/?playtime=5")
+  tab.press_in(word(1, 0), "enter")
+  tab.press("2")
+  for key in ["down", "down", "right", "left", "left"] { tab.press(key) }
+  expect tab.is_focused(word(3, 0))
+  tab.press("enter")
+  expect advice(tab).starts_with("Rigged!")
+}
+
+test "Tab stops at one word of the chart, which is the last one visited" {
+  tab = open_tab("/")
+  tab.press_in(word(1, 0), "end")
+  tab.press("down")
+  expect tab.count(css(`.word[tabindex="0"]`)) == 1
+  expect tab.attribute(word(2, 3), "tabindex") == "0"
+  expect caption(tab) == "Verse 2: “blue” lands on Ben."
+}
+
+test "Delete takes back a verse's cheat, and Ctrl+Z brings it back" {
+  tab = open_tab("/")
+  tab.press_in(word(5, 0), "enter")
+  tab.press("right")
+  tab.press("delete")
+  expect outs(tab) == "Eli Ben Ada Cleo Dot Fay"
+  tab.press("ctrl+z")
+  expect outs(tab) == "Eli Ben Ada Cleo Fay Dot"
+}
+
+test "the focus stays on the chart when the cheat that had it is taken back" {
+  tab = open_tab("/")
+  tab.click(word(3, 1))
+  tab.press_in(css("#verse-3-extra"), "enter")
+  expect tab.is_focused(word(3, 1))
+}
+
+test "a number for a trick that isn't in the pocket does nothing" {
+  tab = open_tab("/")
+  tab.press("2")
+  expect tab.attribute(css("#trick-extra"), "aria-pressed") == "true"
+}
+
+test "the rules open by button or by key, and close again" {
+  tab = open_tab("/")
+  tab.click("How to play")
+  expect tab.is_visible(role(:dialog))
+  tab.click("Back to the playground")
+  expect not tab.is_visible(role(:dialog))
+  tab.press("?")
+  expect tab.is_visible(role(:dialog))
+}
