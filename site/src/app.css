@@ -1,6 +1,6 @@
 .page { max-width: 82rem; margin: 0 auto; padding: 0 1.5rem 2rem }
-.masthead { display: flex; flex-wrap: wrap; align-items: center; gap: 0.5rem 1.5rem; padding: 0.9rem 0 }
-h1 { margin: 0; font-size: 1.3rem }
+.masthead { display: flex; flex-wrap: wrap; align-items: center; gap: 0.5rem 0.75rem; padding: 0.7rem 0 }
+h1 { margin: 0; font-size: 1.45rem; font-style: italic }
 
 .story h2 { margin: 0 0 0.2rem; font-size: 1.5rem }
 .story p { margin: 0; color: var(--faint); font-size: 0.95rem; line-height: 1.4 }
@@ -26,4 +26,17 @@ main {
   height: var(--dock-height);
   padding-top: 0.4rem;
   background: var(--table);
+}
+
+/* In one column, the tricks stay at the bottom of the screen, where a thumb can reach them. */
+@media (max-width: 63rem) {
+  main { grid-template: "story" "playground" "desk" / minmax(0, 1fr); gap: 0.75rem }
+  .playground { position: static; grid-template-columns: repeat(auto-fit, minmax(min(20rem, 100%), 1fr)); align-items: start }
+  .desk { --dock-height: 0px; display: flex; flex-direction: column }
+  .dock { order: 1; top: auto; bottom: 0; height: auto; padding: 0.5rem 0 0.25rem; gap: 0.25rem; border-top: 1px solid var(--edge) }
+}
+
+@media (max-width: 48rem) {
+  .page { padding: 0 0.5rem }
+  .masthead { justify-content: space-between; gap: 0.3rem; padding: 0.4rem 0 0.8rem }
 }

@@ -26,6 +26,8 @@ ol { margin: 0; padding: 0; list-style: none }
 
 .columns-of-children { grid-column: 2; display: grid; grid-template-columns: repeat(var(--columns), minmax(0, 1fr)) }
 .head { display: grid; justify-items: center }
+.head span { padding: 0 0.3em; border-radius: 0.6rem; line-height: 1.35 }
+.content span { background: var(--good); color: var(--on-side) }
 .heading { align-self: end; padding-left: 0.9rem; color: var(--faint) }
 
 .verse { scroll-margin: 11rem; background: color-mix(in srgb, var(--side) 8%, transparent) }

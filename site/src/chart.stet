@@ -2,7 +2,7 @@
 import icons { Icon }
 import ./band { Band, Mark, cell, middle }
 import ./count { side_after }
-import ./figures { Portrait }
+import ./figures { Mood, Portrait }
 import ./keys
 import ./play
 import ./recital
@@ -19,9 +19,7 @@ pub view Chart() {
   <section class="chart" aria-label="The whole count" style.--columns={play.setup.children}>
     <div class="heads">
       <div class="columns-of-children">
-        for seat in 0..play.setup.children {
-          <div class="head"><Portrait setup={play.setup} seat={seat}/>{name_at(seat)}</div>
-        }
+        for seat in 0..play.setup.children { <Head seat={seat}/> }
       </div>
       <span class="heading">"Goes out"</span>
     </div>
@@ -32,6 +30,21 @@ pub view Chart() {
       <CaptainRow/>
     </ol>
   </section>
+}
+
+// The heads stay in sight while the chart scrolls, so they show which wishes are met.
+view Head(seat: Int) {
+  is_well_placed = play.setup.is_well_placed(play.count, seat)
+  mood: Mood = match is_well_placed {
+    none => :calm
+    some(true) => :glad
+    some(false) => :glum
+  }
+
+  <div class="head" class.content={is_well_placed == true}>
+    <Portrait setup={play.setup} seat={seat} mood={mood}/>
+    <span>{name_at(seat)}</span>
+  </div>
 }
 
 view VerseRow(index: Int, verse: Verse, edit tab_stop: (Int, Int)) {

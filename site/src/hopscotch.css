@@ -24,3 +24,8 @@
 .hopscotch [aria-current] { border-color: var(--ink); box-shadow: 0 0 0 1.5px var(--table), 0 0 0 3.5px var(--ink) }
 
 .next { flex: none; margin-left: auto; background: var(--good); color: var(--on-side); font-weight: 700; animation: pop 0.4s }
+
+@media (max-width: 48rem) {
+  .hopscotch { order: 1; width: 100%; gap: 0.2rem }
+  .hopscotch > * { flex: 1; width: auto; min-width: 0; font-size: 0.9rem }
+}

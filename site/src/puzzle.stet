@@ -62,6 +62,12 @@ pub fn Setup.is_goal_met(self, count: Count) -> Bool {
   count.captain == @smallest and @wishes.all(wish => wish.is_met(count))
 }
 
+// Whether a child gets what Dot wants for them, which is none if she doesn't mind where they go.
+pub fn Setup.is_well_placed(self, count: Count, seat: Int) -> Bool? {
+  if seat == @smallest { return count.captain == seat }
+  (try @wishes.first_where(wish => wish.seats().has(seat))).is_met(count)
+}
+
 // Whether the cheat is on a word that's really said, at a time when the teacher isn't looking.
 pub fn Setup.has_moment_for(self, cheat: Cheat) -> Bool {
   0 <= cheat.verse < @children - 1 and 0 <= cheat.word < @words and not @watched.has(cheat.verse)

@@ -23,3 +23,11 @@
 
 .tool { display: grid; justify-items: center; gap: 0.1rem; height: auto; padding: 0.3rem 0.55rem; font-size: 0.72rem; white-space: nowrap }
 .tool :global(svg) { width: 1.1rem; height: 1.1rem }
+
+@media (max-width: 40rem) {
+  .tricks, .pocket { gap: 0.2rem }
+  .trick { flex-direction: column; gap: 0.1rem; padding: 0.3rem 0.35rem; font-size: 0.7rem; text-align: center; white-space: nowrap }
+  .trick small { font-size: 0.68rem }
+  .tool { padding: 0.3rem 0.2rem; font-size: 0.68rem }
+  .advice { font-size: 0.8rem }
+}

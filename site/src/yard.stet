@@ -73,9 +73,7 @@ fn mood_of(seat: Int, cue: Cue) -> Mood {
       return if play.is_won { :glad } else { :glum }
     }
 
-    is_let_down =
-      play.setup.wishes.any(wish => wish.seats().has(seat) and not wish.is_met(play.count))
-    return if is_let_down { :glum } else { :glad }
+    return if play.setup.is_well_placed(play.count, seat) == false { :glum } else { :glad }
   }
 
   beat = cue.beat_of(play.count)
