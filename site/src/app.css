@@ -2,19 +2,18 @@
 .masthead { display: flex; flex-wrap: wrap; align-items: center; gap: 0.5rem 0.75rem; padding: 0.7rem 0 }
 h1 { margin: 0; font-size: 1.45rem; font-style: italic }
 
-.story h2 { margin: 0 0 0.2rem; font-size: 1.5rem }
+.story h2 { margin: 0 0 0.2rem; font-family: var(--font-heading); font-size: 1.5rem }
 .story p { margin: 0; color: var(--faint); font-size: 0.95rem; line-height: 1.4 }
 
 main {
   display: grid;
-  grid-template: "playground story" auto "playground desk" 1fr / minmax(20rem, 29rem) minmax(38rem, 1fr);
+  grid-template: "playground story" auto "playground desk" 1fr / clamp(22rem, min(56vh, 36vw), 31rem) minmax(0, 1fr);
   gap: 0.4rem 1.5rem;
   align-items: start;
 }
 
 .story { grid-area: story }
-.story h2 { font-family: var(--font-heading) }
-.playground { grid-area: playground; position: sticky; top: 0.75rem; display: grid; gap: 0.75rem }
+.playground { grid-area: playground; position: sticky; top: 0.75rem; display: grid; grid-template-columns: minmax(0, 1fr); gap: 0.75rem; container-type: inline-size }
 .desk { grid-area: desk; --dock-height: 5.75rem }
 
 .dock {

@@ -11,7 +11,9 @@ import ./wishes { Wishes }
 
 view Page() {
   <div class="page" on.keydown={keys.press_on_page(event)}>
-    <header class="masthead"><h1>"The Smallest Child Counts"</h1><Hopscotch/><Help/></header>
+    <header class="masthead" id="top">
+      <h1>"The Smallest Child Counts"</h1><Hopscotch/><Help/>
+    </header>
     <main key={play.level.key()}>
       <hgroup class="story"><h2>{play.level.title}</h2><p>{play.level.story}</p></hgroup>
       <div class="playground"><Stage/><Wishes/></div>

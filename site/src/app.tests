@@ -25,3 +25,10 @@ test "random play breaks nothing" {
   set_time_limit(120s)
   open_tab("/?playtime=10").run_random_steps(80)
 }
+
+test "on a small laptop, the playground stays clear of the chart" {
+  tab = open_tab("/?playtime=12")
+  tab.resize(1024, 700)
+  wishes = tab.bounding_box(css(".wishes"))
+  expect wishes.x + wishes.width < tab.bounding_box(css(".chart")).x
+}

@@ -38,7 +38,7 @@ ol { margin: 0; padding: 0; list-style: none }
 
 .track {
   position: relative;
-  box-sizing: content-box;
+  container-type: inline-size;
   height: calc(var(--lines) * var(--line-height) + 0.5rem);
   transition: height 0.35s;
 }
@@ -56,7 +56,7 @@ ol { margin: 0; padding: 0; list-style: none }
   align-items: center;
   justify-content: center;
   gap: 0.1em;
-  width: min(100% / var(--columns) - 0.5rem, 4.5rem);
+  width: min(100% / var(--columns) - 0.35rem, 4.5rem);
   height: var(--word-height);
   min-height: 0;
   padding: 0;
@@ -66,7 +66,7 @@ ol { margin: 0; padding: 0; list-style: none }
   background: var(--paper);
   color: var(--ink);
   font-family: var(--font-heading);
-  font-size: 0.92rem;
+  font-size: min(0.92rem, var(--letter, 34cqw) / var(--columns));
   font-weight: 600;
   line-height: 1;
   white-space: nowrap;
@@ -76,6 +76,7 @@ ol { margin: 0; padding: 0; list-style: none }
 /* A word's round end points the way that the finger is going. */
 .clockwise { border-radius: 0.2rem 0.8rem 0.8rem 0.2rem }
 .anticlockwise { border-radius: 0.8rem 0.2rem 0.2rem 0.8rem }
+.long { --letter: 26cqw }
 .last { background: var(--side); color: var(--on-side); font-weight: 800 }
 .hinted { box-shadow: inset 0 0 0 3px #ffd23e }
 button.spoken, button.ringed { z-index: 1; scale: 1.2; box-shadow: 0 0 0 4px #ffd23e }
@@ -122,10 +123,10 @@ button.word:hover { z-index: 1; scale: 1.12 }
 .would-be > div { display: grid; justify-items: center; width: 1.9rem }
 
 @media (max-width: 40rem) {
-  .chart { --gutters: 1.1rem minmax(0, 1fr) 2.6rem; --line-height: 2.25rem; --word-height: 1.9rem }
+  .chart { --gutters: 1.1rem minmax(0, 1fr) 2.8rem; --line-height: 2.25rem; --word-height: 1.9rem }
   .heads { --portrait: 1.9rem; font-size: 0.68rem }
   .heading { padding: 0; line-height: 1.1; text-align: center }
-  .word { width: min(100% / var(--columns) - 2px, 3.5rem); font-size: 0.68rem; letter-spacing: -0.03em }
+  .word { width: min(100% / var(--columns) - 2px, 3.5rem); letter-spacing: -0.03em }
   .outcome { --portrait: 1.6rem; flex-direction: column; justify-content: center; gap: 0; padding: 0.15rem 0; font-size: 0.68rem; text-align: center }
   .outcome small { font-size: 0.6rem }
   .would-be { display: none }

@@ -146,6 +146,7 @@ view Word(verse: Int, mark: Mark, is_last: Bool, edit tab_stop: (Int, Int)) {
     class.cheat={mark.is_cheat}
     class.spoken={recital.cue == :beat(verse, mark.beat) and mark.kind != :skipped}
     class.ringed={is_ringed(verse, mark)}
+    class.long={text_of(mark).size >= 5}
     class.silent={mark.kind == :skipped}
     id="verse-{verse + 1}-{mark.id()}"
     aria-label={label_of(mark)}

@@ -42,8 +42,9 @@ pub fn numbered(number: Int) -> Level? { all.first_where(level => level.number =
 const drafts: List<Draft> = [
   Draft {
     title: "One little um",
-    story: "Dot is the smallest, so Dot does the counting. Counted honestly, it all comes out "
-      + "wrong. One extra word in the right verse would fix it.",
+    story: "Dot is the smallest, so Dot does the counting, and she has firm ideas about the teams. "
+      + "The chart shows how an honest count would go. One extra word in the right verse would "
+      + "put it right.",
     rhyme: :ip_dip,
     children: 6,
     smallest: 5,

@@ -64,6 +64,7 @@ fn open(level: Level) {
   @game = progress.game_for(level)
   @held = first_trick(@game)
   @history.clear()
+  Window.scroll_into_view("top")
 }
 
 fn first_trick(game: Game) -> Trick {

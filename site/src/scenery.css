@@ -23,4 +23,4 @@
 
 .confetti rect { transform-box: fill-box; transform-origin: center; animation: fall 3s var(--delay) ease-in both }
 
-@keyframes fall { to { translate: 30px 640px; rotate: 620deg } }
+@keyframes fall { to { translate: 30px 700px; rotate: 620deg } }

@@ -2,7 +2,7 @@
 import ./count { Side }
 
 pub const width = 600
-pub const height = 460
+pub const height = 516
 
 // The middle of the chalk box where a side lines up.
 pub fn side_x(side: Side) -> Int {
@@ -35,7 +35,7 @@ pub view Scenery() {
 
 view SideBox(side: Side) {
   <g class="box {side.name}" transform="translate({side_x(side)} 0)">
-    <rect x="-44" y="132" width="88" height="320" rx="14"/>
+    <rect x="-44" y="132" width="88" height="374" rx="14"/>
     <text y="155">{side.title}</text>
   </g>
 }

@@ -4,7 +4,7 @@ figcaption {
   display: flex;
   align-items: center;
   gap: 0.4rem;
-  min-height: 3.75rem;
+  height: 3.75rem;
   margin: 0;
   padding: 0.3rem 0.6rem 0.3rem 1rem;
   border: 1px solid var(--edge);
@@ -14,4 +14,9 @@ figcaption {
 }
 
 .caption { flex: 1; margin: 0; font-size: 0.88rem; line-height: 1.25 }
-.recite { flex: none; width: 8.6rem; font-weight: 700; white-space: nowrap }
+.recite { flex: none; border: 1.5px solid var(--ink); background: none; color: var(--ink); width: 8.6rem; font-weight: 700; white-space: nowrap }
+
+@container (max-width: 26.5rem) {
+  figcaption { gap: 0.1rem; padding-left: 0.75rem }
+  .caption { font-size: 0.8rem }
+}

@@ -22,7 +22,8 @@ pub fn numbered(number: Int) -> Level? {
       series: :surprise,
       number,
       title: "Surprise no. {number}",
-      story: "A new day, and Dot has new ideas. It will take every cheat in her pocket. Send this page’s address to a friend, and they’ll get the same puzzle.",
+      story: "A new day, and Dot has new ideas. It will take every cheat in her pocket. "
+        + "Send this page’s address to a friend, and they’ll get the same puzzle.",
       rhyme,
       puzzle,
     }

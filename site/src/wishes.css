@@ -10,8 +10,10 @@ h3 { margin: 0; font-family: var(--font-heading); font-size: 1.05rem }
 ul { margin: 0; padding: 0; list-style: none }
 
 .wish { display: flex; align-items: center; gap: 0.7rem; padding: 0.3rem 0; line-height: 1.25 }
+.wish > div { min-width: 0 }
 .wish b { font-size: 0.93rem }
-.wish small { display: block; color: var(--faint); font-size: 0.78rem }
+/* This stays on one line, so that the chart below doesn't jump when it changes. */
+.wish small { display: block; overflow: hidden; text-overflow: ellipsis; white-space: nowrap; color: var(--faint); font-size: 0.78rem }
 .faces { --portrait: 2.3rem; display: flex; gap: 0.15rem; margin-left: auto }
 
 .tick {
@@ -26,3 +28,11 @@ ul { margin: 0; padding: 0; list-style: none }
 }
 
 .met .tick { border: 0; background: var(--good); color: var(--on-side); animation: pop 0.4s }
+
+@container (max-width: 26.5rem) {
+  .wishes { padding-inline: 0.75rem }
+  .wish { gap: 0.5rem }
+  .wish b { font-size: 0.85rem }
+  .wish small { font-size: 0.72rem }
+  .faces { --portrait: 1.7rem; gap: 0 }
+}

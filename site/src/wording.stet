@@ -60,7 +60,7 @@ pub fn spoken(rhyme: Rhyme, count: Count, cue: Cue) -> Text? {
 
 pub fn caption(setup: Setup, rhyme: Rhyme, count: Count, cue: Cue) -> Text {
   match cue {
-    :start => "“{rhyme.text}.” Whoever gets the last word goes out."
+    :start => "Whoever gets the last word of the rhyme goes out."
     :beat(verse, index) => {
       beat = count.verses[verse].beats[index]
       hop = if beat.skipped is some(seat) { "skips {name_at(setup, seat)} and " } else { "" }

@@ -6,14 +6,15 @@
 .swinging { transition: rotate 0.18s ease-out }
 
 text { fill: #fff; text-anchor: middle }
-.spoken { font: italic 700 34px var(--font-heading) }
+.spoken { font: italic 700 32px var(--font-heading) }
 .spoken.cheat { fill: #ffa9b8 }
 .name { font-size: 16px; font-weight: 700; paint-order: stroke; stroke: #525d6b; stroke-width: 4px; stroke-linejoin: round }
 
 .kid { --height: 1; --distance: 1; transition: translate 0.55s ease-in-out, opacity 0.15s }
+.crowded .kid:not(.aside, .captain) { --distance: 0.88 }
 .smallest { --height: 0.8 }
-.aside { --distance: 0.68 }
-.aside .name { font-size: 14px; stroke: none }
+.aside { --distance: 0.76 }
+.aside .name { font-size: 15px; stroke: none }
 .captain { --distance: 1.7 }
 .captain .name { font-size: 22px }
 .unseen { opacity: 0.4 }

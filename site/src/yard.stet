@@ -10,15 +10,16 @@ import ./wording
 
 // The chalk circle is seen from an angle, so it's drawn as an ellipse.
 const ring_x = 300.0
-const ring_y = 304.0
+const ring_y = 336.0
 const ring_radius = 158.0
-const tilt = 0.76
+const tilt = 0.95
 
 pub view Yard(cue: Cue) {
   watched = play.setup.watched
 
   <svg
     class="yard"
+    class.crowded={play.setup.children >= 8}
     viewBox="0 0 {scenery.width} {scenery.height}"
     role="img"
     aria-label="The playground"
@@ -41,17 +42,17 @@ fn turns_to(seat: Int) -> F64 { 0.5 + (F64(seat) + 0.5) / F64(play.setup.childre
 view Chalk(cue: Cue) {
   <g transform="translate({ring_x} {ring_y}) scale(1 {tilt})">
     <circle class="ring" r={ring_radius}/>
-    if cue != :end {
+    if cue.verse() is not none {
       <path
         class="pointer"
-        class.swinging={recital.is_playing and cue != :start}
-        style.rotate="{turns_to(if cue == :start { 0 } else { cue.wound_seat(play.count) })}turn"
-        d="M0 -68V-118M-13 -102L0 -120L13 -102"
+        class.swinging={recital.is_playing}
+        style.rotate="{turns_to(cue.wound_seat(play.count))}turn"
+        d="M0 -62V-98M-12 -85L0 -100L12 -85"
       />
     }
   </g>
   if cue is :start | :beat(_, _) {
-    <text class="spoken" class.cheat={cue.is_cheat(play.count)} x={ring_x} y={ring_y + 2.0}>
+    <text class="spoken" class.cheat={cue.is_cheat(play.count)} x={ring_x} y={ring_y + 4.0}>
       {wording.spoken(play.level.rhyme, play.count, cue) else "{play.words[0]}…"}
     </text>
   }
@@ -61,7 +62,7 @@ fn position(place: Place, seat: Int) -> (F64, F64) {
   angle = tau * turns_to(seat)
   match place {
     :circle => (ring_x + ring_radius * angle.sin(), ring_y - ring_radius * tilt * angle.cos())
-    :side(side, rank) => (F64(side_x(side)), 222.0 + 70.0 * F64(rank))
+    :side(side, rank) => (F64(side_x(side)), 232.0 + 83.0 * F64(rank))
     :middle => (ring_x, ring_y + 40.0)
   }
 }
@@ -107,7 +108,7 @@ view Kid(seat: Int, cue: Cue) {
         }
       </g>
     </g>
-    <text class="name" y={if place == :middle { 34 } else if place == :circle { 20 } else { 13 }}>
+    <text class="name" y={if place == :middle { 34 } else if place == :circle { 20 } else { 16 }}>
       {child.title}
     </text>
   </g>

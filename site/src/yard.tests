@@ -30,7 +30,7 @@ test "pointing at a word shows who would go out instead" {
 test "after a win the sides line up in order, with Dot crowned between them" {
   tab = open_tab("/")
   tab.click(word(2, 0))
-  expect ["eli", "ben", "ada"].map(name => spot(tab, name)) == ["54 222", "54 292", "54 362"]
-  expect ["cleo", "fay"].map(name => spot(tab, name)) == ["546 222", "546 292"]
+  expect ["eli", "ben", "ada"].map(name => spot(tab, name)) == ["54 232", "54 315", "54 398"]
+  expect ["cleo", "fay"].map(name => spot(tab, name)) == ["546 232", "546 315"]
   expect tab.texts(css(".kid.captain")) == ["Dot"] and tab.count(css(".confetti")) == 1
 }
