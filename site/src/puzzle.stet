@@ -99,3 +99,19 @@ pub fn Puzzle.checked(take setup: Setup, take solution: List<Cheat>) -> Puzzle? 
   if setup.is_goal_met(setup.count([])) or not setup.is_won_by(solution) { return none }
   Puzzle { setup, solution }
 }
+
+// Whatever else a win means, it never sends Dot out, parts two friends or puts rivals together.
+pub proof fn a_win_lets_nobody_down(setup: Setup, cheats: [Cheat]) {
+  require setup.is_won_by(cheats)
+
+  spec count = setup.count(cheats)
+  claim every verse in count.verses { verse.out() != setup.smallest }
+  claim every wish in setup.wishes {
+    match wish {
+      :friends(seats) => every one in seats {
+        every other in seats { count.side_of(one) == count.side_of(other) }
+      }
+      :rivals(first, second) => count.side_of(first) != count.side_of(second)
+    }
+  }
+}
