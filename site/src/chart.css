@@ -70,6 +70,7 @@ ol { margin: 0; padding: 0; list-style: none }
   font-weight: 600;
   line-height: 1;
   white-space: nowrap;
+  scroll-margin-block: 11rem 7rem;
   transition: left 0.35s, top 0.35s, background-color 0.2s, scale 0.15s;
 }
 

@@ -54,3 +54,11 @@ test "the rules open by button or by key, and close again" {
   tab.press("?")
   expect tab.is_visible(role(:dialog))
 }
+
+test "Ctrl+Z with nothing to undo doesn't save over another tab's cheats" {
+  (idle, busy) = (open_tab("/?playtime=1"), open_tab("/?playtime=1"))
+  busy.click(word(5, 0))
+  idle.press("ctrl+z")
+  busy.reload()
+  expect outs(busy) == "Eli Ben Ada Cleo Fay Dot"
+}

@@ -3,8 +3,8 @@ import router
 import extra/undo
 import widgets/toasts
 import ./band { Mark }
-import ./game { Game }
 import ./count { Count }
+import ./game { Game }
 import ./hints { Hint, hint_for }
 import ./hopscotch { wanted_level }
 import ./levels { Level }
@@ -112,13 +112,13 @@ pub fn take_back(verse: Int) { change(it => it.take_back(verse)) }
 pub fn start_again() { change(it => it = Game(it.setup)) }
 
 pub fn undo() {
-  @history.undo(edit @game)
-  after_change()
+  if @history.undo(edit @game) { after_change() }
 }
 
 fn change(make_change: fn(edit Game)) {
+  before = @game.cheats
   @history.change(edit @game, make_change)
-  after_change()
+  if @game.cheats != before { after_change() }
 }
 
 fn after_change() {
