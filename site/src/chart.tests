@@ -11,21 +11,25 @@ test "the chart begins with the honest count" {
   expect tab.texts(css("#verse-2 .word")) == ["Ip", "dip", "sky", "blue"]
 }
 
-// Each mark of a verse, with the column that it's drawn in.
-fn columns(tab: BrowserTab, verse: Int) -> Text {
-  marks = tab.texts(css("#verse-{verse} .word"))
-  List
-    .filled_by(marks.size, index => {
-      target = css("#verse-{verse} .word:nth-of-type({index + 1})")
-      box = tab.bounding_box(target)
-      seat = List.filled_by(tab.count(css(".head")), at => at).min_by(at => {
-        head = tab.bounding_box(css(".head:nth-child({at + 1})"))
-        Int(((head.x + head.width / 2.0) - (box.x + box.width / 2.0)).abs().to_int() else 0)
-      })
+// The name at the top of the column that something is drawn in.
+fn head_over(tab: BrowserTab, target: Str) -> Text {
+  box = tab.bounding_box(target)
+  for index, name in tab.texts(css(".head")) {
+    head = tab.bounding_box(css(".head:nth-child({index + 1})"))
+    if head.x <= box.x + box.width / 2.0 < head.x + head.width { return name }
+  }
 
-      "{marks[index]}:{tab.texts(css(".head"))[seat else 0]}"
-    })
-    .join(" ")
+  "nobody"
+}
+
+// Each mark of a verse, with its column.
+fn columns(tab: BrowserTab, verse: Int) -> Text {
+  var found = List<Text>()
+  for index, text in tab.texts(css("#verse-{verse} .word")) {
+    found.push("{text}:{head_over(tab, css("#verse-{verse} .word:nth-of-type({index + 1})"))}")
+  }
+
+  found.join(" ")
 }
 
 test "a skip is drawn under the same child each time round" {
@@ -52,4 +56,30 @@ test "no cheat can be marked while Miss Finch is watching" {
   tab.click(word(6, 0))
   expect tab.is_visible("Not now! Miss Finch is watching verse 6.")
   expect tab.count(css(".cheat")) == 0 and tab.is_disabled("Undo")
+}
+
+test "a verse draws a line for each child who's still in, and the finger's route among them" {
+  tab = open_tab("/")
+  lines = List.filled_by(
+    tab.count(css("#verse-3 .lifeline")),
+    index => tab.attribute(css("#verse-3 .lifeline:nth-of-type({index + 1})"), "x1") else "",
+  )
+  expect lines == ["50", "250", "450", "550"]
+  expect tab.attribute(css("#verse-3 .thread"), "d")
+    == "M150 0Q150 50 200 50H250H450H550H600M0 150H50"
+  expect tab.texts(css("#verse-3 .last")) == ["blue"]
+}
+
+test "the crown is in the column of the last one standing" {
+  tab = open_tab("/")
+  expect head_over(tab, css(".captain .word")) == "Fay"
+}
+
+test "the children in a wish share a badge" {
+  tab = open_tab("/?playtime=7")
+  expect tab.texts(css(".wish b"))[..3]
+    == ["Cleo and Fay together", "Ada and Ben together", "Eli and Gus apart"]
+  expect tab.texts(css(".head:has(.wears-heart)")) == ["Cleo", "Fay"]
+  expect tab.texts(css(".head:has(.wears-star)")) == ["Ada", "Ben"]
+  expect tab.texts(css(".head:has(.wears-bolt)")) == ["Eli", "Gus"]
 }

@@ -1,4 +1,4 @@
-import test_tabs { BrowserTab, css, open_tab }
+import test_tabs { BrowserTab, css, open_tab, wait }
 import ./helpers { caption, word }
 
 with test_tabs
@@ -33,4 +33,26 @@ test "after a win the sides line up in order, with Dot crowned between them" {
   expect ["eli", "ben", "ada"].map(name => spot(tab, name)) == ["54 232", "54 315", "54 398"]
   expect ["cleo", "fay"].map(name => spot(tab, name)) == ["546 232", "546 315"]
   expect tab.texts(css(".kid.captain")) == ["Dot"] and tab.count(css(".confetti")) == 1
+}
+
+test "the children stand clockwise, and the arrow points at the one who's counted" {
+  tab = open_tab("/")
+  expect ["ada", "ben", "cleo", "fay"].map(name => spot(tab, name))
+    == ["221 466", "142 336", "221 206", "458 336"]
+
+  // Ben is three quarters of a turn from the back.
+  tab.hover(word(1, 1))
+  expect tab.attribute(css(".pointer"), "style") == "rotate: 0.75turn;"
+}
+
+test "a skipped child fades, and is named in the caption" {
+  tab = open_tab("/?playtime=2")
+  tab.click(word(1, 2))
+
+  // The simulated browser has no layout, so it doesn't know that the word has left the pointer.
+  tab.hover(css("h1"))
+  wait(1s)
+  tab.hover(word(1, 2))
+  expect caption(tab) == "Verse 1: “pear” skips Cleo and lands on Eli."
+  expect tab.texts(css(".kid.unseen")) == ["Cleo"]
 }
