@@ -46,6 +46,8 @@ pub fn count_out(children: ChildCount, words: WordCount, cheats: [Cheat]) -> Cou
     invariant finger == (if index == 0 { first_finger(children) } else { verses[index - 1].end })
     invariant is_left_after(circle, verses, children)
     invariant every seat: Int { times_out(verses, seat) <= 1 }
+
+    // Every verse so far has resumed from the one before it.
     invariant every done in 0..index { carries_on(verses, done, children) }
 
     verse = say_verse(circle, finger, words, cheat_in(cheats, index))

@@ -48,9 +48,9 @@ pub fn say_verse(circle: Circle, start: Finger, words: WordCount, cheat: Cheat?)
   var unseen: Int? = none
   for index in 0..length {
     invariant beats.size == index and finger == finger_before(index, beats, start, cheat)
-    invariant index == 0 or circle.seats.has(finger.seat)
     invariant unseen == unseen_before(index, beats, cheat)
-    invariant is_skipping_before(index, cheat) == (unseen is not none)
+
+    // Every beat so far keeps the rules, and adding another can't spoil that.
     invariant every done in 0..index { is_fair_beat(done, beats, circle, start, cheat) }
 
     direction = finger.direction
