@@ -1,5 +1,5 @@
-// Searches for cheats that win. What it finds is checked before it's relied on, by
-// `Puzzle.checked`.
+// Searches for cheats that win. The search isn't proved, so `Puzzle.checked` checks what it finds
+// before a puzzle relies on it.
 import ./circle { Circle }
 import ./count { Side, cheat_in, first_finger, side_after }
 import ./puzzle { Puzzle, Setup, Wish, times_played }
