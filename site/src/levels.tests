@@ -1,3 +1,10 @@
+import ./helpers { fingerprint }
+
+// Wins and cheats are saved under a playtime's number, so a new playtime goes at the end.
+test "each playtime is the puzzle that its number has always meant" {
+  expect fingerprint(all[..12]) == "07cef41dfac58002"
+}
+
 test "a level can't be won with a cheat to spare" {
   for level in all { expect solver.needs_every_cheat(level.puzzle.setup) }
 }

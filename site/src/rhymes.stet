@@ -1,4 +1,6 @@
 // Traditional counting rhymes. Their words are short enough for a column of the chart on a phone.
+// A surprise draws its rhyme from the whole table, so adding or moving a row changes shared
+// puzzles.
 
 // `filler` is the word that gets slipped in as an extra.
 pub table Rhyme | text: Str                                  | filler: Str {

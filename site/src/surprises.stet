@@ -13,9 +13,10 @@ pub const how_many = 999
 pub fn numbered(number: Int) -> Level? {
   if not (1 <= number <= how_many) { return none }
 
+  // Only below, sample and shuffle are used, since Stet promises that their numbers won't change.
   var rng = random.new(number)
   rhyme = Rhyme.all[rng.below(Rhyme.all.size)]
-  children = rng.between(6, 9)
+  children = 6 + rng.below(4)
   loop {
     puzzle = attempt(edit rng, children, rhyme.words().size) else continue
     return Level {
