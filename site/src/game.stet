@@ -1,34 +1,43 @@
-// A puzzle that's being played, with the cheats that have been marked so far.
+// A level that's being played, with the cheats that have been marked so far.
 import ./count { Count }
+import ./levels { Level }
 import ./puzzle { Setup, times_played }
 import ./verse { Cheat, Trick }
 
 // The cheats are in the order that they were marked.
-pub type Game { pub readonly setup: Setup, pub readonly cheats: List<Cheat> }
-  claim @setup.allows(@cheats)
+pub type Game { pub readonly level: Level, pub readonly cheats: List<Cheat> }
+  claim @level.puzzle.setup.allows(@cheats)
+  claim every method { @level == old @level }
 
-pub fn Game.new(take setup: Setup) -> Game {
-  claim result.setup == setup and result.cheats.is_empty()
+pub fn Game.new(take level: Level) -> Game {
+  claim result.level == level and result.cheats.is_empty()
 
-  Game { setup, cheats: [] }
+  Game { level, cheats: [] }
 }
 
-pub fn Game.count(self) -> Count { @setup.count(@cheats) }
+pub fn Game.setup(self) -> read Setup { @level.puzzle.setup }
+
+// The count that the chart shows has a beat for each word of the rhyme that it shows.
+pub fn Game.count(self) -> Count {
+  claim result == @level.puzzle.setup.count(@cheats)
+  claim every verse in result.verses { verse.is_by_the_rules(@level.rhyme.words().size) }
+
+  @setup().count(@cheats)
+}
 
 pub fn Game.is_won(self) -> Bool {
-  claim result == @setup.is_won_by(@cheats)
+  claim result == @setup().is_won_by(@cheats)
 
-  @setup.is_goal_met(@count())
+  @setup().is_goal_met(@count())
 }
 
 pub fn Game.left(self, trick: Trick) -> Int {
   claim result >= 0
 
-  @setup.pocket.holds(trick) - times_played(@cheats, trick)
+  @setup().pocket.holds(trick) - times_played(@cheats, trick)
 }
 
 pub fn Game.take_back(edit self, verse: Int) {
-  claim @setup == old @setup
   claim @cheats == (old @cheats).filter(cheat => cheat.verse != verse)
 
   @cheats = @cheats.filter(cheat => cheat.verse != verse)
@@ -37,8 +46,7 @@ pub fn Game.take_back(edit self, verse: Int) {
 // Marks a cheat, in place of any that its verse had. If the pocket has run out of that trick, the
 // one that was marked last moves here. Returns false if the cheat could never be allowed.
 pub fn Game.mark(edit self, cheat: Cheat) -> ignorable Bool {
-  claim @setup == old @setup
-  claim result == (@setup.has_moment_for(cheat) and @setup.pocket.holds(cheat.trick) > 0)
+  claim result == (@setup().has_moment_for(cheat) and @setup().pocket.holds(cheat.trick) > 0)
   claim if result { @cheats.has(cheat) } else { @cheats == old @cheats }
 
   // Nothing else is lost if there's room, so a solution can be marked one cheat at a time.
@@ -46,7 +54,7 @@ pub fn Game.mark(edit self, cheat: Cheat) -> ignorable Bool {
     @cheats == (old @cheats).filter(other => other.verse != cheat.verse) + [cheat]
   }
 
-  if not @setup.has_moment_for(cheat) or @setup.pocket.holds(cheat.trick) == 0 { return false }
+  if not @setup().has_moment_for(cheat) or @setup().pocket.holds(cheat.trick) == 0 { return false }
   @take_back(cheat.verse)
   if @left(cheat.trick) == 0 {
     @cheats.remove(@cheats.find_last_where(other => other.trick == cheat.trick) else never)
@@ -56,4 +64,10 @@ pub fn Game.mark(edit self, cheat: Cheat) -> ignorable Bool {
   prove every other in @cheats { other.verse != cheat.verse }
   @cheats.push(cheat)
   true
+}
+
+// Whichever game the page holds, an honest count loses it and some allowed cheats win it.
+pub proof fn every_game_needs_cheats_and_can_be_won(game: Game) {
+  claim if game.cheats.is_empty() { not game.is_won() }
+  claim game.setup().is_won_by(game.level.puzzle.solution)
 }

@@ -1,10 +1,11 @@
-import ./puzzle { Pocket }
+import ./puzzle { Pocket, Puzzle }
 
+// With an extra word in verse 1, the Suns are 3, 6 and 0, and 2 is the captain.
 const seven = Setup {
   children: 7,
-  words: 3,
-  smallest: 4,
-  wishes: [:friends([2, 5])],
+  words: 4,
+  smallest: 2,
+  wishes: [:friends([0, 3])],
   pocket: Pocket { extra: 2, skip: 1 },
   watched: [4],
 }
@@ -12,7 +13,8 @@ const seven = Setup {
 fn extra(verse: Int) -> Cheat { Cheat { verse, word: 1, trick: :extra } }
 
 fn after(cheats: [Cheat]) -> Game {
-  var game = Game(seven)
+  puzzle = Puzzle.checked(seven, [extra(1)]) else panic("that isn't a puzzle")
+  var game = Game(Level(:playtime, 1, "Seven", "", :ip_dip, puzzle))
   for cheat in cheats { game.mark(cheat) }
   game
 }

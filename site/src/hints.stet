@@ -15,7 +15,7 @@ pub fn Hint.cheat(self) -> Cheat {
 pub fn hint_for(game: Game) -> Hint? {
   marked = game.cheats
   for kept in reverse 0..=marked.size {
-    solution = solver.solve(game.setup, kept: marked[..kept]) else continue
+    solution = solver.solve(game.setup(), kept: marked[..kept]) else continue
     if kept < marked.size { return :take_back(marked[kept]) }
     return :mark(try solution.get(kept))
   }

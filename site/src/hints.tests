@@ -7,8 +7,9 @@ test "following the hints wins from wherever the player has got to" (
   pick: u8,
   marks: List<(u8, u8, Trick)>,
 ) {
-  setup = levels.all[Int(pick) % 12].puzzle.setup
-  var game = Game(setup)
+  level = levels.all[Int(pick) % 12]
+  setup = level.puzzle.setup
+  var game = Game(level)
   for (verse, index, trick) in marks {
     game.mark(Cheat { verse: Int(verse) % setup.children, word: Int(index) % setup.words, trick })
   }

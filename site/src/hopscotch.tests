@@ -22,6 +22,17 @@ test "every level starts unsolved, and is won by marking its solution" {
   }
 }
 
+test "another level brings its own rhyme, children and pocket, and Undo can't lead back" {
+  tab = open_tab("/?playtime=1")
+  tab.click(word(5, 0))
+  tab.click("8. There and back again")
+  tab.press("ctrl+z")
+  expect title(tab) == "There and back again" and tab.count(css(".cheat")) == 0
+  expect tab.texts(css("#verse-7 .word")) == ["Pig", "snout", "walk", "out"]
+  expect outs(tab) == "Cleo Hana Eli Dot Ada Ben Gus Fay"
+  expect tab.texts(css(`.trick[aria-pressed="true"]`)) == ["Turn round 2 left"]
+}
+
 test "cheats are kept through a reload, and a visit to another level" {
   tab = open_tab("/?playtime=1")
   tab.click(word(5, 0))

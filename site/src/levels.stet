@@ -5,13 +5,28 @@ import ./solver
 
 pub type Series = playtime | surprise
 
-pub data Level {
+pub type Level {
+  pub readonly series: Series,
+  pub readonly number: Int,
+  pub readonly title: Text,
+  pub readonly story: Text,
+  pub readonly rhyme: Rhyme,
+  pub readonly puzzle: Puzzle,
+}
+  // The rhyme that's shown is as long as the one that's counted.
+  claim @rhyme.words().size == @puzzle.setup.words
+
+pub fn Level.new(
   series: Series,
   number: Int,
-  title: Text,
-  story: Text,
+  take title: Text,
+  take story: Text,
   rhyme: Rhyme,
-  puzzle: Puzzle,
+  take puzzle: Puzzle,
+) -> Level {
+  proved require rhyme.words().size == puzzle.setup.words
+
+  Level { series, number, title, story, rhyme, puzzle }
 }
 
 pub fn Level.key(self) -> Text { "{@series.name}-{@number}" }
@@ -31,13 +46,17 @@ fn finished(number: Int, draft: Draft) -> Level {
   Draft { title, story, rhyme, children, smallest, wishes, pocket, watched } = draft
   setup = Setup { children, words: rhyme.words().size, smallest, wishes, pocket, watched }
   puzzle = solver.puzzle_from(setup) else panic("a level can't be won, or can be won honestly")
-  Level { series: :playtime, number, title, story, rhyme, puzzle }
+  Level(:playtime, number, title, story, rhyme, puzzle)
 }
 
 pub const all: List<Level> =
   List.filled_by(drafts.size, index => finished(index + 1, drafts[index]))
 
-pub fn numbered(number: Int) -> Level? { all.first_where(level => level.number == number) }
+pub fn numbered(number: Int) -> Level? {
+  claim if result is some(level) { level.number == number }
+
+  all.first_where(level => level.number == number)
+}
 
 const drafts: List<Draft> = [
   Draft {

@@ -13,8 +13,7 @@ import ./recital
 import ./scene { Cue }
 import ./verse { Cheat, Trick }
 
-pub var level = wanted_level()
-pub var game = progress.game_for(@level)
+pub var game = progress.game_for(wanted_level())
 pub var history = undo.History<Game>.new()
 
 // The trick that a click on a word plays.
@@ -27,7 +26,8 @@ var pointed: (Int, Mark)? = none
 pub var hint: Hint? = none
 pub var is_hint_exact = false
 
-pub live setup = @game.setup
+pub live level = @game.level
+pub live setup = @level.puzzle.setup
 pub live words = @level.rhyme.words()
 pub live count = @game.count()
 pub live is_won = @game.is_won()
@@ -60,7 +60,6 @@ task follow_address {
 
 fn open(level: Level) {
   forget_old_count()
-  @level = level
   @game = progress.game_for(level)
   @held = first_trick(@game)
   @history.clear()
@@ -68,7 +67,7 @@ fn open(level: Level) {
 }
 
 fn first_trick(game: Game) -> Trick {
-  Trick.all.first_where(trick => game.setup.pocket.holds(trick) > 0) else :extra
+  Trick.all.first_where(trick => game.setup().pocket.holds(trick) > 0) else :extra
 }
 
 pub fn point_at(verse: Int, mark: Mark) {
@@ -109,7 +108,7 @@ fn new_cheat_at(verse: Int, mark: Mark) -> Cheat? {
 
 pub fn take_back(verse: Int) { change(it => it.take_back(verse)) }
 
-pub fn start_again() { change(it => it = Game(it.setup)) }
+pub fn start_again() { change(it => it = Game(it.level)) }
 
 pub fn undo() {
   if @history.undo(edit @game) { after_change() }
@@ -123,7 +122,7 @@ fn change(make_change: fn(edit Game)) {
 
 fn after_change() {
   forget_old_count()
-  progress.save(@level, @game)
+  progress.save(@game)
 }
 
 // These all belong to one count, and may name a beat that the next one hasn't got.

@@ -19,13 +19,13 @@ pub fn first_unsolved() -> Level {
 
 // The saved cheats are marked afresh, so any that the level doesn't allow are dropped.
 pub fn game_for(level: Level) -> Game {
-  var game = Game(level.puzzle.setup)
+  var game = Game(level)
   for cheat in @saved.value.marked.get(level.key()) else [] { game.mark(cheat) }
   game
 }
 
-pub fn save(level: Level, game: Game) {
-  key = level.key()
+pub fn save(game: Game) {
+  key = game.level.key()
   @saved.change(it => {
     it.marked[key] = game.cheats
     if game.is_won() and not it.solved.has(key) { it.solved.push(key) }

@@ -21,7 +21,11 @@ pub fn solve(setup: Setup, kept: [Cheat] = []) -> List<Cheat>? {
 }
 
 // Returns none if the setup can't be won, or can be won honestly.
-pub fn puzzle_from(setup: Setup) -> Puzzle? { Puzzle.checked(setup, try solve(setup)) }
+pub fn puzzle_from(setup: Setup) -> Puzzle? {
+  claim if result is some(puzzle) { puzzle.setup == setup }
+
+  Puzzle.checked(setup, try solve(setup))
+}
 
 // Whether it's impossible to win with any cheat left in the pocket.
 pub fn needs_every_cheat(setup: Setup) -> Bool {

@@ -10,7 +10,13 @@ import ./verse { Cheat, Trick }
 
 pub const how_many = 999
 
+const story = "A new day, and Dot has new ideas. It will take every cheat in her pocket. "
+  + "Send this page’s address to a friend, and they’ll get the same puzzle."
+
 pub fn numbered(number: Int) -> Level? {
+  claim (result is not none) == (1 <= number <= how_many)
+  claim if result is some(level) { level.series == :surprise and level.number == number }
+
   if not (1 <= number <= how_many) { return none }
 
   // Only below, sample and shuffle are used, since Stet promises that their numbers won't change.
@@ -19,21 +25,15 @@ pub fn numbered(number: Int) -> Level? {
   children = 6 + rng.below(4)
   loop {
     puzzle = attempt(edit rng, children, rhyme.words().size) else continue
-    return Level {
-      series: :surprise,
-      number,
-      title: "Surprise no. {number}",
-      story: "A new day, and Dot has new ideas. It will take every cheat in her pocket. "
-        + "Send this page’s address to a friend, and they’ll get the same puzzle.",
-      rhyme,
-      puzzle,
-    }
+    return Level(:surprise, number, "Surprise no. {number}", story, rhyme, puzzle)
   }
 }
 
 // Cheats at random, and then makes Dot wish for just what came of it. That's no good if fewer
 // cheats would have done.
 fn attempt(edit rng: Rng, children: Int, words: Int) -> Puzzle? {
+  claim if result is some(puzzle) { puzzle.setup.words == words }
+
   verses =
     rng.sample(List.filled_by(children - 1, verse => verse), if children < 8 { 3 } else { 4 })
   var cheats = List<Cheat>()
