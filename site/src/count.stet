@@ -32,6 +32,11 @@ pub fn count_out(children: ChildCount, words: WordCount, cheats: [Cheat]) -> Cou
     times_out(result.verses, seat) == (if seat == result.captain { 0 } else { 1 })
   }
 
+  // So no two verses send out the same child.
+  claim every later, verse in result.verses {
+    every earlier in 0..later { result.verses[earlier].out() != verse.out() }
+  }
+
   // Each verse keeps the rules, with the cheat that was marked for it and no other.
   claim every index, verse in result.verses {
     verse.is_by_the_rules(words) and verse.cheat == cheat_in(cheats, index)
@@ -59,7 +64,9 @@ pub fn count_out(children: ChildCount, words: WordCount, cheats: [Cheat]) -> Cou
   Count { verses, captain: circle.seats[0] }
 }
 
-spec fn times_out(verses: [Verse], seat: Int) -> Int { verses.count(verse => verse.out() == seat) }
+pub spec fn times_out(verses: [Verse], seat: Int) -> Int {
+  verses.count(verse => verse.out() == seat)
+}
 
 // A verse resumes where the one before it ended, among just the children who haven't gone out.
 spec fn carries_on(verses: [Verse], index: Int, children: ChildCount) -> Bool {

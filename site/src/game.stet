@@ -54,6 +54,25 @@ pub fn Game.mark(edit self, cheat: Cheat) -> ignorable Bool {
     @cheats == (old @cheats).filter(other => other.verse != cheat.verse) + [cheat]
   }
 
+  // Otherwise just one more goes, which is the last of its kind, unless its own verse freed one.
+  spec others = (old @cheats).filter(other => other.verse != cheat.verse)
+  claim if result {
+    if times_played(others, cheat.trick) < @setup().pocket.holds(cheat.trick) {
+      @cheats == others + [cheat]
+    } else {
+      any index, moved in others {
+        moved.trick == cheat.trick
+          and times_played(others[index + 1..], cheat.trick) == 0
+          and @cheats == others[..index] + others[index + 1..] + [cheat]
+      }
+    }
+  }
+
+  // However full the pocket is, no cheat of another kind in another verse is lost.
+  claim every other in old @cheats {
+    if other.trick != cheat.trick and other.verse != cheat.verse { @cheats.has(other) }
+  }
+
   if not @setup().has_moment_for(cheat) or @setup().pocket.holds(cheat.trick) == 0 { return false }
   @take_back(cheat.verse)
   if @left(cheat.trick) == 0 {

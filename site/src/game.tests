@@ -35,6 +35,16 @@ test "when a trick has run out, the one that was marked last moves" {
   expect after([extra(3), extra(0), extra(5)]).cheats == [extra(3), extra(5)]
 }
 
+test "a cheat of another kind stays when one moves, even if it was marked later" {
+  skip = Cheat { verse: 2, word: 0, trick: :skip }
+  expect after([extra(3), extra(0), skip, extra(5)]).cheats == [extra(3), skip, extra(5)]
+}
+
+test "with none left, moving a cheat along its own verse disturbs no other" {
+  moved = Cheat { ..extra(3), word: 2 }
+  expect after([extra(3), extra(0), moved]).cheats == [extra(0), moved]
+}
+
 test "a cheat is refused while the teacher watches, or if the pocket never had it" {
   reverse = Cheat { verse: 1, word: 0, trick: :reverse }
   expect after([extra(1), extra(4), reverse]).cheats == [extra(1)]

@@ -1,5 +1,5 @@
 // What the smallest child wants, and which cheats she may use to get it.
-import ./count { ChildCount, Count, count_out }
+import ./count { ChildCount, Count, count_out, times_out }
 import ./verse { Cheat, Trick, WordCount }
 
 // Friends want to be on one side, and rivals on different sides.
@@ -98,6 +98,61 @@ pub fn Puzzle.checked(take setup: Setup, take solution: List<Cheat>) -> Puzzle? 
 
   if setup.is_goal_met(setup.count([])) or not setup.is_won_by(solution) { return none }
   Puzzle { setup, solution }
+}
+
+// Allowed cheats win just when they give Dot all that she wants. This goes by the order in which
+// the children go out, and shares nothing with the code that puts them on sides and judges wishes.
+pub proof fn a_win_is_all_that_dot_wants(setup: Setup, cheats: [Cheat]) {
+  require setup.allows(cheats)
+
+  spec count = setup.count(cheats)
+  claim setup.is_won_by(cheats)
+    == (is_left_standing(setup.smallest, setup.children, count)
+      and every wish in setup.wishes { comes_true(wish, count) })
+
+  prove (times_out(count.verses, setup.smallest) == 0)
+    == every verse in count.verses { verse.out() != setup.smallest }
+  prove every wish in setup.wishes { wish.is_met(count) == comes_true(wish, count) } by {
+    a_wish_is_met_when_it_comes_true(setup, cheats, wish)
+  }
+}
+
+// A wish is ticked off just when it has come true.
+pub proof fn a_wish_is_met_when_it_comes_true(setup: Setup, cheats: [Cheat], wish: Wish) {
+  spec count = setup.count(cheats)
+  claim wish.is_met(count) == comes_true(wish, count)
+
+  prove every seat: Int {
+    (count.side_of(seat) == :suns) == goes_out_on(0, seat, count)
+      and (count.side_of(seat) == :moons) == goes_out_on(1, seat, count)
+  } by {
+    sides_follow_the_order(setup, cheats, seat)
+  }
+}
+
+// The first child out is a Sun, the second is a Moon, and so on.
+proof fn sides_follow_the_order(setup: Setup, cheats: [Cheat], seat: Int) {
+  spec count = setup.count(cheats)
+  claim (count.side_of(seat) == :suns) == goes_out_on(0, seat, count)
+  claim (count.side_of(seat) == :moons) == goes_out_on(1, seat, count)
+}
+
+spec fn is_left_standing(seat: Int, children: Int, count: Count) -> Bool {
+  0 <= seat < children and every verse in count.verses { verse.out() != seat }
+}
+
+spec fn comes_true(wish: Wish, count: Count) -> Bool {
+  match wish {
+    :friends(seats) => (every seat in seats { goes_out_on(0, seat, count) })
+      or (every seat in seats { goes_out_on(1, seat, count) })
+    :rivals(first, second) => (goes_out_on(0, first, count) and goes_out_on(1, second, count))
+      or (goes_out_on(1, first, count) and goes_out_on(0, second, count))
+  }
+}
+
+// Whether a child goes out in an even verse (0) or an odd one (1).
+spec fn goes_out_on(parity: Int, seat: Int, count: Count) -> Bool {
+  any index, verse in count.verses { verse.out() == seat and index % 2 == parity }
 }
 
 // Whatever else a win means, it never sends Dot out, parts two friends or puts rivals together.
