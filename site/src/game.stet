@@ -15,6 +15,22 @@ pub fn Game.new(take level: Level) -> Game {
   Game { level, cheats: [] }
 }
 
+// Marks the cheats one after another, as a player would. Any that the level doesn't allow drop out.
+pub fn Game.after_marking(level: Level, cheats: [Cheat]) -> Game {
+  claim result.level == level
+  claim if level.puzzle.setup.allows(cheats) { result.cheats == cheats }
+
+  var game = Game(level)
+  for index, cheat in cheats {
+    invariant game.level == level
+    invariant if level.puzzle.setup.allows(cheats) { game.cheats == cheats[..index] }
+
+    game.mark(cheat)
+  }
+
+  game
+}
+
 pub fn Game.setup(self) -> read Setup { @level.puzzle.setup }
 
 // The count that the chart shows has a beat for each word of the rhyme that it shows.
@@ -33,6 +49,7 @@ pub fn Game.is_won(self) -> Bool {
 
 pub fn Game.left(self, trick: Trick) -> Int {
   claim result >= 0
+  claim result + @cheats.count(cheat => cheat.trick == trick) == @setup().pocket.holds(trick)
 
   @setup().pocket.holds(trick) - times_played(@cheats, trick)
 }
@@ -49,7 +66,7 @@ pub fn Game.mark(edit self, cheat: Cheat) -> ignorable Bool {
   claim result == (@setup().has_moment_for(cheat) and @setup().pocket.holds(cheat.trick) > 0)
   claim if result { @cheats.has(cheat) } else { @cheats == old @cheats }
 
-  // Nothing else is lost if there's room, so a solution can be marked one cheat at a time.
+  // Nothing else is lost if there's room.
   claim if result and old @left(cheat.trick) > 0 {
     @cheats == (old @cheats).filter(other => other.verse != cheat.verse) + [cheat]
   }
@@ -76,6 +93,8 @@ pub fn Game.mark(edit self, cheat: Cheat) -> ignorable Bool {
   if not @setup().has_moment_for(cheat) or @setup().pocket.holds(cheat.trick) == 0 { return false }
   @take_back(cheat.verse)
   if @left(cheat.trick) == 0 {
+    prove times_played(@cheats, cheat.trick) > 0
+    proof count_range(@cheats, other => other.trick == cheat.trick)
     @cheats.remove(@cheats.find_last_where(other => other.trick == cheat.trick) else never)
   }
 
@@ -85,8 +104,8 @@ pub fn Game.mark(edit self, cheat: Cheat) -> ignorable Bool {
   true
 }
 
-// Whichever game the page holds, an honest count loses it and some allowed cheats win it.
+// Whichever game the page holds, an honest count loses it and a player can mark cheats that win it.
 pub proof fn every_game_needs_cheats_and_can_be_won(game: Game) {
   claim if game.cheats.is_empty() { not game.is_won() }
-  claim game.setup().is_won_by(game.level.puzzle.solution)
+  claim Game.after_marking(game.level, game.level.puzzle.solution).is_won()
 }

@@ -14,9 +14,7 @@ fn extra(verse: Int) -> Cheat { Cheat { verse, word: 1, trick: :extra } }
 
 fn after(cheats: [Cheat]) -> Game {
   puzzle = Puzzle.checked(seven, [extra(1)]) else panic("that isn't a puzzle")
-  var game = Game(Level(:playtime, 1, "Seven", "", :ip_dip, puzzle))
-  for cheat in cheats { game.mark(cheat) }
-  game
+  Game.after_marking(Level(:playtime, 1, "Seven", "", :ip_dip, puzzle), cheats)
 }
 
 test "the right cheat wins, and taking it back undoes that" {

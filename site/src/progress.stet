@@ -19,9 +19,7 @@ pub fn first_unsolved() -> Level {
 
 // The saved cheats are marked afresh, so any that the level doesn't allow are dropped.
 pub fn game_for(level: Level) -> Game {
-  var game = Game(level)
-  for cheat in @saved.value.marked.get(level.key()) else [] { game.mark(cheat) }
-  game
+  Game.after_marking(level, @saved.value.marked.get(level.key()) else [])
 }
 
 pub fn save(game: Game) {

@@ -76,10 +76,16 @@ pub fn Setup.has_moment_for(self, cheat: Cheat) -> Bool {
 // A verse has room for one cheat, and no trick is played more often than the pocket allows.
 pub fn Setup.allows(self, cheats: [Cheat]) -> Bool {
   cheats.all(cheat => @has_moment_for(cheat))
-    and cheats.all(cheat => cheats.all(other => other.verse != cheat.verse or other == cheat))
+    and are_in_different_verses(cheats)
     and times_played(cheats, :extra) <= @pocket.extra
     and times_played(cheats, :skip) <= @pocket.skip
     and times_played(cheats, :reverse) <= @pocket.reverse
+}
+
+fn are_in_different_verses(cheats: [Cheat]) -> Bool {
+  every later in 0..cheats.size {
+    every earlier in 0..later { cheats[earlier].verse != cheats[later].verse }
+  }
 }
 
 pub fn Setup.is_won_by(self, cheats: [Cheat]) -> Bool {

@@ -37,6 +37,7 @@ test "the goal needs the smallest child as captain, and every wish" {
 test "cheats have to fit the rhyme, the pocket and the teacher" {
   expect seven.allows([nudge, Cheat { verse: 5, word: 2, trick: :extra }])
   expect not seven.allows([nudge, Cheat { ..nudge, trick: :skip }])
+  expect not seven.allows([nudge, nudge])
   expect not seven.allows([nudge, Cheat { ..nudge, verse: 2 }, Cheat { ..nudge, verse: 3 }])
   expect not seven.allows([Cheat { ..nudge, trick: :reverse }])
   expect not seven.allows([Cheat { ..nudge, verse: 4 }])
