@@ -2,7 +2,11 @@
 import codec
 import sha256
 import test_tabs { BrowserTab, css }
+import ./game { Game }
 import ./levels { Level }
+import ./puzzle { Setup }
+import ./surprises
+import ./verse { Cheat, Trick }
 
 // The names down the side of the chart: who goes out in each verse, and then the captain.
 pub fn outs(tab: BrowserTab) -> Text { tab.texts(css(".outcome b")).join(" ") }
@@ -32,4 +36,49 @@ pub fn summary(level: Level) -> Text {
 
 pub fn fingerprint(levels: [Level]) -> Text {
   codec.hex(sha256.sha256(levels.map(summary).join("\n"))[..8])
+}
+
+// Half of the picks are playtimes, and half are surprises.
+pub fn some_level(pick: u16) -> Level {
+  number = Int(pick) / 2
+  if pick % 2 == 0 { return levels.all[number % levels.all.size] }
+  surprises.numbered(1 + number % surprises.how_many) else panic("no such surprise")
+}
+
+// A game in which the player has marked the first few cheats of a solution, and then some others.
+pub fn some_game(pick: u16, good: u8, others: [(u8, u8, Trick)]) -> Game {
+  level = some_level(pick)
+  setup = level.puzzle.setup
+  solution = level.puzzle.solution
+  var game = Game.after_marking(level, solution[..Int(good) % (solution.size + 1)])
+  for (verse, index, trick) in others {
+    game.mark(Cheat { verse: Int(verse) % setup.children, word: Int(index) % setup.words, trick })
+  }
+
+  game
+}
+
+// Tries every allowed way to add cheats, from this verse on.
+pub fn can_win(setup: Setup, cheats: List<Cheat>, verse: Int) -> Bool {
+  if not setup.allows(cheats) { return false }
+  if verse == setup.children - 1 { return setup.is_won_by(cheats) }
+  for trick in Trick.all {
+    for word in 0..setup.words {
+      if can_win(setup, cheats + [Cheat { verse, word, trick }], verse + 1) { return true }
+    }
+  }
+
+  can_win(setup, cheats, verse + 1)
+}
+
+// Each cheat that's allowed by itself.
+pub fn single_cheats(setup: Setup) -> List<Cheat> {
+  var all = List<Cheat>()
+  for verse in 0..setup.children {
+    for index in 0..setup.words {
+      for trick in Trick.all { all.push(Cheat { verse, word: index, trick }) }
+    }
+  }
+
+  all.filter(cheat => setup.allows([cheat]))
 }

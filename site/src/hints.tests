@@ -1,24 +1,26 @@
 import test_tabs { css, open_tab }
-import ./helpers { advice, word }
-import ./levels
+import ./helpers { advice, can_win, some_game, word }
 import ./verse { Trick }
 
-test "following the hints wins from wherever the player has got to" (
-  pick: u8,
-  marks: List<(u8, u8, Trick)>,
+test "following the hints wins from wherever the player has got to, and wastes no good cheat" (
+  pick: u16,
+  good: u8,
+  others: List<(u8, u8, Trick)>,
 ) {
-  level = levels.all[Int(pick) % 12]
-  setup = level.puzzle.setup
-  var game = Game(level)
-  for (verse, index, trick) in marks {
-    game.mark(Cheat { verse: Int(verse) % setup.children, word: Int(index) % setup.words, trick })
-  }
+  set_time_limit(120s)
+  var game = some_game(pick, good, others)
 
   // At worst, four cheats are taken back and four are marked.
   for _ in 0..8 {
     match hint_for(game) {
-      some(:take_back(cheat)) => game.take_back(cheat.verse)
-      some(:mark(cheat)) => game.mark(cheat)
+      some(:take_back(cheat)) => {
+        expect game.cheats.has(cheat) and not can_win(game.setup(), game.cheats, 0)
+        game.take_back(cheat.verse)
+      }
+      some(:mark(cheat)) => {
+        expect can_win(game.setup(), game.cheats + [cheat], 0)
+        game.mark(cheat)
+      }
       none => break
     }
   }
@@ -50,4 +52,19 @@ test "a hint picks up the trick that it suggests" with test_tabs {
   tab = open_tab("/?playtime=12")
   tab.click("Hint")
   expect tab.attribute(css("#trick-reverse"), "aria-pressed") == "true"
+}
+
+test "the hints win a surprise, once a cheat that's in the way has gone" with test_tabs {
+  tab = open_tab("/?surprise=4")
+  tab.click(word(8, 0))
+  tab.click("Hint")
+  expect advice(tab) == "Take back the skip in verse 8."
+  tab.click(css("#verse-8-skipped-0"))
+  for _ in 0..3 {
+    tab.press("h")
+    tab.press("h")
+    tab.click(css(".ringed"))
+  }
+
+  expect advice(tab).starts_with("Rigged!")
 }

@@ -1,3 +1,5 @@
+import ./helpers { can_win, single_cheats, some_game }
+import ./levels
 import ./puzzle { Pocket }
 
 const seven = Setup {
@@ -25,19 +27,6 @@ test "a cheat to spare is noticed" {
   expect not needs_every_cheat(Setup { ..seven, pocket: Pocket { extra: 1, reverse: 1 } })
 }
 
-// Tries every allowed way to add cheats, from this verse on.
-fn can_win(setup: Setup, cheats: List<Cheat>, verse: Int) -> Bool {
-  if not setup.allows(cheats) { return false }
-  if verse == setup.children - 1 { return setup.is_won_by(cheats) }
-  for trick in Trick.all {
-    for word in 0..setup.words {
-      if can_win(setup, cheats + [Cheat { verse, word, trick }], verse + 1) { return true }
-    }
-  }
-
-  can_win(setup, cheats, verse + 1)
-}
-
 test "the solver wins just when trying everything does" (
   turn: u8,
   length: u8,
@@ -62,4 +51,30 @@ test "the solver wins just when trying everything does" (
   found = solve(setup)
   expect (found is not none) == can_win(setup, [], 0)
   if found is some(cheats) { expect setup.is_won_by(cheats) }
+}
+
+fn expect_solved_like_trying_everything(setup: Setup, kept: List<Cheat>) {
+  found = solve(setup, kept: kept)
+  expect (found is not none) == can_win(setup, kept, 0)
+  if found is some(cheats) {
+    expect setup.is_won_by(cheats) and cheats[..kept.size] == kept
+  }
+}
+
+test "the solver agrees with trying everything on real puzzles, whichever cheats it keeps" (
+  pick: u16,
+  good: u8,
+  others: List<(u8, u8, Trick)>,
+) {
+  set_time_limit(120s)
+  game = some_game(pick, good, others)
+  expect_solved_like_trying_everything(game.setup(), game.cheats)
+}
+
+test "the solver agrees with trying everything after each first cheat of each playtime" {
+  set_time_limit(120s)
+  for level in levels.all {
+    setup = level.puzzle.setup
+    for cheat in single_cheats(setup) { expect_solved_like_trying_everything(setup, [cheat]) }
+  }
 }
