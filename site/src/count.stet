@@ -44,6 +44,11 @@ pub fn count_out(children: ChildCount, words: WordCount, cheats: [Cheat]) -> Cou
 
   claim every index in 0..result.verses.size { carries_on(result.verses, index, children) }
 
+  // It's all worked out a verse at a time, so the solver can retrace it.
+  claim every index in 0..result.verses.size {
+    is_said_in_turn(result.verses, index, children, words)
+  }
+
   var circle = Circle(children), finger = first_finger(children)
   var verses = List<Verse>()
   for index in 0..children - 1 {
@@ -54,6 +59,8 @@ pub fn count_out(children: ChildCount, words: WordCount, cheats: [Cheat]) -> Cou
 
     // Every verse so far has resumed from the one before it.
     invariant every done in 0..index { carries_on(verses, done, children) }
+    invariant every done in 0..index { is_said_in_turn(verses, done, children, words) }
+    invariant circle == circle_after(verses, children)
 
     verse = say_verse(circle, finger, words, cheat_in(cheats, index))
     circle = circle.without(verse.out())
@@ -73,6 +80,23 @@ spec fn carries_on(verses: [Verse], index: Int, children: ChildCount) -> Bool {
   verse = verses.get(index) else return false
   verse.start == (if index == 0 { first_finger(children) } else { verses[index - 1].end })
     and is_left_after(verse.circle, verses[..index], children)
+}
+
+spec fn is_said_in_turn(
+  verses: [Verse],
+  index: Int,
+  children: ChildCount,
+  words: WordCount,
+) -> Bool {
+  verse = verses.get(index) else return false
+  verse.circle.seats.size == children - index
+    and verse.circle == circle_after(verses[..index], children)
+    and verse == say_verse(verse.circle, verse.start, words, verse.cheat)
+}
+
+spec fn circle_after(verses: [Verse], children: ChildCount) -> Circle {
+  last = verses.last() else return Circle(children)
+  last.circle.without(last.out())
 }
 
 spec fn is_left_after(circle: Circle, verses: [Verse], children: Int) -> Bool {

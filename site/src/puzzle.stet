@@ -92,6 +92,11 @@ pub fn Setup.is_won_by(self, cheats: [Cheat]) -> Bool {
   @allows(cheats) and @is_goal_met(@count(cheats))
 }
 
+// Whether there's a win that needs none of `kept` to be taken back.
+pub spec fn Setup.can_be_won_from(self, kept: [Cheat]) -> Bool {
+  any win: List<Cheat> { win.starts_with(kept) and @is_won_by(win) }
+}
+
 // A setup that's fit to play. No other file can build one, so every puzzle keeps these rules.
 pub type Puzzle { pub readonly setup: Setup, pub readonly solution: List<Cheat> }
   // An honest count never meets the goal, and the allowed cheats always can.

@@ -1,8 +1,8 @@
-// Searches for cheats that win. The search isn't proved, so `Puzzle.checked` checks what it finds
-// before a puzzle relies on it.
+// Searches for cheats that win. It's proved never to miss a win, and `Puzzle.checked` checks what
+// it finds before a puzzle relies on it.
 import ./circle { Circle }
-import ./count { Side, cheat_in, first_finger, side_after }
-import ./puzzle { Puzzle, Setup, Wish, times_played }
+import ./count { Count, Side, cheat_in, first_finger, side_after }
+import ./puzzle { Puzzle, Setup, Wish, a_win_lets_nobody_down, times_played }
 import ./verse { Cheat, Finger, Trick, say_verse }
 
 // A count that's part of the way through. `sides` has an entry for each seat.
@@ -10,11 +10,19 @@ data Position { circle: Circle, finger: Finger, sides: List<Side?>, cheats: List
 
 // Returns a winning set of cheats that begins with those in `kept`, if there is one.
 pub fn solve(setup: Setup, kept: [Cheat] = []) -> List<Cheat>? {
+  claim if result is none { not setup.can_be_won_from(kept) }
+
   start = Position {
     circle: Circle(setup.children),
     finger: first_finger(setup.children),
     sides: List.filled(setup.children, none),
     cheats: kept,
+  }
+
+  prove every win: List<Cheat> {
+    if win.starts_with(kept) and setup.is_won_by(win) { start.leads_to(win, setup, 0) }
+  } by {
+    starts_on_the_way(setup, start, win)
   }
 
   search(setup, start, 0)
@@ -36,16 +44,50 @@ pub fn needs_every_cheat(setup: Setup) -> Bool {
 }
 
 fn search(setup: Setup, position: Position, verse: Int) -> List<Cheat>? {
+  claim if result is none {
+    every win: List<Cheat> { not position.leads_to(win, setup, verse) }
+  }
+
   if position.circle.seats.size == 1 { return position.cheats }
 
   // Cheats of one kind that leave the finger in the same place lead to the same later verses.
   var tried = List<(Trick?, Finger)>()
-  for cheat in choices(setup, position.cheats, verse) {
+  all = choices(setup, position.cheats, verse)
+  prove every win: List<Cheat> {
+    if position.leads_to(win, setup, verse) {
+      all.has(cheat_in(win, verse))
+        and move_of(win, setup, verse).1
+          == say_verse(position.circle, position.finger, setup.words, cheat_in(win, verse)).end
+        and move_of(win, setup, verse).1.seat != setup.smallest
+    }
+  } by {
+    is_among_the_choices(setup, position, verse, win)
+  }
+
+  for index, cheat in all {
+    // No win makes a move that has been tried, or a choice that has been passed over.
+    invariant every win: List<Cheat> {
+      if position.leads_to(win, setup, verse) {
+        not tried.has(move_of(win, setup, verse)) and not all[..index].has(cheat_in(win, verse))
+      }
+    }
+
     end = say_verse(position.circle, position.finger, setup.words, cheat).end
     if end.seat == setup.smallest or tried.has((cheat?.trick, end)) { continue }
     tried.push((cheat?.trick, end))
 
     next = position.after(verse, cheat, end)
+    prove every win: List<Cheat> {
+      if position.leads_to(win, setup, verse)
+          and move_of(win, setup, verse) == (cheat?.trick, end) {
+        next.leads_to(win, setup, verse + 1)
+          and not setup.wishes.any(wish => is_spoiled(wish, next.sides))
+      }
+    } by {
+      stays_on_the_way(setup, position, next, verse, win, cheat)
+      spoils_nothing(setup, next, verse + 1, win)
+    }
+
     if setup.wishes.any(wish => is_spoiled(wish, next.sides)) { continue }
     if search(setup, next, verse + 1) is some(cheats) { return cheats }
   }
@@ -55,19 +97,43 @@ fn search(setup: Setup, position: Position, verse: Int) -> List<Cheat>? {
 
 // What may be done in a verse, with honesty first.
 fn choices(setup: Setup, cheats: [Cheat], verse: Int) -> List<Cheat?> {
+  claim every choice: Cheat? {
+    result.has(choice) == is_choice(choice, setup, cheats, verse)
+  }
+
   if cheat_in(cheats, verse) is some(kept) { return [kept] }
 
   var found: List<Cheat?> = [none]
   if setup.watched.has(verse) { return found }
-  for trick in Trick.all {
+  for index, trick in Trick.all {
+    invariant every choice: Cheat? {
+      found.has(choice)
+        == (is_choice(choice, setup, cheats, verse)
+          and if choice is some(cheat) { Trick.all[..index].has(cheat.trick) })
+    }
+
     if times_played(cheats, trick) >= setup.pocket.holds(trick) { continue }
-    for word in 0..setup.words { found.push(Cheat { verse, word, trick }) }
+    spec before = found
+    for word in 0..setup.words {
+      invariant every choice: Cheat? {
+        found.has(choice)
+          == (before.has(choice)
+            or (choice is some(cheat)
+              and cheat.verse == verse
+              and cheat.trick == trick
+              and 0 <= cheat.word < word))
+      }
+
+      found.push(Cheat { verse, word, trick })
+    }
   }
 
   found
 }
 
 fn Position.after(self, verse: Int, cheat: Cheat?, end: Finger) -> Position {
+  claim result.finger == end and result.is_after(self, verse, cheat)
+
   // allow(slow-guard): The check looks at no more than a circle of children.
   var next = Position { ..self, circle: @circle.without(end.seat), finger: end }
   next.sides[end.seat] = side_after(verse)
@@ -81,4 +147,167 @@ fn is_spoiled(wish: Wish, sides: [Side?]) -> Bool {
     :friends(seats) => Side.all.all(side => seats.any(seat => sides[seat] == side))
     :rivals(first, second) => sides[first] is not none and sides[first] == sides[second]
   }
+}
+
+// The rest of this file is the proof.
+
+spec fn is_choice(choice: Cheat?, setup: Setup, cheats: [Cheat], verse: Int) -> Bool {
+  if cheat_in(cheats, verse) is some(kept) { return choice == kept }
+  cheat = choice else return true
+  cheat.verse == verse
+    and 0 <= cheat.word < setup.words
+    and not setup.watched.has(verse)
+    and times_played(cheats, cheat.trick) < setup.pocket.holds(cheat.trick)
+}
+
+spec fn Position.is_after(self, before: Position, verse: Int, cheat: Cheat?) -> Bool {
+  out = @finger.seat
+  added = if cheat is some(played) and not before.cheats.has(played) { [played] } else { [] }
+  before.circle.seats.size >= 2
+    and before.circle.seats.has(out)
+    and 0 <= out < before.sides.size
+    and @circle == before.circle.without(out)
+    and @sides == before.sides.with_item_at(out, side_after(verse))
+    and @cheats == before.cheats + added
+}
+
+// Whether a whole count passes through this position, just before a verse.
+spec fn Position.is_reached_in(self, count: Count, verse: Int) -> Bool {
+  0 <= verse <= count.verses.size
+    and @circle.seats.size == count.verses.size + 1 - verse
+    and (if count.verses.get(verse) is some(next) {
+      next.circle == @circle and next.start == @finger
+    })
+    and @sides.size == count.verses.size + 1
+    and every seat in 0..@sides.size { @sides[seat] == side_before(verse, seat, count) }
+}
+
+spec fn side_before(verse: Int, seat: Int, count: Count) -> Side? {
+  if count.verse_of(seat) is some(out) and out < verse { side_after(out) } else { none }
+}
+
+// Whether the search could finish from here as `win` does. It may have come by other cheats, as
+// long as those left enough in the pocket.
+spec fn Position.leads_to(self, win: [Cheat], setup: Setup, verse: Int) -> Bool {
+  opaque
+  setup.is_won_by(win)
+    and @is_reached_in(setup.count(win), verse)
+    and (every kept in @cheats { kept.verse < verse or win.has(kept) })
+    and every trick: Trick {
+      times_played(@cheats, trick) + still_to_add(win, @cheats, verse, trick)
+        <= setup.pocket.holds(trick)
+    }
+}
+
+spec fn still_to_add(win: [Cheat], cheats: [Cheat], verse: Int, trick: Trick) -> Int {
+  win.count(cheat => cheat.trick == trick and cheat.verse >= verse and not cheats.has(cheat))
+}
+
+spec fn move_of(win: [Cheat], setup: Setup, verse: Int) -> (Trick?, Finger) {
+  (cheat_in(win, verse)?.trick, setup.count(win).verses[verse].end)
+}
+
+proof fn starts_on_the_way(setup: Setup, start: Position, win: [Cheat]) {
+  require win.starts_with(start.cheats) and setup.is_won_by(win)
+  require start.circle == Circle(setup.children) and start.finger == first_finger(setup.children)
+  require start.sides.size == setup.children and every side in start.sides { side is none }
+  claim start.leads_to(win, setup, 0)
+
+  spec kept = start.cheats
+  spec more = win[kept.size..]
+  prove win == kept + more
+  prove every trick: Trick {
+    times_played(kept, trick) + still_to_add(win, kept, 0, trick) <= times_played(win, trick)
+  } by {
+    prove still_to_add(kept, kept, 0, trick) == 0
+    prove still_to_add(more, kept, 0, trick) <= times_played(more, trick)
+  }
+}
+
+proof fn is_among_the_choices(setup: Setup, position: Position, verse: Int, win: [Cheat]) {
+  require position.leads_to(win, setup, verse) and position.circle.seats.size > 1
+
+  spec end = move_of(win, setup, verse).1
+  claim is_choice(cheat_in(win, verse), setup, position.cheats, verse)
+  claim end == say_verse(position.circle, position.finger, setup.words, cheat_in(win, verse)).end
+  claim end.seat != setup.smallest
+
+  a_win_lets_nobody_down(setup, win)
+}
+
+proof fn stays_on_the_way(
+  setup: Setup,
+  position: Position,
+  next: Position,
+  verse: Int,
+  win: [Cheat],
+  cheat: Cheat?,
+) {
+  require position.leads_to(win, setup, verse) and position.circle.seats.size > 1
+  require is_choice(cheat, setup, position.cheats, verse) and next.is_after(position, verse, cheat)
+  require move_of(win, setup, verse) == (cheat?.trick, next.finger)
+  claim next.leads_to(win, setup, verse + 1)
+
+  follows_the_count(setup, position, next, verse, win, cheat)
+  prove every kept in position.cheats { next.cheats.has(kept) }
+  prove every kept in next.cheats { kept.verse == verse or position.cheats.has(kept) }
+  prove every trick: Trick {
+    times_played(next.cheats, trick) + still_to_add(win, next.cheats, verse + 1, trick)
+      <= times_played(position.cheats, trick) + still_to_add(win, position.cheats, verse, trick)
+  } by {
+    less_is_left_to_add(win, position.cheats, next.cheats, verse, trick)
+  }
+}
+
+proof fn follows_the_count(
+  setup: Setup,
+  position: Position,
+  next: Position,
+  verse: Int,
+  cheats: [Cheat],
+  cheat: Cheat?,
+) {
+  spec count = setup.count(cheats)
+
+  require position.is_reached_in(count, verse) and position.circle.seats.size > 1
+  require next.is_after(position, verse, cheat) and next.finger == count.verses[verse].end
+
+  claim next.is_reached_in(count, verse + 1)
+
+  spec end = next.finger
+  prove count.verse_of(end.seat) == verse
+  prove every seat: Int {
+    if count.verse_of(seat) == verse { seat == end.seat }
+  }
+
+  prove if verse + 1 < count.verses.size { count.verses[verse + 1].start == end }
+  prove if verse + 1 < count.verses.size {
+    count.verses[verse + 1].circle == position.circle.without(end.seat)
+  }
+}
+
+proof fn less_is_left_to_add(
+  win: [Cheat],
+  before: [Cheat],
+  after: [Cheat],
+  verse: Int,
+  trick: Trick,
+) {
+  require 0 <= verse < 100 and every kept in before { after.has(kept) }
+
+  spec adds_one = any cheat in win {
+    cheat.trick == trick and cheat.verse == verse and not before.has(cheat)
+  }
+
+  claim still_to_add(win, after, verse + 1, trick) + Int(adds_one)
+    <= still_to_add(win, before, verse, trick)
+
+  if win.size > 0 {
+    less_is_left_to_add(win[..win.size - 1], before, after, verse, trick)
+  }
+}
+
+proof fn spoils_nothing(setup: Setup, position: Position, verse: Int, win: [Cheat]) {
+  require position.leads_to(win, setup, verse)
+  claim every wish in setup.wishes { not is_spoiled(wish, position.sides) }
 }
