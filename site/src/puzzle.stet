@@ -97,11 +97,19 @@ pub spec fn Setup.can_be_won_from(self, kept: [Cheat]) -> Bool {
   any win: List<Cheat> { win.starts_with(kept) and @is_won_by(win) }
 }
 
+// Dot is in the circle, and her wishes are about other children who are in it.
+pub spec fn Setup.makes_sense(self) -> Bool {
+  0 <= @smallest < @children and every wish in @wishes {
+    every seat in wish.seats() { 0 <= seat < @children and seat != @smallest }
+  }
+}
+
 // A setup that's fit to play. No other file can build one, so every puzzle keeps these rules.
 pub type Puzzle { pub readonly setup: Setup, pub readonly solution: List<Cheat> }
   // An honest count never meets the goal, and the allowed cheats always can.
   claim not @setup.is_goal_met(@setup.count([]))
   claim @setup.is_won_by(@solution)
+  claim @setup.makes_sense()
 
 pub fn Puzzle.checked(take setup: Setup, take solution: List<Cheat>) -> Puzzle? {
   claim (result is not none) == (setup.is_won_by(solution) and not setup.is_won_by([]))

@@ -1,5 +1,5 @@
-// Searches for cheats that win. It's proved never to miss a win, and `Puzzle.checked` checks what
-// it finds before a puzzle relies on it.
+// Searches for cheats that win. It's proved to find a win if there is one, and to find nothing
+// else.
 import ./circle { Circle }
 import ./count { Count, Side, cheat_in, first_finger, side_after }
 import ./puzzle { Puzzle, Setup, Wish, a_win_lets_nobody_down, times_played }
@@ -11,6 +11,9 @@ data Position { circle: Circle, finger: Finger, sides: List<Side?>, cheats: List
 // Returns a winning set of cheats that begins with those in `kept`, if there is one.
 pub fn solve(setup: Setup, kept: [Cheat] = []) -> List<Cheat>? {
   claim if result is none { not setup.can_be_won_from(kept) }
+  claim if result is some(win) and setup.makes_sense() and setup.allows(kept) {
+    win.starts_with(kept) and setup.is_won_by(win)
+  }
 
   start = Position {
     circle: Circle(setup.children),
@@ -25,6 +28,7 @@ pub fn solve(setup: Setup, kept: [Cheat] = []) -> List<Cheat>? {
     starts_on_the_way(setup, start, win)
   }
 
+  prove every cheats: List<Cheat> { start.is_reached_in(setup.count(cheats), 0) }
   search(setup, start, 0)
 }
 
@@ -48,7 +52,12 @@ fn search(setup: Setup, position: Position, verse: Int) -> List<Cheat>? {
     every win: List<Cheat> { not position.leads_to(win, setup, verse) }
   }
 
-  if position.circle.seats.size == 1 { return position.cheats }
+  claim if result is some(found) { position.is_finished_by(found, setup, verse) }
+
+  if position.circle.seats.size == 1 {
+    proof wins_at_the_end(setup, position, verse)
+    return position.cheats
+  }
 
   // Cheats of one kind that leave the finger in the same place lead to the same later verses.
   var tried = List<(Trick?, Finger)>()
@@ -81,7 +90,7 @@ fn search(setup: Setup, position: Position, verse: Int) -> List<Cheat>? {
       if position.leads_to(win, setup, verse)
           and move_of(win, setup, verse) == (cheat?.trick, end) {
         next.leads_to(win, setup, verse + 1)
-          and not setup.wishes.any(wish => is_spoiled(wish, next.sides))
+          and every wish in setup.wishes { not is_ruled_out(wish, next.sides) }
       }
     } by {
       stays_on_the_way(setup, position, next, verse, win, cheat)
@@ -89,7 +98,10 @@ fn search(setup: Setup, position: Position, verse: Int) -> List<Cheat>? {
     }
 
     if setup.wishes.any(wish => is_spoiled(wish, next.sides)) { continue }
-    if search(setup, next, verse + 1) is some(cheats) { return cheats }
+    if search(setup, next, verse + 1) is some(cheats) {
+      proof wins_from_a_verse_earlier(setup, position, next, verse, cheat, cheats)
+      return cheats
+    }
   }
 
   none
@@ -143,8 +155,11 @@ fn Position.after(self, verse: Int, cheat: Cheat?, end: Finger) -> Position {
 
 // Whether the children who have gone out so far already rule a wish out.
 fn is_spoiled(wish: Wish, sides: [Side?]) -> Bool {
+  claim result == is_ruled_out(wish, sides)
+
   match wish {
-    :friends(seats) => Side.all.all(side => seats.any(seat => sides[seat] == side))
+    :friends(seats) =>
+      seats.any(seat => sides[seat] == :suns) and seats.any(seat => sides[seat] == :moons)
     :rivals(first, second) => sides[first] is not none and sides[first] == sides[second]
   }
 }
@@ -158,6 +173,19 @@ spec fn is_choice(choice: Cheat?, setup: Setup, cheats: [Cheat], verse: Int) -> 
     and 0 <= cheat.word < setup.words
     and not setup.watched.has(verse)
     and times_played(cheats, cheat.trick) < setup.pocket.holds(cheat.trick)
+}
+
+spec fn is_ruled_out(wish: Wish, sides: [Side?]) -> Bool {
+  match wish {
+    :friends(seats) => (any seat in seats { is_on(:suns, seat, sides) })
+      and (any seat in seats { is_on(:moons, seat, sides) })
+    :rivals(first, second) => (is_on(:suns, first, sides) and is_on(:suns, second, sides))
+      or (is_on(:moons, first, sides) and is_on(:moons, second, sides))
+  }
+}
+
+spec fn is_on(side: Side, seat: Int, sides: [Side?]) -> Bool {
+  0 <= seat < sides.size and sides[seat] == side
 }
 
 spec fn Position.is_after(self, before: Position, verse: Int, cheat: Cheat?) -> Bool {
@@ -309,5 +337,80 @@ proof fn less_is_left_to_add(
 
 proof fn spoils_nothing(setup: Setup, position: Position, verse: Int, win: [Cheat]) {
   require position.leads_to(win, setup, verse)
-  claim every wish in setup.wishes { not is_spoiled(wish, position.sides) }
+  claim every wish in setup.wishes { not is_ruled_out(wish, position.sides) }
+}
+
+// Whether `found` only adds cheats from this verse on, and wins if its count comes this way.
+spec fn Position.is_finished_by(self, found: [Cheat], setup: Setup, verse: Int) -> Bool {
+  opaque
+  count = setup.count(found)
+  found.starts_with(@cheats)
+    and (every index in @cheats.size..found.size { found[index].verse >= verse })
+    and if setup.allows(@cheats) and verse >= 0 and @circle.seats.size == setup.children - verse {
+      setup.allows(found)
+        and if setup.makes_sense() and @is_reached_in(count, verse) and @is_hopeful(setup) {
+          setup.is_goal_met(count)
+        }
+    }
+}
+
+spec fn Position.is_hopeful(self, setup: Setup) -> Bool {
+  @sides[setup.smallest] is none and every wish in setup.wishes { not is_ruled_out(wish, @sides) }
+}
+
+proof fn wins_at_the_end(setup: Setup, position: Position, verse: Int) {
+  require position.circle.seats.size == 1
+  claim position.is_finished_by(position.cheats, setup, verse)
+
+  spec count = setup.count(position.cheats)
+  if setup.makes_sense() and position.is_reached_in(count, verse) and position.is_hopeful(setup) {
+    prove every seat in 0..setup.children { position.sides[seat] == count.side_of(seat) }
+    prove count.side_of(setup.smallest) is none
+    prove count.captain == setup.smallest
+    prove every seat in 0..setup.children {
+      seat == setup.smallest or count.side_of(seat) is not none
+    }
+
+    prove every wish in setup.wishes { wish.is_met(count) } by {
+      is_met_unless_spoiled(wish, position.sides, count)
+    }
+  }
+}
+
+proof fn is_met_unless_spoiled(wish: Wish, sides: [Side?], count: Count) {
+  require every seat in wish.seats() {
+    0 <= seat < sides.size and sides[seat] is not none and sides[seat] == count.side_of(seat)
+  }
+
+  claim wish.is_met(count) or is_ruled_out(wish, sides)
+
+  if wish is :rivals(first, second) { prove wish.seats()[0] == first and wish.seats()[1] == second }
+}
+
+proof fn wins_from_a_verse_earlier(
+  setup: Setup,
+  position: Position,
+  next: Position,
+  verse: Int,
+  cheat: Cheat?,
+  found: [Cheat],
+) {
+  require is_choice(cheat, setup, position.cheats, verse) and next.is_after(position, verse, cheat)
+  require next.finger == say_verse(position.circle, position.finger, setup.words, cheat).end
+  require next.finger.seat != setup.smallest
+    and every wish in setup.wishes { not is_ruled_out(wish, next.sides) }
+  require next.is_finished_by(found, setup, verse + 1)
+  claim position.is_finished_by(found, setup, verse)
+
+  spec count = setup.count(found)
+  if setup.allows(position.cheats)
+      and verse >= 0
+      and position.circle.seats.size == setup.children - verse {
+    prove setup.allows(next.cheats)
+    prove cheat_in(found, verse) == cheat
+    if position.is_reached_in(count, verse) {
+      prove next.finger == count.verses[verse].end
+      follows_the_count(setup, position, next, verse, found, cheat)
+    }
+  }
 }
