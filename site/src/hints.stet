@@ -11,10 +11,33 @@ pub fn Hint.cheat(self) -> Cheat {
   }
 }
 
-// There's no hint for a game that's already won.
 pub fn hint_for(game: Game) -> Hint? {
+  claim (result is none) == game.is_won()
+
+  // A cheat that's suggested leads to a win, along with all that are marked already.
+  claim if result is some(:mark(cheat)) { game.setup().can_be_won_from(game.cheats + [cheat]) }
+
+  // A player who's on the way to a win is never told to take a cheat back.
+  claim if result is some(:take_back(_)) { not game.setup().can_be_won_from(game.cheats) }
+
+  // The one to take back is the first that was a mistake.
+  claim if result is some(:take_back(cheat)) {
+    any index, marked in game.cheats {
+      marked == cheat
+        and game.setup().can_be_won_from(game.cheats[..index])
+        and not game.setup().can_be_won_from(game.cheats[..index + 1])
+    }
+  }
+
+  if game.is_won() { return none }
   marked = game.cheats
-  for kept in reverse 0..=marked.size {
+  prove game.level.puzzle.solution.starts_with(marked[..0])
+    and game.setup().can_be_won_from(marked[..0])
+  for kept in reverse 0..marked.size + 1 {
+    invariant every more in kept..marked.size + 1 {
+      not game.setup().can_be_won_from(marked[..more])
+    }
+
     solution = solver.solve(game.setup(), kept: marked[..kept]) else continue
     if kept < marked.size { return :take_back(marked[kept]) }
     return :mark(try solution.get(kept))
