@@ -97,6 +97,15 @@ pub spec fn Setup.can_be_won_from(self, kept: [Cheat]) -> Bool {
   any win: List<Cheat> { win.starts_with(kept) and @is_won_by(win) }
 }
 
+// Whether every win empties the pocket.
+pub spec fn Setup.takes_every_cheat(self) -> Bool {
+  every win: List<Cheat> {
+    if @is_won_by(win) {
+      every trick: Trick { times_played(win, trick) == @pocket.holds(trick) }
+    }
+  }
+}
+
 // Dot is in the circle, and her wishes are about other children who are in it.
 pub spec fn Setup.makes_sense(self) -> Bool {
   0 <= @smallest < @children and every wish in @wishes {

@@ -41,6 +41,8 @@ pub fn puzzle_from(setup: Setup) -> Puzzle? {
 
 // Whether it's impossible to win with any cheat left in the pocket.
 pub fn needs_every_cheat(setup: Setup) -> Bool {
+  claim if result { setup.takes_every_cheat() }
+
   Trick.all.all(
     trick => setup.pocket.holds(trick) == 0
       or solve(Setup { ..copy setup, pocket: setup.pocket.without_one(trick) }) is none

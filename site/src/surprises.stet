@@ -16,6 +16,7 @@ const story = "A new day, and Dot has new ideas. It will take every cheat in her
 pub fn numbered(number: Int) -> Level? {
   claim (result is not none) == (1 <= number <= how_many)
   claim if result is some(level) { level.series == :surprise and level.number == number }
+  claim if result is some(level) { level.puzzle.setup.takes_every_cheat() }
 
   if not (1 <= number <= how_many) { return none }
 
@@ -32,7 +33,9 @@ pub fn numbered(number: Int) -> Level? {
 // Cheats at random, and then makes Dot wish for just what came of it. That's no good if fewer
 // cheats would have done.
 fn attempt(edit rng: Rng, children: Int, words: Int) -> Puzzle? {
-  claim if result is some(puzzle) { puzzle.setup.words == words }
+  claim if result is some(puzzle) {
+    puzzle.setup.words == words and puzzle.setup.takes_every_cheat()
+  }
 
   verses =
     rng.sample(List.filled_by(children - 1, verse => verse), if children < 8 { 3 } else { 4 })
