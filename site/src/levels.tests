@@ -1,4 +1,5 @@
-import ./helpers { fingerprint }
+import ./helpers { fingerprint, single_cheats }
+import ./verse { Cheat }
 
 // Wins and cheats are saved under a playtime's number, so a new playtime goes at the end.
 test "each playtime is the puzzle that its number has always meant" {
@@ -16,6 +17,22 @@ test "no child is in two wishes, and the smallest is in none" {
     named = setup.wishes.flat_map(wish => wish.seats()) + [setup.smallest]
     expect Set.of(named).size == named.size
   }
+}
+
+fn changes_nothing(setup: Setup, cheat: Cheat) -> Bool {
+  setup.count([cheat]).verses.map(verse => verse.out())
+    == setup.count([]).verses.map(verse => verse.out())
+}
+
+// README.md gives this example and these figures.
+test "a few cheats leave the whole order as it was" {
+  expect changes_nothing(all[1].puzzle.setup, Cheat { verse: 4, word: 0, trick: :skip })
+
+  idle = all.flat_map(
+    level => single_cheats(level.puzzle.setup)
+      .map(cheat => changes_nothing(level.puzzle.setup, cheat))
+  )
+  expect idle.size == 806 and idle.count(is_idle => is_idle) == 47
 }
 
 expect all.size == 12
