@@ -28,8 +28,25 @@ pub fn Mark.word(self) -> Int {
 pub data Band { marks: List<Mark> }
 
 pub fn Band.new(verse: Verse) -> Band {
+  // Every beat is written once, in order, under the child that it lands on.
+  spec spoken = result.marks.filter(mark => mark.kind != :skipped)
+  claim spoken.size == verse.beats.size
+  claim every index, mark in spoken { is_written_for(index, mark, verse) }
+
+  // A child is shown as skipped just where the finger passed over them.
+  claim result.marks.filter(mark => mark.kind == :skipped).map(mark => mark.seat)
+    == verse.beats.filter_map(beat => beat.skipped)
+
   var band = Band { marks: [] }
   for index, beat in verse.beats {
+    invariant band.marks.filter(mark => mark.kind != :skipped).size == index
+    invariant every done, mark in band.marks.filter(mark => mark.kind != :skipped) {
+      is_written_for(done, mark, verse)
+    }
+
+    invariant band.marks.filter(mark => mark.kind == :skipped).map(mark => mark.seat)
+      == verse.beats[..index].filter_map(beat => beat.skipped)
+
     if beat.skipped is some(seat) { band.add(:skipped, index, seat, beat.direction, true) }
     if verse.word_on(index) is some(word) {
       turns = word_of(verse.cheat, :reverse) == word
@@ -40,6 +57,18 @@ pub fn Band.new(verse: Verse) -> Band {
   }
 
   band
+}
+
+// The rhyme's words come in order, with any extra one just before the word that was picked.
+spec fn is_written_for(index: Int, mark: Mark, verse: Verse) -> Bool {
+  beat = verse.beats.get(index) else return false
+  kind: Kind = match verse.cheat {
+    some(cheat) if cheat.trick == :extra and cheat.word == index => :extra
+    some(cheat) if cheat.trick == :extra and cheat.word < index => :word(index - 1)
+    else => :word(index)
+  }
+
+  mark.kind == kind and mark.beat == index and mark.seat == beat.child
 }
 
 fn Band.add(edit self, kind: Kind, beat: Int, seat: Int, direction: Direction, is_cheat: Bool) {
