@@ -1,5 +1,8 @@
-import test_tabs { css, open_tab }
-import ./helpers { word }
+import json
+import test_tabs { css, open_blank_tab, open_tab }
+import ./helpers { advice, outs, outs_by_queue, some_game, word }
+import ./puzzle { Wish }
+import ./verse { Trick }
 
 with test_tabs
 
@@ -31,4 +34,45 @@ test "on a small laptop, the playground stays clear of the chart" {
   tab.resize(1024, 700)
   wishes = tab.bounding_box(css(".wishes"))
   expect wishes.x + wishes.width < tab.bounding_box(css(".chart")).x
+}
+
+test "any level, with any saved cheats, is shown and judged as the queue counts it" (
+  pick: u16,
+  good: u8,
+  others: List<(u8, u8, Trick)>,
+) {
+  set_time_limit(120s)
+  game = some_game(pick, good, others)
+  setup = game.setup()
+  tab = open_blank_tab()
+  tab.store(
+    :local,
+    "progress",
+    `{"marked": {"` + game.level.key() + `": ` + json.encode(game.cheats) + "}}",
+  )
+  tab.visit("/?{game.level.series.name}={game.level.number}")
+
+  rhyme = game.level.rhyme.text
+  for verse in 1..setup.children {
+    expect tab.texts(css(`[id^="verse-` + "{verse}" + `-word"]`)).join(" ") == rhyme
+  }
+
+  var names: List<Text> = ["Ada", "Ben", "Cleo", "Eli", "Fay", "Gus", "Hana", "Ivo"]
+  names.insert(setup.smallest, "Dot")
+  gone = outs_by_queue(setup.children, rhyme.split(' ').list().size, game.cheats)
+  standing = List.filled_by(setup.children, seat => seat).filter(seat => not gone.has(seat))
+  expect outs(tab) == (gone + standing).map(seat => names[seat]).join(" ")
+
+  ticks = setup.wishes.map(wish => is_granted(wish, gone)) + [standing == [setup.smallest]]
+  for index, is_met in ticks {
+    expect tab.count(css(".wish.met:nth-child({index + 1})")) == Int(is_met)
+  }
+
+  expect advice(tab).starts_with("Rigged!") == not ticks.has(false)
+}
+
+fn is_granted(wish: Wish, gone: [Int]) -> Bool {
+  sides = wish.seats().filter_map(seat => gone.find(seat)).map(turn => turn % 2)
+  sides.size == wish.seats().size
+    and Set.of(sides).size == (if wish is :friends(_) { 1 } else { 2 })
 }

@@ -1,3 +1,4 @@
+import ./helpers { outs_by_queue }
 import ./verse { Trick }
 
 fn outs(count: Count) -> List<Int> { count.verses.map(verse => verse.out()) }
@@ -25,29 +26,6 @@ test "one extra word changes who goes out in the verses after it" {
 test "the count stays turned round after a reverse" {
   count = count_out(5, 3, [Cheat { verse: 0, word: 2, trick: :reverse }])
   expect outs(count) == [2, 4, 0, 3]
-}
-
-// The count as children would do it in a queue: whoever is counted goes to the back.
-fn outs_by_queue(children: Int, words: Int, cheats: [Cheat]) -> List<Int> {
-  var queue = List.filled_by(children, seat => seat), gone = List<Int>()
-  while queue.size > 1 {
-    cheat = cheats.first_where(cheat => cheat.verse == gone.size)
-    var unseen = -1, counted = -1
-    for word in 0..words {
-      trick = if cheat?.word == word { cheat?.trick } else { none }
-      if trick == :extra { queue.push(queue.remove(0)) }
-      if trick == :skip { unseen = queue[0] }
-      if queue[0] == unseen { queue.push(queue.remove(0)) }
-      counted = queue.remove(0)
-      if trick == :reverse { queue.reverse() }
-      queue.push(counted)
-    }
-
-    queue.retain(seat => seat != counted)
-    gone.push(counted)
-  }
-
-  gone
 }
 
 test "the count agrees with one that's done in a queue" (

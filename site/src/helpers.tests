@@ -82,3 +82,26 @@ pub fn single_cheats(setup: Setup) -> List<Cheat> {
 
   all.filter(cheat => setup.allows([cheat]))
 }
+
+// The count as children would do it in a queue: whoever is counted goes to the back.
+pub fn outs_by_queue(children: Int, words: Int, cheats: [Cheat]) -> List<Int> {
+  var queue = List.filled_by(children, seat => seat), gone = List<Int>()
+  while queue.size > 1 {
+    cheat = cheats.first_where(cheat => cheat.verse == gone.size)
+    var unseen = -1, counted = -1
+    for index in 0..words {
+      trick = if cheat?.word == index { cheat?.trick } else { none }
+      if trick == :extra { queue.push(queue.remove(0)) }
+      if trick == :skip { unseen = queue[0] }
+      if queue[0] == unseen { queue.push(queue.remove(0)) }
+      counted = queue.remove(0)
+      if trick == :reverse { queue.reverse() }
+      queue.push(counted)
+    }
+
+    queue.retain(seat => seat != counted)
+    gone.push(counted)
+  }
+
+  gone
+}

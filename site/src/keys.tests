@@ -39,6 +39,25 @@ test "the focus stays on the chart when the cheat that had it is taken back" {
   expect tab.is_focused(word(3, 1))
 }
 
+// The last word was on a beat that the verse no longer has.
+test "taking back an extra word from the last word of its verse leaves that word pointed at" {
+  tab = open_tab("/")
+  tab.press_in(word(1, 3), "enter")
+  tab.press_in(css("#verse-1-extra"), "delete")
+  expect tab.is_focused(word(1, 3)) and caption(tab) == "Verse 1: “blue” lands on Eli."
+}
+
+test "C counts it out and stops again, and H has nothing to say after a win" {
+  tab = open_tab("/")
+  tab.press("c")
+  expect tab.is_visible("Stop")
+  tab.press("c")
+  expect not tab.is_visible("Stop")
+  tab.click(word(2, 0))
+  tab.press("h")
+  expect advice(tab).starts_with("Rigged!") and tab.count(css(".hinted")) == 0
+}
+
 test "a number for a trick that isn't in the pocket does nothing" {
   tab = open_tab("/")
   tab.press("2")
