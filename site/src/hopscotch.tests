@@ -53,6 +53,26 @@ test "a level stays solved when it's rubbed out, and the next visit opens the on
   expect title(tab) == "Didn’t see you there"
 }
 
+test "a playtime and a surprise with the same number keep their own cheats" {
+  tab = open_tab("/?playtime=4")
+  tab.click(word(1, 0))
+  tab.visit("/?surprise=4")
+  expect tab.count(css(".cheat")) == 0
+  tab.click(word(2, 0))
+  tab.visit("/?playtime=4")
+  expect tab.count(css(".cheat")) == 1 and tab.count(css("#verse-1 .cheat")) == 1
+  expect tab.count(css(".solved")) == 0
+}
+
+test "a damaged save doesn't stop a level from being played and won" {
+  tab = open_blank_tab()
+  tab.store(:local, "progress", `{"marked": {"playtime-1": [{"verse": "one"`)
+  tab.visit("/")
+  tab.click(word(2, 0))
+  tab.reload()
+  expect tab.texts(css(".solved")) == ["1"]
+}
+
 test "two tabs don't lose each other's wins" {
   (first, second) = (open_tab("/?playtime=1"), open_tab("/?playtime=3"))
   first.click(word(2, 0))
@@ -64,6 +84,10 @@ test "two tabs don't lose each other's wins" {
 test "an address that names no level opens the first" {
   for query in ["0", "13", "-1", "two", "99999999999999999999"] {
     expect title(open_tab("/?playtime={query}")) == "One little um"
+  }
+
+  for query in ["0", "1000", "-1", "two"] {
+    expect title(open_tab("/?surprise={query}")) == "One little um"
   }
 }
 

@@ -8,6 +8,22 @@ import ./verse { Cheat }
 data Progress { solved: List<Text> = [], marked: Map<Text, List<Cheat>> = Map() }
 Progress is Json
 
+fn Progress.record(edit self, game: Game) {
+  spec own = game.level.key()
+
+  // Only a win solves a level, and only its own. No earlier win is lost.
+  claim every other: Text {
+    @solved.has(other) == ((old @solved).has(other) or (other == own and game.is_won()))
+  }
+
+  claim @marked.get(own) == game.cheats
+  claim every other: Text { other == own or @marked.get(other) == (old @marked).get(other) }
+
+  key = game.level.key()
+  @marked[key] = game.cheats
+  if game.is_won() and not @solved.has(key) { @solved.push(key) }
+}
+
 live saved = storage.slot("progress", Progress {})
 
 // A level stays solved even if its cheats are rubbed out afterward.
@@ -22,10 +38,4 @@ pub fn game_for(level: Level) -> Game {
   Game.after_marking(level, @saved.value.marked.get(level.key()) else [])
 }
 
-pub fn save(game: Game) {
-  key = game.level.key()
-  @saved.change(it => {
-    it.marked[key] = game.cheats
-    if game.is_won() and not it.solved.has(key) { it.solved.push(key) }
-  })
-}
+pub fn save(game: Game) { @saved.change(it => it.record(game)) }
