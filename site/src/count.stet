@@ -82,6 +82,7 @@ spec fn carries_on(verses: [Verse], index: Int, children: ChildCount) -> Bool {
     and is_left_after(verse.circle, verses[..index], children)
 }
 
+// A verse is just what `say_verse` makes of the circle that the one before it left.
 spec fn is_said_in_turn(
   verses: [Verse],
   index: Int,

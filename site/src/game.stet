@@ -100,7 +100,12 @@ pub fn Game.mark(edit self, cheat: Cheat) -> ignorable Bool {
 
   prove @left(cheat.trick) > 0
   prove every other in @cheats { other.verse != cheat.verse }
+  spec kept = @cheats
   @cheats.push(cheat)
+  prove every trick: Trick {
+    times_played(@cheats, trick) == times_played(kept, trick) + Int(trick == cheat.trick)
+  }
+
   true
 }
 

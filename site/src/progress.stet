@@ -17,7 +17,9 @@ fn Progress.record(edit self, game: Game) {
   }
 
   claim @marked.get(own) == game.cheats
-  claim every other: Text { other == own or @marked.get(other) == (old @marked).get(other) }
+  claim every other: Text {
+    other == own or @marked.get(other) == (old @marked).get(other)
+  }
 
   key = game.level.key()
   @marked[key] = game.cheats

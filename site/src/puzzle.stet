@@ -150,19 +150,11 @@ pub proof fn a_wish_is_met_when_it_comes_true(setup: Setup, cheats: [Cheat], wis
   spec count = setup.count(cheats)
   claim wish.is_met(count) == comes_true(wish, count)
 
+  // The first child out is a Sun, the second is a Moon, and so on.
   prove every seat: Int {
     (count.side_of(seat) == :suns) == goes_out_on(0, seat, count)
       and (count.side_of(seat) == :moons) == goes_out_on(1, seat, count)
-  } by {
-    sides_follow_the_order(setup, cheats, seat)
   }
-}
-
-// The first child out is a Sun, the second is a Moon, and so on.
-proof fn sides_follow_the_order(setup: Setup, cheats: [Cheat], seat: Int) {
-  spec count = setup.count(cheats)
-  claim (count.side_of(seat) == :suns) == goes_out_on(0, seat, count)
-  claim (count.side_of(seat) == :moons) == goes_out_on(1, seat, count)
 }
 
 spec fn is_left_standing(seat: Int, children: Int, count: Count) -> Bool {

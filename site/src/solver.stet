@@ -1,5 +1,4 @@
-// Searches for cheats that win. It's proved to find a win if there is one, and to find nothing
-// else.
+// Searches for cheats that win. It finds a win if there is one, and never anything else.
 import ./circle { Circle }
 import ./count { Count, Side, cheat_in, first_finger, side_after }
 import ./puzzle { Puzzle, Setup, Wish, a_win_lets_nobody_down, times_played }
@@ -28,7 +27,6 @@ pub fn solve(setup: Setup, kept: [Cheat] = []) -> List<Cheat>? {
     starts_on_the_way(setup, start, win)
   }
 
-  prove every cheats: List<Cheat> { start.is_reached_in(setup.count(cheats), 0) }
   search(setup, start, 0)
 }
 
@@ -42,6 +40,7 @@ pub fn puzzle_from(setup: Setup) -> Puzzle? {
 // Whether it's impossible to win with any cheat left in the pocket.
 pub fn needs_every_cheat(setup: Setup) -> Bool {
   claim if result { setup.takes_every_cheat() }
+  claim if not result and setup.makes_sense() { not setup.takes_every_cheat() }
 
   Trick.all.all(
     trick => setup.pocket.holds(trick) == 0
@@ -64,17 +63,7 @@ fn search(setup: Setup, position: Position, verse: Int) -> List<Cheat>? {
   // Cheats of one kind that leave the finger in the same place lead to the same later verses.
   var tried = List<(Trick?, Finger)>()
   all = choices(setup, position.cheats, verse)
-  prove every win: List<Cheat> {
-    if position.leads_to(win, setup, verse) {
-      all.has(cheat_in(win, verse))
-        and move_of(win, setup, verse).1
-          == say_verse(position.circle, position.finger, setup.words, cheat_in(win, verse)).end
-        and move_of(win, setup, verse).1.seat != setup.smallest
-    }
-  } by {
-    is_among_the_choices(setup, position, verse, win)
-  }
-
+  proof every_win_is_a_choice(setup, position, verse)
   for index, cheat in all {
     // No win makes a move that has been tried, or a choice that has been passed over.
     invariant every win: List<Cheat> {
@@ -88,17 +77,7 @@ fn search(setup: Setup, position: Position, verse: Int) -> List<Cheat>? {
     tried.push((cheat?.trick, end))
 
     next = position.after(verse, cheat, end)
-    prove every win: List<Cheat> {
-      if position.leads_to(win, setup, verse)
-          and move_of(win, setup, verse) == (cheat?.trick, end) {
-        next.leads_to(win, setup, verse + 1)
-          and every wish in setup.wishes { not is_ruled_out(wish, next.sides) }
-      }
-    } by {
-      stays_on_the_way(setup, position, next, verse, win, cheat)
-      spoils_nothing(setup, next, verse + 1, win)
-    }
-
+    proof every_win_goes_on(setup, position, next, verse, cheat)
     if setup.wishes.any(wish => is_spoiled(wish, next.sides)) { continue }
     if search(setup, next, verse + 1) is some(cheats) {
       proof wins_from_a_verse_earlier(setup, position, next, verse, cheat, cheats)
@@ -166,7 +145,9 @@ fn is_spoiled(wish: Wish, sides: [Side?]) -> Bool {
   }
 }
 
-// The rest of this file is the proof.
+// The rest of this file is the proof. No win is missed, since a position that `leads_to` one always
+// has a next position that does too. And what's found does win, since its count passes through each
+// position that the search did, which is what `is_finished_by` says.
 
 spec fn is_choice(choice: Cheat?, setup: Setup, cheats: [Cheat], verse: Int) -> Bool {
   if cheat_in(cheats, verse) is some(kept) { return choice == kept }
@@ -177,6 +158,7 @@ spec fn is_choice(choice: Cheat?, setup: Setup, cheats: [Cheat], verse: Int) -> 
     and times_played(cheats, cheat.trick) < setup.pocket.holds(cheat.trick)
 }
 
+// What `is_spoiled` works out, in a form that has an answer for any seat.
 spec fn is_ruled_out(wish: Wish, sides: [Side?]) -> Bool {
   match wish {
     :friends(seats) => (any seat in seats { is_on(:suns, seat, sides) })
@@ -233,6 +215,7 @@ spec fn still_to_add(win: [Cheat], cheats: [Cheat], verse: Int, trick: Trick) ->
   win.count(cheat => cheat.trick == trick and cheat.verse >= verse and not cheats.has(cheat))
 }
 
+// What the search remembers of a verse: the kind of cheat, and where the finger ended.
 spec fn move_of(win: [Cheat], setup: Setup, verse: Int) -> (Trick?, Finger) {
   (cheat_in(win, verse)?.trick, setup.count(win).verses[verse].end)
 }
@@ -248,21 +231,45 @@ proof fn starts_on_the_way(setup: Setup, start: Position, win: [Cheat]) {
   prove win == kept + more
   prove every trick: Trick {
     times_played(kept, trick) + still_to_add(win, kept, 0, trick) <= times_played(win, trick)
-  } by {
-    prove still_to_add(kept, kept, 0, trick) == 0
-    prove still_to_add(more, kept, 0, trick) <= times_played(more, trick)
   }
 }
 
-proof fn is_among_the_choices(setup: Setup, position: Position, verse: Int, win: [Cheat]) {
-  require position.leads_to(win, setup, verse) and position.circle.seats.size > 1
+// A win's next cheat is one that the search tries, and the search doesn't stop at it for Dot's
+// sake.
+proof fn every_win_is_a_choice(setup: Setup, position: Position, verse: Int) {
+  require position.circle.seats.size > 1
+  claim every win: List<Cheat> {
+    if position.leads_to(win, setup, verse) {
+      cheat = cheat_in(win, verse)
+      (_, end) = move_of(win, setup, verse)
+      is_choice(cheat, setup, position.cheats, verse)
+        and end == say_verse(position.circle, position.finger, setup.words, cheat).end
+        and end.seat != setup.smallest
+    }
+  } by {
+    a_win_lets_nobody_down(setup, win)
+  }
+}
 
-  spec end = move_of(win, setup, verse).1
-  claim is_choice(cheat_in(win, verse), setup, position.cheats, verse)
-  claim end == say_verse(position.circle, position.finger, setup.words, cheat_in(win, verse)).end
-  claim end.seat != setup.smallest
-
-  a_win_lets_nobody_down(setup, win)
+// Any cheat that makes the same move as a win will do as well, so only one of them need be tried.
+proof fn every_win_goes_on(
+  setup: Setup,
+  position: Position,
+  next: Position,
+  verse: Int,
+  cheat: Cheat?,
+) {
+  require is_choice(cheat, setup, position.cheats, verse) and next.is_after(position, verse, cheat)
+  claim every win: List<Cheat> {
+    if position.leads_to(win, setup, verse)
+        and move_of(win, setup, verse) == (cheat?.trick, next.finger) {
+      next.leads_to(win, setup, verse + 1)
+        and every wish in setup.wishes { not is_ruled_out(wish, next.sides) }
+    }
+  } by {
+    stays_on_the_way(setup, position, next, verse, win, cheat)
+    spoils_nothing(setup, next, verse + 1, win)
+  }
 }
 
 proof fn stays_on_the_way(
@@ -279,13 +286,9 @@ proof fn stays_on_the_way(
   claim next.leads_to(win, setup, verse + 1)
 
   follows_the_count(setup, position, next, verse, win, cheat)
-  prove every kept in position.cheats { next.cheats.has(kept) }
-  prove every kept in next.cheats { kept.verse == verse or position.cheats.has(kept) }
   prove every trick: Trick {
     times_played(next.cheats, trick) + still_to_add(win, next.cheats, verse + 1, trick)
       <= times_played(position.cheats, trick) + still_to_add(win, position.cheats, verse, trick)
-  } by {
-    less_is_left_to_add(win, position.cheats, next.cheats, verse, trick)
   }
 }
 
@@ -303,38 +306,6 @@ proof fn follows_the_count(
   require next.is_after(position, verse, cheat) and next.finger == count.verses[verse].end
 
   claim next.is_reached_in(count, verse + 1)
-
-  spec end = next.finger
-  prove count.verse_of(end.seat) == verse
-  prove every seat: Int {
-    if count.verse_of(seat) == verse { seat == end.seat }
-  }
-
-  prove if verse + 1 < count.verses.size { count.verses[verse + 1].start == end }
-  prove if verse + 1 < count.verses.size {
-    count.verses[verse + 1].circle == position.circle.without(end.seat)
-  }
-}
-
-proof fn less_is_left_to_add(
-  win: [Cheat],
-  before: [Cheat],
-  after: [Cheat],
-  verse: Int,
-  trick: Trick,
-) {
-  require 0 <= verse < 100 and every kept in before { after.has(kept) }
-
-  spec adds_one = any cheat in win {
-    cheat.trick == trick and cheat.verse == verse and not before.has(cheat)
-  }
-
-  claim still_to_add(win, after, verse + 1, trick) + Int(adds_one)
-    <= still_to_add(win, before, verse, trick)
-
-  if win.size > 0 {
-    less_is_left_to_add(win[..win.size - 1], before, after, verse, trick)
-  }
 }
 
 proof fn spoils_nothing(setup: Setup, position: Position, verse: Int, win: [Cheat]) {
@@ -367,26 +338,13 @@ proof fn wins_at_the_end(setup: Setup, position: Position, verse: Int) {
   spec count = setup.count(position.cheats)
   if setup.makes_sense() and position.is_reached_in(count, verse) and position.is_hopeful(setup) {
     prove every seat in 0..setup.children { position.sides[seat] == count.side_of(seat) }
-    prove count.side_of(setup.smallest) is none
     prove count.captain == setup.smallest
     prove every seat in 0..setup.children {
       seat == setup.smallest or count.side_of(seat) is not none
     }
 
-    prove every wish in setup.wishes { wish.is_met(count) } by {
-      is_met_unless_spoiled(wish, position.sides, count)
-    }
+    prove every wish in setup.wishes { wish.is_met(count) }
   }
-}
-
-proof fn is_met_unless_spoiled(wish: Wish, sides: [Side?], count: Count) {
-  require every seat in wish.seats() {
-    0 <= seat < sides.size and sides[seat] is not none and sides[seat] == count.side_of(seat)
-  }
-
-  claim wish.is_met(count) or is_ruled_out(wish, sides)
-
-  if wish is :rivals(first, second) { prove wish.seats()[0] == first and wish.seats()[1] == second }
 }
 
 proof fn wins_from_a_verse_earlier(
