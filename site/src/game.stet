@@ -95,18 +95,34 @@ pub fn Game.mark(edit self, cheat: Cheat) -> ignorable Bool {
   if @left(cheat.trick) == 0 {
     prove times_played(@cheats, cheat.trick) > 0
     proof count_range(@cheats, other => other.trick == cheat.trick)
-    @cheats.remove(@cheats.find_last_where(other => other.trick == cheat.trick) else never)
+    last = @cheats.find_last_where(other => other.trick == cheat.trick) else never
+    proof fewer_are_allowed(@level.puzzle.setup, @cheats, last)
+    @cheats.remove(last)
   }
 
   prove @left(cheat.trick) > 0
   prove every other in @cheats { other.verse != cheat.verse }
   spec kept = @cheats
   @cheats.push(cheat)
-  prove every trick: Trick {
-    times_played(@cheats, trick) == times_played(kept, trick) + Int(trick == cheat.trick)
-  }
-
+  proof one_more_is_allowed(@level.puzzle.setup, kept, cheat, @cheats)
   true
+}
+
+proof fn fewer_are_allowed(setup: Setup, cheats: List<Cheat>, index: Int) {
+  require setup.allows(cheats) and 0 <= index < cheats.size
+
+  spec rest = cheats[..index] + cheats[index + 1..]
+  claim setup.allows(rest)
+
+  prove every trick: Trick { times_played(rest, trick) <= times_played(cheats, trick) }
+}
+
+proof fn one_more_is_allowed(setup: Setup, cheats: List<Cheat>, cheat: Cheat, all: List<Cheat>) {
+  require setup.allows(cheats) and setup.has_moment_for(cheat)
+  require times_played(cheats, cheat.trick) < setup.pocket.holds(cheat.trick)
+  require every other in cheats { other.verse != cheat.verse }
+  require all == cheats + [cheat]
+  claim setup.allows(all)
 }
 
 // Whichever game the page holds, an honest count loses it and a player can mark cheats that win it.
