@@ -1,5 +1,6 @@
 import test_tabs { BrowserTab, css, open_tab }
 import ./helpers { word }
+import ./verse { Trick }
 
 with test_tabs
 
@@ -24,4 +25,35 @@ test "Undo doesn't erase the cheats that another tab has marked since" {
   first.press("ctrl+z")
   second.reload()
   expect rigged(second) == ["1", "2"]
+}
+
+type Move = pick(verse: u8, trick: Trick) | rub_out | undo | switch_level
+
+test "whatever two tabs do, each shows the cheats that were last seen on its level" (
+  moves: [(Bool, Move); 8],
+) {
+  set_time_limit(120s)
+  tabs = [open_tab("/?playtime=4"), open_tab("/?playtime=4")]
+  var open = [4, 4], last_seen = Map<Int, List<Text>>()
+  for (is_second, move) in moves {
+    mover = Int(is_second)
+    tab = tabs[mover]
+    match move {
+      :pick(verse, trick) => {
+        tab.press("{Int(trick) + 1}")
+        tab.press_in(word(1 + Int(verse) % 5, 0), "enter")
+      }
+      :rub_out => if not tab.is_disabled("Rub out") { tab.click("Rub out") }
+      :undo => tab.press("ctrl+z")
+      :switch_level => {
+        open[mover] = if open[mover] == 4 { 5 } else { 4 }
+        tab.click(css(".hopscotch a:nth-child({open[mover]})"))
+      }
+    }
+
+    if move != :switch_level { last_seen[open[mover]] = rigged(tab) }
+    for index, each_tab in tabs {
+      expect rigged(each_tab) == (last_seen.get(open[index]) else [])
+    }
+  }
 }
