@@ -66,6 +66,16 @@ fn open(level: Level) {
   Window.scroll_into_view("top")
 }
 
+// Takes up the cheats that another tab has saved for the open level. Undo would erase them, so its
+// steps are forgotten.
+pub fn catch_up() {
+  saved = progress.game_for(@level)
+  if saved.cheats == @game.cheats { return }
+  forget_old_count()
+  @game = saved
+  @history.clear()
+}
+
 fn first_trick(game: Game) -> Trick {
   Trick.all.first_where(trick => game.setup().pocket.holds(trick) > 0) else :extra
 }

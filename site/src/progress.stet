@@ -3,6 +3,7 @@ import json { Json }
 import storage
 import ./game { Game }
 import ./levels { Level }
+import ./play
 import ./verse { Cheat }
 
 data Progress { solved: List<Text> = [], marked: Map<Text, List<Cheat>> = Map() }
@@ -26,7 +27,7 @@ fn Progress.record(edit self, game: Game) {
   if game.is_won() and not @solved.has(key) { @solved.push(key) }
 }
 
-live saved = storage.slot("progress", Progress {})
+live saved = storage.slot("progress", Progress {}, on.outside_change: play.catch_up())
 
 // A level stays solved even if its cheats are rubbed out afterward.
 pub fn is_solved(level: Level) -> Bool { @saved.value.solved.has(level.key()) }

@@ -27,6 +27,23 @@ test "Undo doesn't erase the cheats that another tab has marked since" {
   expect rigged(second) == ["1", "2"]
 }
 
+test "play on another level leaves a tab its Undo and its hint" {
+  (first, second) = (open_tab("/?playtime=12"), open_tab("/?playtime=1"))
+  first.click(word(1, 0))
+  first.click("Hint")
+  second.click(word(2, 0))
+  expect first.count(css(".hinted")) == 1 and not first.is_disabled("Undo")
+}
+
+test "play on another level leaves a tab the cheats that it couldn't save" {
+  (first, second) = (open_tab("/?playtime=12"), open_tab("/?playtime=1"))
+  first.set_storage_full(true)
+  first.click(word(1, 0))
+  first.set_storage_full(false)
+  second.click(word(2, 0))
+  expect rigged(first) == ["1"]
+}
+
 type Move = pick(verse: u8, trick: Trick) | rub_out | undo | switch_level
 
 test "whatever two tabs do, each shows the cheats that were last seen on its level" (
