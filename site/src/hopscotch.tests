@@ -111,3 +111,11 @@ test "leaving for a smaller level stops a recital" {
   wait(2s)
   expect tab.is_visible("Count it out") and tab.count(css(".kid.aside")) == 0
 }
+
+test "Back returns to the playtime that was just won, even if it was opened with no address" {
+  tab = open_tab("/")
+  tab.click(word(2, 0))
+  tab.click("Next playtime")
+  tab.back()
+  expect title(tab) == "One little um" and advice(tab).starts_with("Rigged!")
+}
