@@ -119,3 +119,19 @@ test "Back returns to the playtime that was just won, even if it was opened with
   tab.back()
   expect title(tab) == "One little um" and advice(tab).starts_with("Rigged!")
 }
+
+test "however a level was opened, its address opens it for someone with other wins" {
+  wins = each(0, 1, 11, 12)
+  query = each("", "?playtime=3", "?playtime=13", "?surprise=7", "?surprise=0", "?from=friend")
+  tab = open_after_winning(wins, "/{query}", "own")
+  friend = open_after_winning(5, tab.address(), "friend")
+  expect title(friend) == title(tab)
+}
+
+fn open_after_winning(wins: Int, address: Str, browser: Str) -> BrowserTab {
+  solved = levels.all[..wins].map(level => level.key())
+  tab = open_blank_tab(browser: browser)
+  tab.store(:local, "progress", `{"solved": ` + json.encode(solved) + "}")
+  tab.visit(address)
+  tab
+}
