@@ -15,6 +15,15 @@ pub fn wanted_level() -> Level {
 
 fn number_in_address(name: Str) -> Int { router.query(name)?.to_int() else 0 }
 
+// An address that names no level would mean another one after a win, and Back couldn't return.
+pub fn name_in_address(level: Level) {
+  if number_in_address(level.series.name) == level.number { return }
+  match level.series {
+    :playtime => router.replace("?playtime={level.number}")
+    :surprise => router.replace("?surprise={level.number}")
+  }
+}
+
 // Goes to any surprise but the one that's open.
 fn open_surprise() {
   step = 1 + Random.below(surprises.how_many - 1)

@@ -50,6 +50,8 @@ test "a level stays solved when it's rubbed out, and the next visit opens the on
   tab.click("Rub out")
   expect title(tab) == "One little um" and tab.texts(css(".solved")) == ["1"]
   tab.reload()
+  expect title(tab) == "One little um"
+  tab.visit("/")
   expect title(tab) == "Didn’t see you there"
 }
 

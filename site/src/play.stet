@@ -6,7 +6,7 @@ import ./band { Mark }
 import ./count { Count }
 import ./game { Game }
 import ./hints { Hint, hint_for }
-import ./hopscotch { wanted_level }
+import ./hopscotch { name_in_address, wanted_level }
 import ./levels { Level }
 import ./progress
 import ./recital
@@ -56,6 +56,7 @@ task follow_address {
 
   wanted = wanted_level()
   if wanted.key() != @level.key() { open(wanted) }
+  name_in_address(wanted)
 }
 
 fn open(level: Level) {
