@@ -1,4 +1,4 @@
-import test_tabs { css, open_tab, role }
+import test_tabs { css, open_tab, role, wait }
 import ./helpers { advice, caption, outs, word }
 
 with test_tabs
@@ -80,4 +80,18 @@ test "Ctrl+Z with nothing to undo doesn't save over another tab's cheats" {
   idle.press("ctrl+z")
   busy.reload()
   expect outs(busy) == "Eli Ben Ada Cleo Fay Dot"
+}
+
+test "a pointer that's left on the chart doesn't take the playground from the arrows" {
+  tab = open_tab("/?playtime=12")
+  tab.resize(1280, 620)
+  tab.hover(word(2, 2))
+  tab.focus(word(1, 2))
+  for _ in 0..4 {
+    tab.press("down")
+    wait(1s)
+  }
+
+  expect tab.bounding_box(css("h1")).y < 0.0  // The chart has scrolled under the pointer.
+  expect tab.is_focused(word(5, 2)) and caption(tab).starts_with("Verse 5: “sky”")
 }
