@@ -95,3 +95,24 @@ test "a pointer that's left on the chart doesn't take the playground from the ar
   expect tab.bounding_box(css("h1")).y < 0.0  // The chart has scrolled under the pointer.
   expect tab.is_focused(word(5, 2)) and caption(tab).starts_with("Verse 5: “sky”")
 }
+
+test "the word that's shown is the one last gone to, whether by the pointer or the arrows" {
+  set_time_limit(120s)
+  tab = open_tab("/?playtime=12")
+  tab.resize(1280, 620)
+  tab.focus(word(1, 2))
+  var verse = 1
+  for (resting, key, step) in [(each(1, 2, 3), "down", 1), (7, "up", -1)] {
+    tab.hover(word(resting, 3))
+    expect caption(tab).starts_with("Verse {resting}: “blue”")
+    for _ in 0..7 {
+      tab.press(key)
+      wait(1s)
+      verse += step
+      expect caption(tab).starts_with("Verse {verse}: “sky”")
+    }
+  }
+
+  tab.hover(css("h2"))
+  expect caption(tab).starts_with("Verse 1: “sky”")
+}
