@@ -155,13 +155,14 @@ view Word(verse: Int, mark: Mark, is_last: Bool, edit tab_stop: (Int, Int)) {
     tabindex={if mark.kind is :word(word) and @tab_stop == (verse, word) { 0 } else { -1 }}
     on.click={pick()}
     on.keydown={keys.press_on_word(event, verse, mark.word())}
-    on.pointerenter={play.point_at(verse, mark)}
-    on.pointerleave={play.point_away()}
+    on.pointerenter={play.hover_over(verse, mark)}
+    on.pointermove={play.forget_focus()}
+    on.pointerleave={play.forget_hover()}
     on.focus={
       @tab_stop = (verse, mark.word())
-      play.point_at(verse, mark)
+      play.focus_on(verse, mark)
     }
-    on.blur={play.point_away()}
+    on.blur={play.forget_focus()}
   >
     {text_of(mark)}
     if mark.is_cheat and play.count.verses[verse].cheat is some(cheat) {

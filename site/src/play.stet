@@ -19,8 +19,11 @@ pub var history = undo.History<Game>.new()
 // The trick that a click on a word plays.
 pub var held = first_trick(@game)
 
-// The mark on the chart that the pointer or the focus is on, and its verse.
-var pointed: (Int, Mark)? = none
+// The marks on the chart that the focus and the pointer are on, with their verses. Words can scroll
+// under a pointer that's at rest, so the focus comes first until the pointer moves.
+var focused: (Int, Mark)? = none
+var hovered: (Int, Mark)? = none
+live pointed = @focused else @hovered
 
 // A hint names a verse at first, and the very word if it's asked for again.
 pub var hint: Hint? = none
@@ -81,12 +84,19 @@ fn first_trick(game: Game) -> Trick {
   Trick.all.first_where(trick => game.setup().pocket.holds(trick) > 0) else :extra
 }
 
-pub fn point_at(verse: Int, mark: Mark) {
-  @pointed = (verse, mark)
-  if not recital.is_playing { recital.stop() }
+pub fn focus_on(verse: Int, mark: Mark) {
+  @focused = (verse, mark)
+  recital.clear_if_over()
 }
 
-pub fn point_away() { @pointed = none }
+pub fn hover_over(verse: Int, mark: Mark) {
+  @hovered = (verse, mark)
+  recital.clear_if_over()
+}
+
+pub fn forget_focus() { @focused = none }
+
+pub fn forget_hover() { @hovered = none }
 
 pub fn hold(trick: Trick) {
   if @tricks.has(trick) { @held = trick }
@@ -139,6 +149,7 @@ fn after_change() {
 // These all belong to one count, and may name a beat that the next one hasn't got.
 fn forget_old_count() {
   recital.stop()
-  point_away()
+  forget_focus()
+  forget_hover()
   @hint = none
 }

@@ -17,6 +17,10 @@ pub fn stop() {
   @cue = none
 }
 
+pub fn clear_if_over() {
+  if not recite.running { @cue = none }
+}
+
 action recite() {
   restart if running
 
