@@ -17,6 +17,13 @@ test "the largest level fits a phone and a tablet, with the tricks in reach" {
   }
 }
 
+test "Rub out is on the screen of a small phone, beside all three tricks" {
+  tab = open_tab("/?playtime=12")
+  tab.resize(320, 640)
+  button = tab.bounding_box("Rub out")
+  expect button.x + button.width <= 320.0
+}
+
 test "the heads of the chart show whose wishes are met" {
   tab = open_tab("/")
   expect tab.count(css(".head .glum")) == 3 and tab.count(css(".head.content")) == 0
