@@ -24,6 +24,24 @@ test "Rub out is on the screen of a small phone, beside all three tricks" {
   expect button.x + button.width <= 320.0
 }
 
+test "no width from 320 up scrolls sideways, whatever the advice says" {
+  set_time_limit(120s)
+  tab = open_tab("/?playtime=12")
+  for _ in 0..each(0, 1, 4) {
+    tab.press("h")
+    tab.press("h")
+    tab.press_in(css(".ringed"), "enter")
+  }
+
+  tab.press("h")
+
+  // The narrowest screen, and each side of every width at which the layout changes.
+  for width in [320, 359, 360, 640, 641, 768, 769, 1008, 1009] {
+    tab.resize(width, 640)
+    expect not tab.overflows_horizontally(css("html"))
+  }
+}
+
 test "the heads of the chart show whose wishes are met" {
   tab = open_tab("/")
   expect tab.count(css(".head .glum")) == 3 and tab.count(css(".head.content")) == 0
