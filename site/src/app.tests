@@ -24,7 +24,7 @@ test "Rub out is on the screen of a small phone, beside all three tricks" {
   expect button.x + button.width <= 320.0
 }
 
-test "no width from 320 up scrolls sideways, whatever the advice says" {
+test "no width from 320 up scrolls sideways or covers Hint, whatever the advice says" {
   set_time_limit(120s)
   tab = open_tab("/?playtime=12")
   for _ in 0..each(0, 1, 4) {
@@ -39,6 +39,8 @@ test "no width from 320 up scrolls sideways, whatever the advice says" {
   for width in [320, 359, 360, 640, 641, 768, 769, 1008, 1009] {
     tab.resize(width, 640)
     expect not tab.overflows_horizontally(css("html"))
+    last_trick = tab.bounding_box(css("#trick-reverse"))
+    expect last_trick.x + last_trick.width <= tab.bounding_box("Hint").x
   }
 }
 

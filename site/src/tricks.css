@@ -31,3 +31,7 @@
   .tool { padding: 0.3rem 0.2rem; font-size: 0.68rem }
   .advice { font-size: 0.8rem }
 }
+
+@media (width < 22.5rem) {
+  .trick { flex-shrink: 1; white-space: normal }
+}
