@@ -37,8 +37,20 @@ pub fn Band.new(verse: Verse) -> Band {
   claim result.marks.filter(mark => mark.kind == :skipped).map(mark => mark.seat)
     == verse.beats.filter_map(beat => beat.skipped)
 
+  // No cheat passes for an honest word, and no honest word for a cheat.
+  claim every mark in result.marks { mark.is_cheat == shows_a_cheat(mark, verse) }
+
+  // No mark hides another.
+  claim every later, mark in result.marks {
+    every earlier in result.marks[..later] {
+      earlier.seat != mark.seat or earlier.line != mark.line
+    }
+  }
+
   var band = Band { marks: [] }
   for index, beat in verse.beats {
+    invariant are_in_reading_order(band.marks)
+    invariant every mark in band.marks { mark.is_cheat == shows_a_cheat(mark, verse) }
     invariant band.marks.filter(mark => mark.kind != :skipped).size == index
     invariant every done, mark in band.marks.filter(mark => mark.kind != :skipped) {
       is_written_for(done, mark, verse)
@@ -69,6 +81,28 @@ spec fn is_written_for(index: Int, mark: Mark, verse: Verse) -> Bool {
   }
 
   mark.kind == kind and mark.beat == index and mark.seat == beat.child
+}
+
+spec fn shows_a_cheat(mark: Mark, verse: Verse) -> Bool {
+  :word(word) = mark.kind else return true
+  verse.cheat is some(cheat) and cheat.trick == :reverse and cheat.word == word
+}
+
+spec fn are_in_reading_order(marks: [Mark]) -> Bool {
+  every later in 0..marks.size {
+    every earlier in 0..later { is_read_before(marks[earlier], marks[later]) }
+  }
+}
+
+// Lines are read from the top, and each in the direction that the finger goes along it.
+spec fn is_read_before(first: Mark, second: Mark) -> Bool {
+  if first.line != second.line { return first.line < second.line }
+  first.direction == second.direction
+    and if first.direction == :clockwise {
+      first.seat < second.seat
+    } else {
+      first.seat > second.seat
+    }
 }
 
 fn Band.add(edit self, kind: Kind, beat: Int, seat: Int, direction: Direction, is_cheat: Bool) {
