@@ -111,7 +111,9 @@ pub fn side_after(verse: Int) -> Side {
   if verse % 2 == 0 { :suns } else { :moons }
 }
 
-pub proof fn sides_alternate(verse: Size) { claim side_after(verse) != side_after(verse + 1) }
+pub proof fn sides_alternate(verse: Size) {
+  claim side_after(0) == :suns and side_after(verse) != side_after(verse + 1)
+}
 
 // The verse in which a child goes out, which is none for the captain.
 pub fn Count.verse_of(self, seat: Int) -> Int? { @verses.find_where(verse => verse.out() == seat) }

@@ -38,6 +38,13 @@ pub fn Game.count(self) -> Count {
   claim result == @level.puzzle.setup.count(@cheats)
   claim every verse in result.verses { verse.is_by_the_rules(@level.rhyme.words().size) }
 
+  // It's a count of the whole circle, with every cheat that's marked and no other.
+  claim result.verses.size == @setup().children - 1
+  claim every cheat in @cheats { result.verses[cheat.verse].cheat == cheat }
+  claim every index, verse in result.verses {
+    if verse.cheat is some(cheat) { @cheats.has(cheat) and cheat.verse == index }
+  }
+
   @setup().count(@cheats)
 }
 

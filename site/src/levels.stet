@@ -31,6 +31,11 @@ pub fn Level.new(
 
 pub fn Level.key(self) -> Text { "{@series.name}-{@number}" }
 
+// No level is saved over another, or taken for the one that's open.
+pub proof fn each_level_has_its_own_key(one: Level, other: Level) {
+  claim (one.key() == other.key()) == (one.series == other.series and one.number == other.number)
+}
+
 data Draft {
   title: Text,
   story: Text,
@@ -54,6 +59,7 @@ pub const all: List<Level> =
 
 pub fn numbered(number: Int) -> Level? {
   claim if result is some(level) { level.number == number }
+  claim (result is none) == every level in all { level.number != number }
 
   all.first_where(level => level.number == number)
 }

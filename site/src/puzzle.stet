@@ -189,4 +189,6 @@ pub proof fn a_win_lets_nobody_down(setup: Setup, cheats: [Cheat]) {
       :rivals(first, second) => count.side_of(first) != count.side_of(second)
     }
   }
+
+  a_win_is_all_that_dot_wants(setup, cheats)
 }

@@ -41,7 +41,7 @@ pub fn say_verse(circle: Circle, start: Finger, words: WordCount, cheat: Cheat?)
   require circle.seats.size >= 2
   claim result.circle == circle and result.start == start and result.cheat == cheat
   claim result.is_by_the_rules(words)
-  claim circle.seats.has(result.out())
+  claim circle.seats.has(result.out()) and result.beats.last()?.child == result.out()
 
   length = if word_of(cheat, :extra) is none { words } else { words + 1 }
   var beats = List<Beat>(), finger = start
