@@ -35,5 +35,25 @@ test "a few cheats leave the whole order as it was" {
   expect idle.size == 806 and idle.count(is_idle => is_idle) == 47
 }
 
+// README.md gives these figures too.
+test "many cheats leave some later verse with the same child" {
+  var tried = 0, partly_idle = 0
+  for level in all {
+    setup = level.puzzle.setup
+    honest = setup.count([]).verses
+    for cheat in single_cheats(setup).filter(cheat => cheat.verse + 1 < honest.size) {
+      rigged = setup.count([cheat]).verses
+      is_partly_idle = any later in cheat.verse + 1..honest.size {
+        rigged[later].out() == honest[later].out()
+      }
+
+      tried += 1
+      partly_idle += Int(is_partly_idle)
+    }
+  }
+
+  expect tried == 724 and partly_idle == 178
+}
+
 expect all.size == 12
 expect Rhyme.spells_out.words() == ["O", "U", "T", "spells", "out"]
