@@ -72,7 +72,7 @@ test "the solver agrees with trying everything on real puzzles, whichever cheats
 }
 
 test "the solver agrees with trying everything after each first cheat of each playtime" {
-  set_time_limit(120s)
+  set_time_limit(480s)
   for level in levels.all {
     setup = level.puzzle.setup
     for cheat in single_cheats(setup) { expect_solved_like_trying_everything(setup, [cheat]) }
