@@ -121,6 +121,7 @@ proof fn fewer_are_allowed(setup: Setup, cheats: List<Cheat>, index: Int) {
   spec rest = cheats[..index] + cheats[index + 1..]
   claim setup.allows(rest)
 
+  // Taking a cheat away can't overdraw the pocket.
   prove every trick: Trick { times_played(rest, trick) <= times_played(cheats, trick) }
 }
 

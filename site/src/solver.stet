@@ -338,6 +338,8 @@ proof fn wins_at_the_end(setup: Setup, position: Position, verse: Int) {
   spec count = setup.count(position.cheats)
   if setup.makes_sense() and position.is_reached_in(count, verse) and position.is_hopeful(setup) {
     prove every seat in 0..setup.children { position.sides[seat] == count.side_of(seat) }
+
+    // Dot is on neither side, so she's the one who is left.
     prove count.captain == setup.smallest
     prove every seat in 0..setup.children {
       seat == setup.smallest or count.side_of(seat) is not none
