@@ -7,6 +7,14 @@ with test_tabs
 // The numbers of the verses that have a cheat.
 fn rigged(tab: BrowserTab) -> List<Text> { tab.texts(css(".verse:has(.cheat) .number")) }
 
+fn solved(tab: BrowserTab) -> List<Text> { tab.texts(css(".solved")) }
+
+fn go_to(tab: BrowserTab, playtime: Int) { tab.click(css(".hopscotch a:nth-child({playtime})")) }
+
+fn says_it_cannot_save(tab: BrowserTab) -> Bool {
+  tab.has_text(css("body"), "Your changes couldn't be saved on this device.")
+}
+
 test "a cheat in a tab that was left open doesn't erase those marked in another" {
   (busy, idle) = (open_tab("/?playtime=12"), open_tab("/?playtime=12"))
   busy.click(word(1, 0))
@@ -44,6 +52,33 @@ test "play on another level leaves a tab the cheats that it couldn't save" {
   expect rigged(first) == ["1"]
 }
 
+test "once there's room, a tab saves its cheats again, though another has saved meanwhile" {
+  (first, second) = (open_tab("/?playtime=12"), open_tab("/?playtime=1"))
+  first.set_storage_full(true)
+  first.click(word(1, 0))
+  expect says_it_cannot_save(first)
+  first.set_storage_full(false)
+  second.click(word(2, 0))
+  first.click(word(2, 0))
+  expect not says_it_cannot_save(first)
+  first.reload()
+  expect rigged(first) == ["1", "2"] and solved(first) == ["1"]
+}
+
+test "a win that there was no room for is saved with the next change, on any level" {
+  (first, second) = (open_tab("/?playtime=3"), open_tab("/?playtime=1"))
+  first.set_storage_full(true)
+  first.click(word(2, 1))
+  first.set_storage_full(false)
+  second.click(word(2, 0))
+  go_to(first, 4)
+  first.click(word(1, 0))
+  first.reload()
+  second.reload()
+  expect solved(first) == ["1", "3"] and solved(second) == ["1", "3"]
+  expect rigged(first) == ["1"]
+}
+
 type Move = pick(verse: u8, trick: Trick) | rub_out | undo | switch_level
 
 test "whatever two tabs do, each shows the cheats that were last seen on its level" (
@@ -64,7 +99,7 @@ test "whatever two tabs do, each shows the cheats that were last seen on its lev
       :undo => tab.press("ctrl+z")
       :switch_level => {
         open[mover] = if open[mover] == 4 { 5 } else { 4 }
-        tab.click(css(".hopscotch a:nth-child({open[mover]})"))
+        go_to(tab, open[mover])
       }
     }
 
