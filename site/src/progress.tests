@@ -109,3 +109,60 @@ test "whatever two tabs do, each shows the cheats that were last seen on its lev
     }
   }
 }
+
+// Playtimes 1 and 3 each have one cheat, and it wins on the second word of verse 2.
+type Step = cheat_with_room(wins: Bool) | cheat_when_full(wins: Bool) | switch_level | reload
+
+// Cheats and wins by playtime, either in the browser or waiting in a tab.
+data Pile { cheats: Map<Int, List<Text>> = Map(), wins: List<Text> = [] }
+
+test "whenever storage is full, two tabs lose nothing, and save it all once there's room" (
+  steps: [(Bool, Step); 10],
+) {
+  set_time_limit(240s)
+  tabs = [open_tab("/?playtime=1"), open_tab("/?playtime=3")]
+  var open = [1, 3], kept = Pile {}, waiting = [Pile {}, Pile {}]
+  for (is_second, step) in steps {
+    mover = Int(is_second)
+    tab = tabs[mover]
+    match step {
+      :cheat_with_room(wins) | :cheat_when_full(wins) => {
+        is_full = step is :cheat_when_full(_)
+        tab.set_storage_full(is_full)
+        tab.click(word(if wins { 2 } else { 5 }, 1))
+        expect says_it_cannot_save(tab) == is_full
+        waiting[mover].cheats[open[mover]] = rigged(tab)
+        if rigged(tab) == ["2"] { waiting[mover].wins.push("{open[mover]}") }
+        if not is_full {
+          pile = replace(edit waiting[mover], Pile {})
+          kept.wins += pile.wins
+          for playtime, cheats in pile.cheats {
+            if cheats == (kept.cheats.get(playtime) else []) { continue }
+            kept.cheats[playtime] = cheats
+            _ = waiting[1 - mover].cheats.swap_remove(playtime)
+          }
+        }
+      }
+      :switch_level => {
+        open[mover] = 4 - open[mover]
+        go_to(tab, open[mover])
+      }
+      :reload => {
+        tab.reload()
+        waiting[mover] = Pile {}
+      }
+    }
+
+    for index, each_tab in tabs { expect_to_show(each_tab, open[index], kept, waiting[index]) }
+  }
+
+  for tab in tabs { tab.close() }
+  for playtime in [1, 3] {
+    expect_to_show(open_tab("/?playtime={playtime}"), playtime, kept, Pile {})
+  }
+}
+
+fn expect_to_show(tab: BrowserTab, playtime: Int, kept: Pile, waiting: Pile) {
+  expect rigged(tab) == (waiting.cheats.get(playtime) else kept.cheats.get(playtime) else [])
+  expect Set.of(solved(tab)) == Set.of(kept.wins + waiting.wins)
+}
