@@ -27,18 +27,72 @@ fn Progress.record(edit self, game: Game) {
   if game.is_won() and not @solved.has(key) { @solved.push(key) }
 }
 
-live saved = storage.slot("progress", Progress {}, on.outside_change: play.catch_up())
+fn Progress.cheats_at(self, key: Str) -> List<Cheat> { @marked.get(key) else [] }
+
+// This is `before` with any changes that couldn't be saved, and other tabs have since saved
+// `after`. Returns `after` with those changes too.
+fn Progress.carried_over(self, before: Progress, after: Progress) -> Progress {
+  // No saved win is lost, nor one that's waiting to be saved, and no other is made up.
+  claim every key: Text {
+    result.solved.has(key)
+      == (after.solved.has(key) or (@solved.has(key) and not before.solved.has(key)))
+  }
+
+  // A level keeps this tab's cheats, unless another tab has changed them since.
+  claim every key: Text {
+    if @marked.has(key) and after.cheats_at(key) == before.cheats_at(key) {
+      result.marked.get(key) == @marked.get(key)
+    } else {
+      result.marked.get(key) == after.marked.get(key)
+    }
+  }
+
+  var merged = after
+  merged.solved += @solved.filter(key => not before.solved.has(key) and not after.solved.has(key))
+  for key, cheats in @marked {
+    if after.cheats_at(key) == before.cheats_at(key) { merged.marked[key] = cheats }
+  }
+
+  merged
+}
+
+const storage_key = "progress"
+
+// After a save has failed, a slot stops following other tabs, and won't `change` what they've
+// saved. So this one only writes, and says when it can't. The following is done here.
+live slot = storage.slot(storage_key, Progress {})
+live other_tabs = storage.watch(storage_key, on.outside_change: follow_other_tabs())
+
+// What the browser held when this tab last looked, and the same with any changes that didn't fit.
+var stored = @slot.value
+var current = @slot.value
 
 // A level stays solved even if its cheats are rubbed out afterward.
-pub fn is_solved(level: Level) -> Bool { @saved.value.solved.has(level.key()) }
+pub fn is_solved(level: Level) -> Bool { @current.solved.has(level.key()) }
 
 pub fn first_unsolved() -> Level {
   levels.all.first_where(level => not is_solved(level)) else levels.all[0]
 }
 
 // The saved cheats are marked afresh, so any that the level doesn't allow are dropped.
-pub fn game_for(level: Level) -> Game {
-  Game.after_marking(level, @saved.value.marked.get(level.key()) else [])
+pub fn game_for(level: Level) -> Game { Game.after_marking(level, @current.cheats_at(level.key())) }
+
+pub fn save(game: Game) {
+  // A tab that was asleep may not have heard of the newest save.
+  take_up_newest()
+  @current.record(game)
+  @slot.set(@current)
+  if not @slot.has_failed { @stored = @current }
 }
 
-pub fn save(game: Game) { @saved.change(it => it.record(game)) }
+fn follow_other_tabs() {
+  take_up_newest()
+  play.catch_up()
+}
+
+// If the save can't be read at all, the tab keeps what it has.
+fn take_up_newest() {
+  newest = json.try_decode<Progress>(Storage.get(:local, storage_key) else "\{}") else return
+  @current = @current.carried_over(@stored, newest)
+  @stored = newest
+}

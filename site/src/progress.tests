@@ -79,6 +79,44 @@ test "a win that there was no room for is saved with the next change, on any lev
   expect rigged(first) == ["1"]
 }
 
+test "if two tabs change one level's cheats, the later save stands" {
+  (first, second) = (open_tab("/?playtime=12"), open_tab("/?playtime=12"))
+  first.set_storage_full(true)
+  first.click(word(1, 0))
+  first.set_storage_full(false)
+  second.click(word(2, 0))
+  expect rigged(first) == ["2"]
+  first.click(word(4, 0))
+  second.reload()
+  expect rigged(second) == ["2", "4"]
+}
+
+test "a tab keeps a save that it never heard of, apart from the level that it then changes" {
+  tab = open_tab("/?playtime=12")
+  tab.set_storage_full(true)
+  tab.click(word(1, 0))
+  tab.set_storage_full(false)
+  cheats = `[{"verse":3,"word":0,"trick":"extra"}]`
+  marked = `"marked":{"playtime-4":` + cheats + `,"playtime-12":` + cheats + "}"
+  tab.store(:local, "progress", `{"solved":["playtime-2"],` + marked + "}", is_heard: false)
+  tab.click(word(2, 0))
+  tab.reload()
+  expect rigged(tab) == ["1", "2"] and solved(tab) == ["2"]
+  go_to(tab, 4)
+  expect rigged(tab) == ["4"]
+}
+
+test "an open tab keeps its wins if the save is spoiled, but not if it's cleared" {
+  tab = open_tab("/?playtime=1")
+  tab.click(word(2, 0))
+  tab.store(:local, "progress", "spoiled")
+  tab.click(word(5, 0))
+  tab.reload()
+  expect solved(tab) == ["1"]
+  tab.store(:local, "progress", none)
+  expect solved(tab).is_empty() and rigged(tab).is_empty()
+}
+
 type Move = pick(verse: u8, trick: Trick) | rub_out | undo | switch_level
 
 test "whatever two tabs do, each shows the cheats that were last seen on its level" (
@@ -116,6 +154,11 @@ type Step = cheat_with_room(wins: Bool) | cheat_when_full(wins: Bool) | switch_l
 // Cheats and wins by playtime, either in the browser or waiting in a tab.
 data Pile { cheats: Map<Int, List<Text>> = Map(), wins: List<Text> = [] }
 
+fn Pile.holds(self, other: Pile) -> Bool {
+  other.wins.all(win => @wins.has(win))
+    and other.cheats.all((playtime, cheats) => @cheats.get(playtime) == cheats)
+}
+
 test "whenever storage is full, two tabs lose nothing, and save it all once there's room" (
   steps: [(Bool, Step); 10],
 ) {
@@ -130,16 +173,21 @@ test "whenever storage is full, two tabs lose nothing, and save it all once ther
         is_full = step is :cheat_when_full(_)
         tab.set_storage_full(is_full)
         tab.click(word(if wins { 2 } else { 5 }, 1))
-        expect says_it_cannot_save(tab) == is_full
         waiting[mover].cheats[open[mover]] = rigged(tab)
         if rigged(tab) == ["2"] { waiting[mover].wins.push("{open[mover]}") }
-        if not is_full {
+
+        // Saving just what the browser already holds needs no room.
+        is_saved = not is_full or kept.holds(waiting[mover])
+        expect says_it_cannot_save(tab) == not is_saved
+        if is_saved {
           pile = replace(edit waiting[mover], Pile {})
           kept.wins += pile.wins
           for playtime, cheats in pile.cheats {
-            if cheats == (kept.cheats.get(playtime) else []) { continue }
+            if cheats != (kept.cheats.get(playtime) else []) {
+              _ = waiting[1 - mover].cheats.swap_remove(playtime)
+            }
+
             kept.cheats[playtime] = cheats
-            _ = waiting[1 - mover].cheats.swap_remove(playtime)
           }
         }
       }
