@@ -1,4 +1,4 @@
-import test_tabs { BrowserTab, css, open_tab }
+import test_tabs { BrowserTab, css, open_blank_tab, open_tab }
 import ./helpers { word }
 import ./verse { Trick }
 
@@ -213,4 +213,37 @@ test "whenever storage is full, two tabs lose nothing, and save it all once ther
 fn expect_to_show(tab: BrowserTab, playtime: Int, kept: Pile, waiting: Pile) {
   expect rigged(tab) == (waiting.cheats.get(playtime) else kept.cheats.get(playtime) else [])
   expect Set.of(solved(tab)) == Set.of(kept.wins + waiting.wins)
+}
+
+fn open_with_save(save: Str, playtime: Int) -> BrowserTab {
+  tab = open_blank_tab()
+  tab.store(:local, "progress", save)
+  tab.visit("/?playtime={playtime}")
+  tab
+}
+
+test "a trick that the page doesn't know costs only its own level's cheats" {
+  tab = open_with_save(
+    `{"solved":["playtime-1","playtime-2","playtime-5"],"marked":{`
+      + `"playtime-4":[{"verse":0,"word":0,"trick":"extra"}],`
+      + `"playtime-5":[{"verse":0,"word":0,"trick":"hop"}]}}`,
+    4,
+  )
+  expect rigged(tab) == ["1"] and solved(tab) == ["1", "2", "5"]
+  tab.click(word(2, 0))
+  tab.reload()
+  expect rigged(tab) == ["1", "2"] and solved(tab) == ["1", "2", "5"]
+  go_to(tab, 5)
+  expect rigged(tab).is_empty()
+}
+
+test "a win or a level's cheats of the wrong type cost only themselves" {
+  tab = open_with_save(
+    `{"solved":["playtime-1",7,"playtime-2"],"marked":{"playtime-3":"oops",`
+      + `"playtime-4":[{"verse":0,"word":0,"trick":"extra"}]}}`,
+    3,
+  )
+  expect rigged(tab).is_empty() and solved(tab) == ["1", "2"]
+  go_to(tab, 4)
+  expect rigged(tab) == ["1"]
 }
