@@ -247,3 +247,60 @@ test "a win or a level's cheats of the wrong type cost only themselves" {
   go_to(tab, 4)
   expect rigged(tab) == ["1"]
 }
+
+const good_cheat = `{"verse":0,"word":0,"trick":"extra"}`
+
+// Each of these is JSON, but none is a win or a list of cheats.
+const junk: List<Text> = [
+  "7",
+  "null",
+  "1e999",
+  `"\ud800"`,
+  "[7]",
+  good_cheat,
+  `{"twice":1,"twice":2}`,
+  "[".repeat(200) + "]".repeat(200),
+  `[{"verse":0,"trick":"extra"}]`,
+  `[{"verse":99999999999999999999,"word":0,"trick":"extra"}]`,
+  "[" + good_cheat + `,{"verse":1,"word":0,"trick":"hop"}]`,
+  `[{"verse":1,"word":0,"trick":"hop"},` + good_cheat + "]",
+]
+
+type Entry = readable | unreadable(pick: u8)
+
+fn Entry.text(self, if_readable: Str) -> Text {
+  match self {
+    :readable => Text(if_readable)
+    :unreadable(pick) => junk[Int(pick) % junk.size]
+  }
+}
+
+test "whatever can't be read in a save, all the rest is shown, and outlasts the next save" (
+  wins: [Entry; 3],
+  cheats: [Entry; 3],
+  all_wins: Entry,
+  all_cheats: Entry,
+) {
+  set_time_limit(120s)
+  playtimes = [4, 5, 6]
+  var win_texts = List<Text>(), cheat_texts = List<Text>(), shown = List<Text>()
+  for index, playtime in playtimes {
+    key = json.quote("playtime-{playtime}")
+    win_texts.push(wins[index].text(key))
+    cheat_texts.push("{key}:{cheats[index].text("[{good_cheat}]")}")
+    if all_wins == :readable and wins[index] == :readable { shown.push("{playtime}") }
+  }
+
+  solved_text = all_wins.text("[{win_texts.join(",")}]")
+  marked_text = all_cheats.text("\{{cheat_texts.join(",")}}")
+  tab = open_with_save(`{"solved":` + solved_text + `,"marked":` + marked_text + "}", 1)
+  expect solved(tab) == shown
+  tab.click(word(2, 0))
+  tab.reload()
+  expect solved(tab) == ["1"] + shown
+  for index, playtime in playtimes {
+    go_to(tab, playtime)
+    has_cheat = all_cheats == :readable and cheats[index] == :readable
+    expect rigged(tab) == (if has_cheat { ["1"] } else { [] })
+  }
+}
