@@ -9,6 +9,27 @@ import ./verse { Cheat }
 data Progress { solved: List<Text> = [], marked: Map<Text, List<Cheat>> = Map() }
 Progress is Json
 
+// A repeated name or a deep value would otherwise spoil the whole text.
+const lenient = json.Options { allow_duplicates: true, keep_deeper_raw: true }
+
+// Reads a save an entry at a time, so that one that can't be read costs only itself. Returns none
+// if the text isn't a JSON object.
+fn read_progress(text: Str) -> Progress? {
+  save = json.parse_with(text, lenient) catch _ { return none }
+  if save.root().as_object() is none { return none }
+
+  var progress = Progress {}
+  for win in save.at("solved").as_list() else json.no_items {
+    progress.solved.push(win.as_text() else continue)
+  }
+
+  for entry in save.at("marked").as_object() else json.no_members {
+    progress.marked[entry.name] = json.try_decode<List<Cheat>>(entry.value.json()) else continue
+  }
+
+  progress
+}
+
 fn Progress.record(edit self, game: Game) {
   spec own = game.level.key()
 
@@ -58,14 +79,14 @@ fn Progress.carried_over(self, before: Progress, after: Progress) -> Progress {
 
 const storage_key = "progress"
 
-// After a save has failed, a slot stops following other tabs, and won't `change` what they've
-// saved. So this one only writes, and says when it can't. The following is done here.
+// This slot only writes, and says when it can't. Its value isn't used, since a slot reads all of a
+// save or none, and stops following other tabs once a save has failed.
 live slot = storage.slot(storage_key, Progress {})
 live other_tabs = storage.watch(storage_key, on.outside_change: follow_other_tabs())
 
 // What the browser held when this tab last looked, and the same with any changes that didn't fit.
-var stored = @slot.value
-var current = @slot.value
+var stored = newest_save() else Progress {}
+var current = @stored
 
 // A level stays solved even if its cheats are rubbed out afterward.
 pub fn is_solved(level: Level) -> Bool { @current.solved.has(level.key()) }
@@ -92,7 +113,11 @@ fn follow_other_tabs() {
 
 // If the save can't be read at all, the tab keeps what it has.
 fn take_up_newest() {
-  newest = json.try_decode<Progress>(Storage.get(:local, storage_key) else "\{}") else return
+  newest = newest_save() else return
   @current = @current.carried_over(@stored, newest)
   @stored = newest
+}
+
+fn newest_save() -> Progress? {
+  read_progress(Storage.get(:local, storage_key) else return Progress {})
 }

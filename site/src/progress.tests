@@ -304,3 +304,21 @@ test "whatever can't be read in a save, all the rest is shown, and outlasts the 
     expect rigged(tab) == (if has_cheat { ["1"] } else { [] })
   }
 }
+
+test "a save that the page wrote reads back as it was" (progress: Progress) {
+  expect read_progress(json.encode(progress)) == progress
+}
+
+test "text that isn't a JSON object is no save" {
+  expect read_progress(each("", "spoiled", "[]", "null", `{"solved":["playtime-1"]`)) is none
+}
+
+test "a bad entry that arrives while a tab is open costs only itself too" {
+  tab = open_tab("/?playtime=4")
+  tab.click(word(1, 0))
+  tab.store(:local, "progress", `{"solved":[7,"playtime-2"],"marked":{"playtime-4":"oops"}}`)
+  expect rigged(tab).is_empty() and solved(tab) == ["2"]
+  tab.click(word(2, 0))
+  tab.reload()
+  expect rigged(tab) == ["2"] and solved(tab) == ["2"]
+}
