@@ -131,6 +131,13 @@ pub fn Count.side_of(self, seat: Int) -> Side? {
   side_after(try @verse_of(seat))
 }
 
+// Whether each verse sends out the same child in both counts, and the same captain is left.
+pub fn Count.has_same_order_as(self, other: Count) -> Bool {
+  @captain == other.captain and @verses.size == other.verses.size and every index, verse in @verses {
+    verse.out() == other.verses[index].out()
+  }
+}
+
 // A side's children, in the order that they go out.
 pub fn Count.team(self, side: Side) -> List<Int> {
   @verses.map(verse => verse.out()).filter(seat => @side_of(seat) == side)

@@ -61,6 +61,37 @@ pub fn Game.left(self, trick: Trick) -> Int {
   @setup().pocket.holds(trick) - times_played(@cheats, trick)
 }
 
+// A cheat is idle if taking back just that one would leave the order of going out as it is.
+fn Game.is_idle(self, cheat: Cheat) -> Bool {
+  others = @cheats.filter(other => other != cheat)
+  @setup().count(others).has_same_order_as(@count())
+}
+
+pub fn Game.first_idle_cheat(self) -> Cheat? {
+  claim (result is none) == every cheat in @cheats { not @is_idle(cheat) }
+  claim if result is some(idle) { @cheats.has(idle) and @is_idle(idle) }
+  claim if result is some(idle) {
+    every cheat in @cheats { cheat.verse >= idle.verse or not @is_idle(cheat) }
+  }
+
+  @cheats.filter(cheat => @is_idle(cheat)).min_by(cheat => cheat.verse)
+}
+
+// `after` is the game with one cheat taken back. If the player was told that it changes nobody's
+// fate, no fate has changed. And if none has, the player was told that of it, or of an earlier one.
+pub proof fn the_player_is_told_the_truth(game: Game, cheat: Cheat, after: Game) {
+  require game.cheats.has(cheat) and after.level == game.level
+  require after.cheats == game.cheats.filter(other => other != cheat)
+
+  spec (with_it, without) = (game.count(), after.count())
+  spec fates_are_the_same = without.captain == with_it.captain
+    and every index, verse in with_it.verses { without.verses[index].out() == verse.out() }
+  claim if game.first_idle_cheat() == cheat { fates_are_the_same }
+  claim if fates_are_the_same {
+    game.first_idle_cheat() is some(named) and named.verse <= cheat.verse
+  }
+}
+
 pub fn Game.take_back(edit self, verse: Int) {
   claim @cheats == (old @cheats).filter(cheat => cheat.verse != verse)
 

@@ -1,3 +1,4 @@
+import ./helpers { first_idle_by_queue, single_cheats, some_game }
 import ./puzzle { Pocket, Puzzle }
 
 // With an extra word in verse 1, the Suns are 3, 6 and 0, and 2 is the captain.
@@ -46,4 +47,26 @@ test "with none left, moving a cheat along its own verse disturbs no other" {
 test "a cheat is refused while the teacher watches, or if the pocket never had it" {
   reverse = Cheat { verse: 1, word: 0, trick: :reverse }
   expect after([extra(1), extra(4), reverse]).cheats == [extra(1)]
+}
+
+test "the first idle cheat is the one that the queue finds" (
+  pick: u16,
+  good: u8,
+  others: List<(u8, u8, Trick)>,
+) {
+  game = some_game(pick, good, others)
+  expect game.first_idle_cheat() == first_idle_by_queue(game.setup(), game.cheats)
+}
+
+// Drawn cheats are seldom idle, and pairs have those that are only idle beside another.
+test "so it is for every pair of cheats in playtime 7" {
+  set_time_limit(120s)
+  level = levels.all[6]
+  singles = single_cheats(level.puzzle.setup)
+  for turn in singles.filter(cheat => cheat.trick == :reverse) {
+    for skip in singles.filter(cheat => cheat.trick == :skip) {
+      game = Game.after_marking(level, [turn, skip])
+      expect game.first_idle_cheat() == first_idle_by_queue(game.setup(), game.cheats)
+    }
+  }
 }

@@ -105,3 +105,15 @@ pub fn outs_by_queue(children: Int, words: Int, cheats: [Cheat]) -> List<Int> {
 
   gone
 }
+
+// The earliest cheat without which the queue would send the children out in the same order.
+pub fn first_idle_by_queue(setup: Setup, cheats: List<Cheat>) -> Cheat? {
+  gone = outs_by_queue(setup.children, setup.words, cheats)
+  for verse in 0..setup.children {
+    var others = copy cheats
+    cheat = others.remove(cheats.find_where(cheat => cheat.verse == verse) else continue)
+    if outs_by_queue(setup.children, setup.words, others) == gone { return cheat }
+  }
+
+  none
+}

@@ -24,7 +24,7 @@ fn changes_nothing(setup: Setup, cheat: Cheat) -> Bool {
     == setup.count([]).verses.map(verse => verse.out())
 }
 
-// README.md gives this example and these figures.
+// README.md gives these figures.
 test "a few cheats leave the whole order as it was" {
   expect changes_nothing(all[1].puzzle.setup, Cheat { verse: 4, word: 0, trick: :skip })
 
@@ -35,7 +35,6 @@ test "a few cheats leave the whole order as it was" {
   expect idle.size == 806 and idle.count(is_idle => is_idle) == 47
 }
 
-// README.md gives these figures too.
 test "many cheats leave some later verse with the same child" {
   var tried = 0, partly_idle = 0
   for level in all {
