@@ -1,6 +1,6 @@
 import json
 import test_tabs { css, open_blank_tab, open_tab }
-import ./helpers { advice, outs, outs_by_queue, some_game, word }
+import ./helpers { advice, first_idle_by_queue, outs, outs_by_queue, some_game, word }
 import ./puzzle { Wish }
 import ./verse { Trick }
 
@@ -96,6 +96,12 @@ test "any level, with any saved cheats, is shown and judged as the queue counts 
   }
 
   expect advice(tab).starts_with("Rigged!") == not ticks.has(false)
+  if ticks.has(false) and first_idle_by_queue(setup, game.cheats) is some(idle) {
+    noun = ["extra word", "skip", "turn"][Int(idle.trick)]
+    expect advice(tab) == "The {noun} in verse {idle.verse + 1} changes nobody’s fate."
+  } else {
+    expect not advice(tab).contains("nobody’s fate")
+  }
 }
 
 fn is_granted(wish: Wish, gone: [Int]) -> Bool {

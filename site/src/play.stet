@@ -34,6 +34,7 @@ pub live setup = @level.puzzle.setup
 pub live words = @level.rhyme.words()
 pub live count = @game.count()
 pub live is_won = @game.is_won()
+pub live idle_cheat = @game.first_idle_cheat()
 pub live tricks = Trick.all.filter(trick => @setup.pocket.holds(trick) > 0)
 
 // The moment that the playground shows.

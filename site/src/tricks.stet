@@ -3,7 +3,7 @@ import icons { Icon }
 import ./hopscotch { NextLink }
 import ./play
 import ./verse { Trick }
-import ./wording { hint_text, trick_effect, trick_title }
+import ./wording { hint_text, idle_text, trick_effect, trick_title }
 
 pub view TrickIcon(trick: Trick) {
   match trick {
@@ -54,6 +54,8 @@ pub view Advice() {
       <NextLink/>
     } else if play.hint is some(hint) {
       <span class="hint">{hint_text(hint, play.is_hint_exact, play.level.rhyme)}</span>
+    } else if play.idle_cheat is some(cheat) {
+      {idle_text(cheat)}
     } else if play.game.left(play.held) == 0 {
       "None of those left. Pick another word to move one, or pick a cheat to take it back."
     } else {

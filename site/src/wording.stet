@@ -73,6 +73,10 @@ pub fn caption(setup: Setup, rhyme: Rhyme, count: Count, cue: Cue) -> Text {
   }
 }
 
+pub fn idle_text(cheat: Cheat) -> Text {
+  "The {trick_noun(cheat.trick)} in verse {cheat.verse + 1} changes nobody’s fate."
+}
+
 pub fn hint_text(hint: Hint, is_exact: Bool, rhyme: Rhyme) -> Text {
   Cheat { verse, word, trick } = hint.cheat()
   if hint is :take_back(_) {
