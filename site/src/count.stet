@@ -133,9 +133,9 @@ pub fn Count.side_of(self, seat: Int) -> Side? {
 
 // Whether each verse sends out the same child in both counts, and the same captain is left.
 pub fn Count.has_same_order_as(self, other: Count) -> Bool {
-  @captain == other.captain and @verses.size == other.verses.size and every index, verse in @verses {
-    verse.out() == other.verses[index].out()
-  }
+  @captain == other.captain
+    and @verses.size == other.verses.size
+    and every index, verse in @verses { verse.out() == other.verses[index].out() }
 }
 
 // A side's children, in the order that they go out.
