@@ -322,3 +322,14 @@ test "a bad entry that arrives while a tab is open costs only itself too" {
   tab.reload()
   expect rigged(tab) == ["2"] and solved(tab) == ["2"]
 }
+
+test "a save with every level in it loses nothing to a change" {
+  set_time_limit(120s)
+  cheats = List.filled_by(4, verse => Cheat { verse, word: 0, trick: :extra })
+  keys = levels.all.map(level => level.key()) + List.filled_by(999, at => "surprise-{at + 1}")
+  var full = Progress { solved: keys, marked: Map.of(keys, key => (key, cheats)) }
+  tab = open_with_save(json.encode(full), 12)
+  tab.click("Rub out")
+  full.marked["playtime-12"] = []
+  expect tab.stored(:local, "progress") == json.encode(full)
+}
