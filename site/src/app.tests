@@ -1,7 +1,6 @@
 import json
 import test_tabs { css, open_blank_tab, open_tab }
-import ./helpers { advice, first_idle_by_queue, outs, outs_by_queue, some_game, word }
-import ./puzzle { Wish }
+import ./helpers { advice, first_idle_by_queue, is_granted, outs, outs_by_queue, some_game, word }
 import ./verse { Trick }
 
 with test_tabs
@@ -102,10 +101,4 @@ test "any level, with any saved cheats, is shown and judged as the queue counts 
   } else {
     expect not advice(tab).contains("nobody’s fate")
   }
-}
-
-fn is_granted(wish: Wish, gone: [Int]) -> Bool {
-  sides = wish.seats().filter_map(seat => gone.find(seat)).map(turn => turn % 2)
-  sides.size == wish.seats().size
-    and Set.of(sides).size == (if wish is :friends(_) { 1 } else { 2 })
 }

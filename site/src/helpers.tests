@@ -4,7 +4,7 @@ import sha256
 import test_tabs { BrowserTab, css }
 import ./game { Game }
 import ./levels { Level }
-import ./puzzle { Setup }
+import ./puzzle { Setup, Wish }
 import ./surprises
 import ./verse { Cheat, Trick }
 
@@ -116,4 +116,11 @@ pub fn first_idle_by_queue(setup: Setup, cheats: List<Cheat>) -> Cheat? {
   }
 
   none
+}
+
+// Whether a wish comes true when the children go out in this order.
+pub fn is_granted(wish: Wish, gone: [Int]) -> Bool {
+  sides = wish.seats().filter_map(seat => gone.find(seat)).map(turn => turn % 2)
+  sides.size == wish.seats().size
+    and Set.of(sides).size == (if wish is :friends(_) { 1 } else { 2 })
 }
