@@ -21,6 +21,11 @@ pub fn child_at(setup: Setup, seat: Int) -> Child {
   Child.all[if seat < setup.smallest { seat } else { seat - 1 }]
 }
 
+// The names in a playtime or a surprise, by seat.
+pub fn usual_names(setup: Setup) -> List<Text> {
+  List.filled_by(setup.children, seat => Text(child_at(setup, seat).title))
+}
+
 // The children in a wish wear the same color and the same badge.
 pub type Badge = heart | star | flower | bolt | crown | plain
 

@@ -8,9 +8,8 @@ import ./play
 import ./recital
 import ./tricks { TrickIcon }
 import ./verse { Verse }
-import ./wording
 
-fn name_at(seat: Int) -> Str { wording.name_at(play.setup, seat) }
+fn name_at(seat: Int) -> Text { play.level.names[seat] }
 
 pub view Chart() {
   // The verse and the word where Tab stops, so that it doesn't have to go through them all.

@@ -1,5 +1,6 @@
 import ./helpers { first_idle_by_queue, single_cheats, some_game }
 import ./puzzle { Pocket, Puzzle }
+import ./rhymes { Traditional }
 
 // With an extra word in verse 1, the Suns are 3, 6 and 0, and 2 is the captain.
 const seven = Setup {
@@ -15,7 +16,7 @@ fn extra(verse: Int) -> Cheat { Cheat { verse, word: 1, trick: :extra } }
 
 fn after(cheats: [Cheat]) -> Game {
   puzzle = Puzzle.checked(seven, [extra(1)]) else panic("that isn't a puzzle")
-  Game.after_marking(Level(:playtime, 1, "Seven", "", :ip_dip, puzzle), cheats)
+  Game.after_marking(Level(:playtime, 1, "Seven", "", Traditional.ip_dip.rhyme(), puzzle), cheats)
 }
 
 test "the right cheat wins, and taking it back undoes that" {

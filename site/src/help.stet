@@ -3,6 +3,7 @@ import icons { Icon }
 import widgets/dialog
 import widgets/shortcuts
 import ./keys
+import ./play
 import ./tricks { TrickIcon }
 import ./verse { Trick }
 import ./wording { trick_effect, trick_title }
@@ -19,20 +20,20 @@ pub view Help() {
     <dialog.Dialog class="help" aria-label="The rules" on.close={@is_open = false}>
       <h2 tabindex="-1" autofocus>"How to play"</h2>
       <p>
-        "Dot says a rhyme round the circle, one child to a word. Whoever gets the last word goes "
-        "out, to the Suns and the Moons by turns, and the next verse begins with the next child. "
-        "The last one standing is captain."
+        "{play.counter} says a rhyme round the circle, one child to a word. Whoever gets the last "
+        "word goes out, to the Suns and the Moons by turns, and the next verse begins with the "
+        "next child. The last one standing is captain."
       </p>
       <p>
         "The chart is the circle laid flat, with each word under the child that it lands on. "
-        "Choose a cheat and pick a word, until Dot has all that she wants. A verse has room for "
-        "one cheat, and for none if Miss Finch is watching."
+        "Choose a cheat and pick a word, until all of {play.counter}’s wishes are met. A verse has "
+        "room for one cheat, and for none if Miss Finch is watching."
       </p>
       <ul>
         for trick in Trick.all {
           <li>
             <TrickIcon trick={trick}/>
-            <span><b>"{trick_title(trick)}. "</b>{trick_effect(trick)}</span>
+            <span><b>"{trick_title(trick)}. "</b>{trick_effect(play.level, trick)}</span>
           </li>
         }
       </ul>

@@ -1,6 +1,7 @@
 // The twelve playtimes, from easiest to hardest. They're solved and checked when the page is built.
+import ./cast { usual_names }
 import ./puzzle { Pocket, Puzzle, Setup, Wish }
-import ./rhymes { Rhyme }
+import ./rhymes { Rhyme, Traditional }
 import ./solver
 
 pub type Series = playtime | surprise
@@ -10,10 +11,12 @@ pub type Level {
   pub readonly number: Int,
   pub readonly title: Text,
   pub readonly story: Text,
+  pub readonly names: List<Text>,
   pub readonly rhyme: Rhyme,
   pub readonly puzzle: Puzzle,
 }
-  // The rhyme that's shown is as long as the one that's counted.
+  // Each child has a name, and the rhyme that's shown is as long as the one that's counted.
+  claim @names.size == @puzzle.setup.children
   claim @rhyme.words().size == @puzzle.setup.words
 
 pub fn Level.new(
@@ -21,12 +24,12 @@ pub fn Level.new(
   number: Int,
   take title: Text,
   take story: Text,
-  rhyme: Rhyme,
+  take rhyme: Rhyme,
   take puzzle: Puzzle,
 ) -> Level {
   proved require rhyme.words().size == puzzle.setup.words
 
-  Level { series, number, title, story, rhyme, puzzle }
+  Level { series, number, title, story, names: usual_names(puzzle.setup), rhyme, puzzle }
 }
 
 pub fn Level.key(self) -> Text { "{@series.name}-{@number}" }
@@ -39,7 +42,7 @@ pub proof fn each_level_has_its_own_key(one: Level, other: Level) {
 data Draft {
   title: Text,
   story: Text,
-  rhyme: Rhyme,
+  rhyme: Traditional,
   children: Int,
   smallest: Int,
   wishes: List<Wish>,
@@ -48,7 +51,8 @@ data Draft {
 }
 
 fn finished(number: Int, draft: Draft) -> Level {
-  Draft { title, story, rhyme, children, smallest, wishes, pocket, watched } = draft
+  Draft { title, story, children, smallest, wishes, pocket, watched, .. } = draft
+  rhyme = draft.rhyme.rhyme()
   setup = Setup { children, words: rhyme.words().size, smallest, wishes, pocket, watched }
   puzzle = solver.puzzle_from(setup) else panic("a level can't be won, or can be won honestly")
   Level(:playtime, number, title, story, rhyme, puzzle)

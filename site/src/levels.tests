@@ -55,4 +55,4 @@ test "many cheats leave some later verse with the same child" {
 }
 
 expect all.size == 12
-expect Rhyme.spells_out.words() == ["O", "U", "T", "spells", "out"]
+expect Traditional.spells_out.rhyme().words() == ["O", "U", "T", "spells", "out"]

@@ -12,6 +12,7 @@ import ./progress
 import ./recital
 import ./scene { Cue }
 import ./verse { Cheat, Trick }
+import ./wording
 
 pub var game = progress.game_for(wanted_level())
 pub var history = undo.History<Game>.new()
@@ -31,6 +32,7 @@ pub var is_hint_exact = false
 
 pub live level = @game.level
 pub live setup = @level.puzzle.setup
+pub live counter = wording.counter(@level)
 pub live words = @level.rhyme.words()
 pub live count = @game.count()
 pub live is_won = @game.is_won()

@@ -1,9 +1,13 @@
-// Traditional counting rhymes. Their words are short enough for a column of the chart on a phone.
-// A surprise draws its rhyme from the whole table, so adding or moving a row changes shared
-// puzzles.
+// Counting rhymes.
 
 // `filler` is the word that gets slipped in as an extra.
-pub table Rhyme | text: Str                                  | filler: Str {
+pub data Rhyme { text: Text, filler: Text }
+
+pub fn Rhyme.words(self) -> List<Text> { @text.words().list().map(word => Text(word)) }
+
+// These have words that are short enough for a column of the chart on a phone. A surprise draws its
+// rhyme from the whole table, so adding or moving a row changes shared puzzles.
+pub table Traditional | text: Str                                  | filler: Str {
   ip_dip        | "Ip dip sky blue"                          | "um"
   pig_snout     | "Pig snout walk out"                       | "er"
   spells_out    | "O U T spells out"                         | "um"
@@ -15,4 +19,4 @@ pub table Rhyme | text: Str                                  | filler: Str {
   sky_blue      | "One two sky blue all out but you"         | "er"
 }
 
-pub fn Rhyme.words(self) -> List<Text> { @text.words().list().map(word => Text(word)) }
+pub fn Traditional.rhyme(self) -> Rhyme { Rhyme { text: @text, filler: @filler } }

@@ -13,7 +13,7 @@ pub view Stage() {
   <figure class="stage">
     <Yard cue={@cue}/>
     <figcaption>
-      <p class="caption">{wording.caption(play.setup, play.level.rhyme, play.count, @cue)}</p>
+      <p class="caption">{wording.caption(play.level, play.count, @cue)}</p>
       <button
         class="ghost icon"
         aria-label={@sound_label}

@@ -4,7 +4,7 @@ import random { Rng }
 import ./count { Count, count_out }
 import ./levels { Level }
 import ./puzzle { Pocket, Puzzle, Setup, Wish, times_played }
-import ./rhymes { Rhyme }
+import ./rhymes { Traditional }
 import ./solver
 import ./verse { Cheat, Trick }
 
@@ -22,7 +22,7 @@ pub fn numbered(number: Int) -> Level? {
 
   // Only below, sample and shuffle are used, since Stet promises that their numbers won't change.
   var rng = random.new(number)
-  rhyme = Rhyme.all[rng.below(Rhyme.all.size)]
+  rhyme = Traditional.all[rng.below(Traditional.all.size)].rhyme()
   children = 6 + rng.below(4)
   loop {
     puzzle = attempt(edit rng, children, rhyme.words().size) else continue

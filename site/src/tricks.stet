@@ -15,7 +15,7 @@ pub view TrickIcon(trick: Trick) {
 
 pub view Tricks() {
   <div class="tricks">
-    <div class="pocket" role="group" aria-label="Dot’s cheats">
+    <div class="pocket" role="group" aria-label="{play.counter}’s cheats">
       for trick in play.tricks { <TrickButton trick={trick}/> }
     </div>
     <Tool label="Hint" disabled={play.is_won} on.click={play.ask_for_hint()}>
@@ -50,7 +50,7 @@ view TrickButton(trick: Trick) {
 pub view Advice() {
   <p class="advice" role="status">
     if play.is_won {
-      <b>"Rigged! Dot is captain, and nobody suspects a thing."</b>
+      <b>"Rigged! {play.counter} is captain, and nobody suspects a thing."</b>
       <NextLink/>
     } else if play.hint is some(hint) {
       <span class="hint">{hint_text(hint, play.is_hint_exact, play.level.rhyme)}</span>
@@ -59,7 +59,7 @@ pub view Advice() {
     } else if play.game.left(play.held) == 0 {
       "None of those left. Pick another word to move one, or pick a cheat to take it back."
     } else {
-      "Pick a word on the chart. {trick_effect(play.held)}"
+      "Pick a word on the chart. {trick_effect(play.level, play.held)}"
     }
   </p>
 }

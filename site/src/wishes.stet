@@ -8,11 +8,11 @@ pub view Wishes() {
   live smallest = play.setup.smallest
 
   <section class="wishes">
-    <h3>"Dot wants"</h3>
+    <h3>"{play.counter} wants"</h3>
     <ul>
       for index, wish in play.setup.wishes key index {
         <WishRow seats={wish.seats()} is_met={wish.is_met(play.count)}>
-          {wish_text(play.setup, wish)}
+          {wish_text(play.level, wish)}
         </WishRow>
       }
       <WishRow seats={[@smallest]} is_met={play.count.captain == @smallest}>
@@ -27,7 +27,7 @@ view WishRow(seats: List<Int>, is_met: Bool, children: view()) {
     <span class="tick" role="img" aria-label={if is_met { "Met" } else { "Not met" }}>
       <Icon name={if is_met { icons.check } else { icons.x }}/>
     </span>
-    <div><b>children()</b><small>{fates(play.setup, play.count, seats)}</small></div>
+    <div><b>children()</b><small>{fates(play.level, play.count, seats)}</small></div>
     <span class="faces">
       for seat in seats {
         <Portrait setup={play.setup} seat={seat} mood={if is_met { :glad } else { :glum }}/>

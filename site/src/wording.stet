@@ -1,8 +1,8 @@
 // What the page calls things.
-import ./cast { child_at }
 import ./count { Count, side_after }
 import ./hints { Hint }
-import ./puzzle { Setup, Wish }
+import ./levels { Level }
+import ./puzzle { Wish }
 import ./rhymes { Rhyme }
 import ./scene { Cue }
 import ./verse { Cheat, Trick }
@@ -13,10 +13,13 @@ pub table trick_title(trick: Trick) -> Str {
   :reverse => "Turn round"
 }
 
-pub table trick_effect(trick: Trick) -> Str {
-  :extra   => "Dot slips in one more word before the one you pick."
-  :skip    => "Dot skips the child at the word you pick, for the rest of that verse."
-  :reverse => "After the word you pick, Dot counts the other way from then on."
+pub fn trick_effect(level: Level, trick: Trick) -> Text {
+  name = counter(level)
+  match trick {
+    :extra => "{name} slips in one more word before the one you pick."
+    :skip => "{name} skips the child at the word you pick, for the rest of that verse."
+    :reverse => "After the word you pick, {name} counts the other way from then on."
+  }
 }
 
 table trick_noun(trick: Trick) -> Str {
@@ -25,11 +28,14 @@ table trick_noun(trick: Trick) -> Str {
   :reverse => "turn"
 }
 
-pub fn name_at(setup: Setup, seat: Int) -> Str { child_at(setup, seat).title }
+pub fn name_at(level: Level, seat: Int) -> Text { level.names[seat] }
+
+// The name of the smallest child, who does the counting.
+pub fn counter(level: Level) -> Text { name_at(level, level.puzzle.setup.smallest) }
 
 // As in "Ada, Ben and Cleo".
-pub fn names(setup: Setup, seats: [Int]) -> Text {
-  all = seats.map(seat => Text(name_at(setup, seat)))
+pub fn names(level: Level, seats: [Int]) -> Text {
+  all = seats.map(seat => name_at(level, seat))
   if all.size < 2 {
     all.join("")
   } else {
@@ -37,14 +43,14 @@ pub fn names(setup: Setup, seats: [Int]) -> Text {
   }
 }
 
-pub fn wish_text(setup: Setup, wish: Wish) -> Text {
-  "{names(setup, wish.seats())} {if wish is :friends(_) { "together" } else { "apart" }}"
+pub fn wish_text(level: Level, wish: Wish) -> Text {
+  "{names(level, wish.seats())} {if wish is :friends(_) { "together" } else { "apart" }}"
 }
 
 // Where a count leaves some children, as in "Ada: Suns · Ben: captain".
-pub fn fates(setup: Setup, count: Count, seats: [Int]) -> Text {
+pub fn fates(level: Level, count: Count, seats: [Int]) -> Text {
   seats
-    .map(seat => "{name_at(setup, seat)}: {count.side_of(seat)?.title else "captain"}")
+    .map(seat => "{name_at(level, seat)}: {count.side_of(seat)?.title else "captain"}")
     .join(" · ")
 }
 
@@ -58,18 +64,18 @@ pub fn spoken(rhyme: Rhyme, count: Count, cue: Cue) -> Text? {
   }
 }
 
-pub fn caption(setup: Setup, rhyme: Rhyme, count: Count, cue: Cue) -> Text {
+pub fn caption(level: Level, count: Count, cue: Cue) -> Text {
   match cue {
     :start => "Whoever gets the last word of the rhyme goes out."
     :beat(verse, index) => {
       beat = count.verses[verse].beats[index]
-      hop = if beat.skipped is some(seat) { "skips {name_at(setup, seat)} and " } else { "" }
-      word = spoken(rhyme, count, cue) else never
-      "Verse {verse + 1}: “{word}” {hop}lands on {name_at(setup, beat.child)}."
+      hop = if beat.skipped is some(seat) { "skips {name_at(level, seat)} and " } else { "" }
+      word = spoken(level.rhyme, count, cue) else never
+      "Verse {verse + 1}: “{word}” {hop}lands on {name_at(level, beat.child)}."
     }
     :out(verse) =>
-      "{name_at(setup, count.verses[verse].out())} goes to the {side_after(verse).title}."
-    :end => "{name_at(setup, count.captain)} is the last one standing, and is captain."
+      "{name_at(level, count.verses[verse].out())} goes to the {side_after(verse).title}."
+    :end => "{name_at(level, count.captain)} is the last one standing, and is captain."
   }
 }
 

@@ -109,7 +109,7 @@ view Kid(seat: Int, cue: Cue) {
       </g>
     </g>
     <text class="name" y={if place == :middle { 34 } else if place == :circle { 20 } else { 16 }}>
-      {child.title}
+      {play.level.names[seat]}
     </text>
   </g>
 }
