@@ -2,6 +2,7 @@
 import codec
 import sha256
 import test_tabs { BrowserTab, css }
+import ./entries { Entries, Group }
 import ./game { Game }
 import ./levels { Level }
 import ./puzzle { Setup, Wish }
@@ -123,4 +124,36 @@ pub fn is_granted(wish: Wish, gone: [Int]) -> Bool {
   sides = wish.seats().filter_map(seat => gone.find(seat)).map(turn => turn % 2)
   sides.size == wish.seats().size
     and Set.of(sides).size == (if wish is :friends(_) { 1 } else { 2 })
+}
+
+pub const street = Entries {
+  title: "Our street",
+  names: ["Mia", "Noah", "Zoë", "Sam", "Priya", "Tom"],
+  smallest: 3,
+  rhyme: "Eeny meeny miny moe catch a tiger",
+  wishes: [Group { bond: :friends, seats: [0, 2] }, Group { bond: :rivals, seats: [1, 5] }],
+  watched: [],
+  tricks: Trick.all,
+}
+
+// Text that means something in an address or in HTML.
+pub const awkward = Entries {
+  title: "\"A+B\" \\ 100%",
+  names: ["Jo&Al", "<b>?#=", "小明", "50% Bo"],
+  smallest: 2,
+  rhyme: "Ça, c’est toi!",
+  wishes: [],
+  watched: [],
+  tricks: Trick.all,
+}
+
+// As many children, words and wishes as there can be.
+pub const crowd = Entries {
+  title: "The whole class",
+  names: ["Charlotte", "Alexandria", "Maximilian", "Isabel", "Isabella", "Mohammed", "Evangeline", "Christophe", "Wilhelmina"],
+  smallest: 4,
+  rhyme: "Eeny meeny miny moe catch a tiger by the toe if he hollers let him go",
+  wishes: [Group { bond: :friends, seats: [0, 1] }, Group { bond: :friends, seats: [2, 3] }, Group { bond: :rivals, seats: [5, 6] }, Group { bond: :rivals, seats: [7, 8] }],
+  watched: [],
+  tricks: Trick.all,
 }
