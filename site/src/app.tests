@@ -76,7 +76,7 @@ test "any level, with any saved cheats, is shown and judged as the queue counts 
     "progress",
     `{"marked": {"` + game.level.key() + `": ` + json.encode(game.cheats) + "}}",
   )
-  tab.visit("/?{game.level.series.name}={game.level.number}")
+  tab.visit("/?{game.level.key().replace("-", "=")}")
 
   rhyme = game.level.rhyme.text
   for verse in 1..setup.children {

@@ -2,6 +2,7 @@
 import codec
 import json { Json }
 import unicode
+import ./puzzle { Pocket, Setup, Wish }
 import ./rhymes { Rhyme }
 import ./verse { Trick }
 
@@ -13,6 +14,13 @@ pub type Bond = friends | rivals
 
 // A wish as it's entered, which may have too many children or too few.
 pub data Group { bond: Bond, seats: List<Int> }
+
+fn Group.wish(self) -> Wish {
+  match @bond {
+    :friends => :friends(@seats)
+    :rivals => :rivals(@seats[0], @seats[1])
+  }
+}
 
 // Shared addresses and saves hold this as JSON, so it has to go on being written just as it is.
 pub data Entries {
@@ -41,6 +49,26 @@ pub fn Entries.tidied(self) -> Entries {
 }
 
 pub fn Entries.own_rhyme(self) -> Rhyme { Rhyme { text: @rhyme, filler: "um" } }
+
+// Its pocket is empty, since that's still to be worked out.
+pub fn Entries.setup(self) -> Setup {
+  proved require @follow_the_rules()
+  claim result.makes_sense()
+  claim result.children == @names.size and result.words == @own_rhyme().words().size
+  claim result.smallest == @smallest and result.watched == @watched
+  claim result.wishes.size == @wishes.size and every index, wish in result.wishes {
+    wish.seats() == @wishes[index].seats and (wish is :friends(_)) == (@wishes[index].bond == :friends)
+  }
+
+  Setup {
+    children: @names.size,
+    words: @own_rhyme().words().size,
+    smallest: @smallest else never,
+    wishes: @wishes.map(group => group.wish()),
+    pocket: Pocket {},
+    watched: @watched,
+  }
+}
 
 // The entries in letters, digits, "-" and "_", which nothing that passes a link on will alter.
 pub fn Entries.code(self) -> Text {

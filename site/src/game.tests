@@ -16,7 +16,7 @@ fn extra(verse: Int) -> Cheat { Cheat { verse, word: 1, trick: :extra } }
 
 fn after(cheats: [Cheat]) -> Game {
   puzzle = Puzzle.checked(seven, [extra(1)]) else panic("that isn't a puzzle")
-  Game.after_marking(Level(:playtime, 1, "Seven", "", Traditional.ip_dip.rhyme(), puzzle), cheats)
+  Game.after_marking(Level(:playtime(1), "Seven", "", Traditional.ip_dip.rhyme(), puzzle), cheats)
 }
 
 test "the right cheat wins, and taking it back undoes that" {

@@ -157,3 +157,19 @@ pub const crowd = Entries {
   watched: [],
   tricks: Trick.all,
 }
+
+pub fn link_to(entries: Entries) -> Text { "/?own#{entries.code()}" }
+
+pub fn title(tab: BrowserTab) -> Text { tab.texts(css(".story h2")).join("") }
+
+pub fn pocket(tab: BrowserTab) -> Text { tab.texts(css(".trick")).join(", ") }
+
+pub fn mark(tab: BrowserTab, trick: Trick, verse: Int, index: Int) {
+  tab.click(css("#trick-{trick.name}"))
+  tab.click(word(verse, index))
+}
+
+pub fn win_our_street(tab: BrowserTab) {
+  mark(tab, :skip, 2, 0)
+  mark(tab, :extra, 4, 0)
+}

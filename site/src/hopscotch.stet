@@ -1,53 +1,76 @@
 // The links from one level to another. Each level has an address of its own.
 import icons { Icon }
 import router
-import ./levels { Level }
+import ./entries { Entries }
+import ./levels { Level, LevelId }
 import ./play
 import ./progress
 import ./surprises
 
+// This is a live value, since working out an own puzzle's pocket can take a moment.
+live named_level: Level? = levels.numbered(number_in_address("playtime"))
+  else surprises.numbered(number_in_address("surprise"))
+  else own_level_in_address()
+
 // The level that the address asks for, or else the one that the player has got up to.
-pub fn wanted_level() -> Level {
-  levels.numbered(number_in_address("playtime"))
-    else surprises.numbered(number_in_address("surprise"))
-    else progress.first_unsolved()
-}
+pub fn wanted_level() -> Level { @named_level else progress.first_unsolved() }
 
 fn number_in_address(name: Str) -> Int { router.query(name)?.to_int() else 0 }
 
+fn own_level_in_address() -> Level? {
+  entries = try Entries.from_code(try code_in_address())
+  Level.own(entries.tidied()) catch _ { return none }
+}
+
+fn code_in_address() -> Text? {
+  if router.query("own") is none { none } else { router.fragment() }
+}
+
+// An own puzzle goes after the "#". No server sees that part, so none can find it too long.
+pub fn address_of(id: LevelId) -> Href {
+  match id {
+    :playtime(number) => "?playtime={number}"
+    :surprise(number) => "?surprise={number}"
+    :own(entries) => "?own#{entries.code()}"
+  }
+}
+
 // An address that names no level would mean another one after a win, and Back couldn't return.
 pub fn name_in_address(level: Level) {
-  if number_in_address(level.series.name) == level.number { return }
-  match level.series {
-    :playtime => router.replace("?playtime={level.number}")
-    :surprise => router.replace("?surprise={level.number}")
+  is_named = match level.id {
+    :playtime(number) => number_in_address("playtime") == number
+    :surprise(number) => number_in_address("surprise") == number
+    :own(entries) => code_in_address() == entries.code()
   }
+
+  if not is_named { router.replace(address_of(level.id)) }
 }
 
 // Goes to any surprise but the one that's open.
 fn open_surprise() {
+  from = if play.level.id is :playtime(number) | :surprise(number) { number } else { 1 }
   step = 1 + Random.below(surprises.how_many - 1)
-  router.push("?surprise={(play.level.number - 1 + step) % surprises.how_many + 1}")
+  router.push(address_of(:surprise((from - 1 + step) % surprises.how_many + 1)))
 }
 
 pub view Hopscotch() {
   <nav class="hopscotch" aria-label="Playtimes">
-    for level in levels.all key level.number {
+    for index, level in levels.all key index {
       is_solved = progress.is_solved(level)
       <a
-        href="?playtime={level.number}"
+        href={address_of(level.id)}
         class.solved={is_solved}
-        aria-label="{level.number}. {level.title}{if is_solved { " (solved)" } else { "" }}"
+        aria-label="{index + 1}. {level.title}{if is_solved { " (solved)" } else { "" }}"
         aria-current={if level.key() == play.level.key() { "page" }}
         data-tip={level.title}
       >
-        {level.number}
+        {index + 1}
       </a>
     }
     <button
       aria-label="Surprise me"
       data-tip="Surprise me"
-      aria-current={if play.level.series == :surprise { "page" }}
+      aria-current={if play.level.id is :surprise(_) { "page" }}
       on.click={open_surprise()}
     >
       <Icon name={icons.dices}/>
@@ -56,8 +79,8 @@ pub view Hopscotch() {
 }
 
 pub view NextLink() {
-  if play.level.series == :playtime and levels.numbered(play.level.number + 1) is some(next) {
-    <a class="button primary next" href="?playtime={next.number}">
+  if play.level.id is :playtime(number) and levels.numbered(number + 1) is some(next) {
+    <a class="button primary next" href={address_of(next.id)}>
       "Next playtime"<Icon name={icons.arrow_right}/>
     </a>
   } else {

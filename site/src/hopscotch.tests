@@ -1,15 +1,13 @@
 import json
 import test_tabs { BrowserTab, css, open_blank_tab, open_tab, wait }
-import ./helpers { advice, outs, word }
+import ./helpers { advice, outs, title, word }
 import ./verse { Cheat }
 
 with test_tabs
 
-fn title(tab: BrowserTab) -> Text { tab.texts(css("h2")).join("") }
-
 test "every level starts unsolved, and is won by marking its solution" {
   tab = open_tab("/")
-  for level in levels.all {
+  for index, level in levels.all {
     expect title(tab) == level.title and not advice(tab).starts_with("Rigged!")
     for cheat in level.puzzle.solution {
       tab.click(css("#trick-{cheat.trick.name}"))
@@ -17,8 +15,8 @@ test "every level starts unsolved, and is won by marking its solution" {
     }
 
     expect advice(tab).starts_with("Rigged!") and tab.count(css(".wish:not(.met)")) == 0
-    expect tab.count(css(".solved")) == level.number
-    if level.number < 12 { tab.click("Next playtime") }
+    expect tab.count(css(".solved")) == index + 1
+    if index + 1 < 12 { tab.click("Next playtime") }
   }
 }
 

@@ -1,14 +1,18 @@
-// The twelve playtimes, from easiest to hardest. They're solved and checked when the page is built.
+// What a level is, and the twelve playtimes, from easiest to hardest. Those are solved and checked
+// when the page is built.
 import ./cast { usual_names }
+import ./entries { Entries, Field }
+import ./pocket { Refusal, has_best_pocket, rigs, with_best_pocket }
 import ./puzzle { Pocket, Puzzle, Setup, Wish }
 import ./rhymes { Rhyme, Traditional }
 import ./solver
+import ./verse { Cheat }
 
-pub type Series = playtime | surprise
+// What a level's address names, and what its progress is saved under.
+pub type LevelId = playtime(Int) | surprise(Int) | own(Entries)
 
 pub type Level {
-  pub readonly series: Series,
-  pub readonly number: Int,
+  pub readonly id: LevelId,
   pub readonly title: Text,
   pub readonly story: Text,
   pub readonly names: List<Text>,
@@ -18,25 +22,65 @@ pub type Level {
   // Each child has a name, and the rhyme that's shown is as long as the one that's counted.
   claim @names.size == @puzzle.setup.children
   claim @rhyme.words().size == @puzzle.setup.words
+  // However an own puzzle was reached, it's just what was entered, with the best pocket.
+  claim if @id is :own(entries) {
+    entries.follow_the_rules()
+      and @title == entries.title
+      and @names == entries.names
+      and @rhyme == entries.own_rhyme()
+      and @puzzle.setup == Setup { ..entries.setup(), pocket: @puzzle.setup.pocket }
+      and has_best_pocket(@puzzle.setup, entries.tricks)
+  }
 
 pub fn Level.new(
-  series: Series,
-  number: Int,
+  take id: LevelId,
   take title: Text,
   take story: Text,
   take rhyme: Rhyme,
   take puzzle: Puzzle,
 ) -> Level {
-  proved require rhyme.words().size == puzzle.setup.words
+  proved require id is not :own(_) and rhyme.words().size == puzzle.setup.words
 
-  Level { series, number, title, story, names: usual_names(puzzle.setup), rhyme, puzzle }
+  Level { id, title, story, names: usual_names(puzzle.setup), rhyme, puzzle }
 }
 
-pub fn Level.key(self) -> Text { "{@series.name}-{@number}" }
+// The entries should have been tidied. This fails with the first bad Field, or else with a Refusal.
+pub fn Level.own(entries: Entries) -> Level {
+  claim if succeeds { result.id == :own(entries) }
+
+  // No puzzle that follows the rules is refused, and a refusal gives the true reason.
+  claim (fails Field(_)) == not entries.follow_the_rules()
+  claim if entries.follow_the_rules() {
+    (fails Refusal.honest_count_wins) == rigs([], entries.setup(), entries.tricks)
+      and (fails Refusal.too_hard) == every win: List<Cheat> {
+        win.size > 4 or not rigs(win, entries.setup(), entries.tricks)
+      }
+  }
+
+  if entries.first_bad_field() is some(field) { fail field }
+  Level {
+    id: :own(entries),
+    title: entries.title,
+    story: "A home-made playtime. It will take every cheat in the pocket.",
+    names: entries.names,
+    rhyme: entries.own_rhyme(),
+    puzzle: with_best_pocket(entries.setup(), entries.tricks),
+  }
+}
+
+pub fn LevelId.key(self) -> Text {
+  match self {
+    :playtime(number) => "playtime-{number}"
+    :surprise(number) => "surprise-{number}"
+    :own(entries) => "own-{entries.code()}"
+  }
+}
+
+pub fn Level.key(self) -> Text { @id.key() }
 
 // No level is saved over another, or taken for the one that's open.
 pub proof fn each_level_has_its_own_key(one: Level, other: Level) {
-  claim (one.key() == other.key()) == (one.series == other.series and one.number == other.number)
+  claim (one.key() == other.key()) == (one.id == other.id)
 }
 
 data Draft {
@@ -55,17 +99,17 @@ fn finished(number: Int, draft: Draft) -> Level {
   rhyme = draft.rhyme.rhyme()
   setup = Setup { children, words: rhyme.words().size, smallest, wishes, pocket, watched }
   puzzle = solver.puzzle_from(setup) else panic("a level can't be won, or can be won honestly")
-  Level(:playtime, number, title, story, rhyme, puzzle)
+  Level(:playtime(number), title, story, rhyme, puzzle)
 }
 
 pub const all: List<Level> =
   List.filled_by(drafts.size, index => finished(index + 1, drafts[index]))
 
 pub fn numbered(number: Int) -> Level? {
-  claim if result is some(level) { level.number == number }
-  claim (result is none) == every level in all { level.number != number }
+  claim if result is some(level) { level.id == :playtime(number) }
+  claim (result is none) == every level in all { level.id != :playtime(number) }
 
-  all.first_where(level => level.number == number)
+  all.first_where(level => level.id == :playtime(number))
 }
 
 const drafts: List<Draft> = [

@@ -15,7 +15,7 @@ const story = "A new day, and Dot has new ideas. It will take every cheat in her
 
 pub fn numbered(number: Int) -> Level? {
   claim (result is not none) == (1 <= number <= how_many)
-  claim if result is some(level) { level.series == :surprise and level.number == number }
+  claim if result is some(level) { level.id == :surprise(number) }
   claim if result is some(level) { level.puzzle.setup.takes_every_cheat() }
 
   if not (1 <= number <= how_many) { return none }
@@ -26,7 +26,7 @@ pub fn numbered(number: Int) -> Level? {
   children = 6 + rng.below(4)
   loop {
     puzzle = attempt(edit rng, children, rhyme.words().size) else continue
-    return Level(:surprise, number, "Surprise no. {number}", story, rhyme, puzzle)
+    return Level(:surprise(number), "Surprise no. {number}", story, rhyme, puzzle)
   }
 }
 

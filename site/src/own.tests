@@ -1,0 +1,90 @@
+// Playing an own puzzle that was reached by its address.
+import codec
+import json
+import test_tabs { css, open_tab, wait }
+import ./entries { Entries }
+import ./helpers {
+  advice, awkward, caption, link_to, mark, outs, pocket, street, title, win_our_street, word,
+}
+
+with test_tabs
+
+test "an own puzzle is played with its own names, rhyme and pocket" {
+  tab = open_tab(link_to(street))
+  expect title(tab) == "Our street" and pocket(tab) == "Extra word 1 left, Skip a child 1 left"
+  expect outs(tab) == "Mia Zoë Tom Noah Sam Priya" and tab.texts(css(".wishes h3")) == ["Sam wants"]
+  expect tab.texts(css(".wish b"))
+    == ["Mia and Zoë together", "Noah and Tom apart", "To be left as captain"]
+  expect tab.texts(css(".kid")) == street.names and not tab.screen().contains("Dot")
+  win_our_street(tab)
+  expect outs(tab) == "Mia Priya Zoë Tom Noah Sam" and tab.texts(css("#verse-4-extra")) == ["um"]
+  expect advice(tab).starts_with("Rigged! Sam is captain")
+  tab.click("Undo")
+  expect pocket(tab) == "Extra word 1 left, Skip a child 0 left"
+  expect tab.attribute(css(".pocket"), "aria-label") == "Sam’s cheats"
+  tab.click("How to play")
+  expect tab.screen().contains("Sam says a rhyme") and not tab.screen().contains("Dot")
+}
+
+test "following the hints by the keys wins an own puzzle" {
+  tab = open_tab(link_to(street))
+  for _ in 0..2 {
+    tab.press("h")
+    tab.press("h")
+    tab.press_in(css(".ringed"), "enter")
+  }
+
+  expect advice(tab).starts_with("Rigged!")
+}
+
+test "an own puzzle is counted out, and has its idle cheats" {
+  tab = open_tab(link_to(street))
+  tab.click("Turn sound off")
+  tab.click("Count it out")
+  wait(800ms)
+  expect caption(tab) == "Verse 1: “Eeny” lands on Mia."
+  wait(30s)
+  expect caption(tab) == "Priya is the last one standing, and is captain."
+
+  // Only Sam and Priya are left, and Sam would have gone out anyway.
+  mark(tab, :skip, 5, 1)
+  expect advice(tab) == "The skip in verse 5 changes nobody’s fate."
+}
+
+test "three extra words win if they're the only trick" {
+  tab = open_tab(link_to(Entries { ..street, tricks: [:extra] }))
+  expect pocket(tab) == "Extra word 3 left"
+  for verse in [1, 2, 4] { tab.click(word(verse, 0)) }
+  expect advice(tab).starts_with("Rigged!")
+}
+
+test "any text is shown as it was typed" {
+  tab = open_tab(link_to(awkward))
+  expect title(tab) == awkward.title and tab.texts(css(".head")) == awkward.names
+  expect tab.texts(css("#verse-1 .word")) == ["Ça,", "c’est", "toi!"]
+  expect pocket(tab) == "Turn round 1 left"
+  tab.click(word(1, 1))
+  expect advice(tab).starts_with("Rigged! 小明 is captain")
+}
+
+test "an address that's edited by hand leads to the usual one, and can't choose its pocket" {
+  edited = json.encode(Entries {
+    ..street,
+    title: " Our street",
+    tricks: [:skip, :reverse, :extra],
+  }).replace(`"title"`, `"pocket": {"extra": 9}, "title"`)
+
+  tab = open_tab("/?own#{codec.base64_url(edited)}")
+  expect tab.address() == link_to(street)
+    and pocket(tab) == "Extra word 1 left, Skip a child 1 left"
+}
+
+test "Back and Forward go between own puzzles and playtimes" {
+  tab = open_tab(link_to(street))
+  tab.click("2. Didn’t see you there")
+  expect tab.address() == "/?playtime=2" and outs(tab) == "Ben Fay Eli Ada Dot Cleo"
+  tab.back()
+  expect title(tab) == "Our street"
+  tab.forward()
+  expect title(tab) == "Didn’t see you there"
+}
