@@ -2,6 +2,8 @@
 .masthead { display: flex; flex-wrap: wrap; align-items: center; gap: 0.5rem 0.75rem; padding: 0.7rem 0 }
 h1 { margin: 0; font-size: 1.45rem; font-style: italic }
 
+.alert { margin: 0 0 0.6rem; padding-block: 0.4rem }
+
 .story h2 { margin: 0 0 0.2rem; font-family: var(--font-heading); font-size: 1.5rem }
 .story p { margin: 0; color: var(--faint); font-size: 0.95rem; line-height: 1.4 }
 

@@ -15,6 +15,11 @@ live named_level: Level? = levels.numbered(number_in_address("playtime"))
 // The level that the address asks for, or else the one that the player has got up to.
 pub fn wanted_level() -> Level { @named_level else progress.first_unsolved() }
 
+pub fn is_address_broken() -> Bool {
+  @named_level is none
+    and ["playtime", "surprise", "own"].any(name => router.query(name) is not none)
+}
+
 fn number_in_address(name: Str) -> Int { router.query(name)?.to_int() else 0 }
 
 fn own_level_in_address() -> Level? {

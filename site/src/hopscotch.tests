@@ -1,6 +1,7 @@
 import json
 import test_tabs { BrowserTab, css, open_blank_tab, open_tab, wait }
-import ./helpers { advice, outs, title, word }
+import ./entries { Entries, Group }
+import ./helpers { advice, link_to, outs, street, title, word }
 import ./verse { Cheat }
 
 with test_tabs
@@ -134,4 +135,40 @@ fn open_after_winning(wins: Int, address: Str, browser: Str) -> BrowserTab {
   tab.store(:local, "progress", `{"solved": ` + json.encode(solved) + "}")
   tab.visit(address)
   tab
+}
+
+fn says_link_is_broken(tab: BrowserTab) -> Bool {
+  tab.is_visible("That link doesn’t lead to a puzzle.")
+}
+
+test "an address that asks for a puzzle and names none says so, until another level is opened" {
+  query = each("?surprise=1000", "?playtime=13", "?playtime=", "?own", "?own#", "?own#junk!")
+  tab = open_tab("/{query}")
+  wait(1m)
+  expect title(tab) == "One little um"
+    and says_link_is_broken(tab)
+    and tab.address() == "/?playtime=1"
+  tab.click("2. Didn’t see you there")
+  expect not says_link_is_broken(tab)
+}
+
+test "any other address says no such thing" {
+  query = each("", "?from=friend", "#top", "?playtime=1", "?playtime=13&surprise=7")
+  expect not says_link_is_broken(open_tab("/{query}"))
+}
+
+test "an own puzzle's address gets the maker's checks" {
+  link = link_to(street)
+  for address in [
+    Text(link[..link.size - 4]),
+    link_to(Entries { ..street, names: street.names[..5] + ["MIA"] }),
+    link_to(Entries { ..street, names: List.filled_by(5000, seat => "{seat}") }),
+    link_to(Entries { ..street, smallest: 6 }),
+    link_to(Entries { ..street, wishes: [Group { bond: :rivals, seats: [1] }] }),
+    link_to(Entries { ..street, watched: [0, 1] }),
+    link_to(Entries { ..street, smallest: 4, wishes: [] }),
+  ] {
+    tab = open_after_winning(1, address, "own")
+    expect title(tab) == "Didn’t see you there" and says_link_is_broken(tab)
+  }
 }

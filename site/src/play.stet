@@ -6,7 +6,7 @@ import ./band { Mark }
 import ./count { Count }
 import ./game { Game }
 import ./hints { Hint, hint_for }
-import ./hopscotch { name_in_address, wanted_level }
+import ./hopscotch { is_address_broken, name_in_address, wanted_level }
 import ./levels { Level }
 import ./progress
 import ./recital
@@ -16,6 +16,9 @@ import ./wording
 
 pub var game = progress.game_for(wanted_level())
 pub var history = undo.History<Game>.new()
+
+// Whether the level was opened in place of one that a link failed to name.
+pub var is_from_broken_link = false
 
 // The trick that a click on a word plays.
 pub var held = first_trick(@game)
@@ -62,6 +65,7 @@ task follow_address {
 
   wanted = wanted_level()
   if wanted.key() != @level.key() { open(wanted) }
+  if is_address_broken() { @is_from_broken_link = true }
   name_in_address(wanted)
 }
 
@@ -69,6 +73,7 @@ fn open(level: Level) {
   forget_old_count()
   @game = progress.game_for(level)
   @held = first_trick(@game)
+  @is_from_broken_link = false
   @history.clear()
   Window.scroll_into_view("top")
 }
