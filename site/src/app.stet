@@ -14,7 +14,9 @@ view Page() {
     <header class="masthead" id="top">
       <h1>"The Smallest Child Counts"</h1><Hopscotch/><Help/>
     </header>
-    if play.is_from_broken_link { <p class="alert warning" role="alert">"That link doesn’t lead to a puzzle."</p> }
+    if play.is_from_broken_link {
+      <p class="alert warning" role="alert">"That link doesn’t lead to a puzzle."</p>
+    }
     <main key={play.level.key()}>
       <hgroup class="story"><h2>{play.level.title}</h2><p>{play.level.story}</p></hgroup>
       <div class="playground"><Stage/><Wishes/></div>

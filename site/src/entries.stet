@@ -57,7 +57,8 @@ pub fn Entries.setup(self) -> Setup {
   claim result.children == @names.size and result.words == @own_rhyme().words().size
   claim result.smallest == @smallest and result.watched == @watched
   claim result.wishes.size == @wishes.size and every index, wish in result.wishes {
-    wish.seats() == @wishes[index].seats and (wish is :friends(_)) == (@wishes[index].bond == :friends)
+    wish.seats() == @wishes[index].seats
+      and (wish is :friends(_)) == (@wishes[index].bond == :friends)
   }
 
   Setup {

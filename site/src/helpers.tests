@@ -150,10 +150,18 @@ pub const awkward = Entries {
 // As many children, words and wishes as there can be.
 pub const crowd = Entries {
   title: "The whole class",
-  names: ["Charlotte", "Alexandria", "Maximilian", "Isabel", "Isabella", "Mohammed", "Evangeline", "Christophe", "Wilhelmina"],
+  names: [
+    "Charlotte", "Alexandria", "Maximilian", "Isabel", "Isabella", "Mohammed", "Evangeline",
+    "Christophe", "Wilhelmina",
+  ],
   smallest: 4,
   rhyme: "Eeny meeny miny moe catch a tiger by the toe if he hollers let him go",
-  wishes: [Group { bond: :friends, seats: [0, 1] }, Group { bond: :friends, seats: [2, 3] }, Group { bond: :rivals, seats: [5, 6] }, Group { bond: :rivals, seats: [7, 8] }],
+  wishes: [
+    Group { bond: :friends, seats: [0, 1] },
+    Group { bond: :friends, seats: [2, 3] },
+    Group { bond: :rivals, seats: [5, 6] },
+    Group { bond: :rivals, seats: [7, 8] },
+  ],
   watched: [],
   tricks: Trick.all,
 }

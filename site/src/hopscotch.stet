@@ -61,7 +61,7 @@ fn open_surprise() {
 pub view Hopscotch() {
   <nav class="hopscotch" aria-label="Playtimes">
     for index, level in levels.all key index {
-      is_solved = progress.is_solved(level)
+      is_solved = progress.is_solved(level.id)
       <a
         href={address_of(level.id)}
         class.solved={is_solved}

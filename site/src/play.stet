@@ -67,6 +67,7 @@ task follow_address {
   if wanted.key() != @level.key() { open(wanted) }
   if is_address_broken() { @is_from_broken_link = true }
   name_in_address(wanted)
+  progress.note_opened(wanted.id)
 }
 
 fn open(level: Level) {

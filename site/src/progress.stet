@@ -1,12 +1,18 @@
 // What the browser remembers between visits. Levels are known by their keys.
 import json { Json }
 import storage
+import ./entries { Entries }
 import ./game { Game }
-import ./levels { Level }
+import ./levels { Level, LevelId }
 import ./play
 import ./verse { Cheat }
 
-data Progress { solved: List<Text> = [], marked: Map<Text, List<Cheat>> = Map() }
+data Progress {
+  solved: List<Text> = [],
+  marked: Map<Text, List<Cheat>> = Map(),
+  opened: List<Text> = [],  // The codes of own puzzles, oldest first.
+}
+
 Progress is Json
 
 // A repeated name or a deep value would otherwise spoil the whole text.
@@ -27,7 +33,26 @@ fn read_progress(text: Str) -> Progress? {
     progress.marked[entry.name] = json.try_decode<List<Cheat>>(entry.value.json()) else continue
   }
 
+  for code in save.at("opened").as_list() else json.no_items {
+    progress.opened.push(code.as_text() else continue)
+  }
+
   progress
+}
+
+// Lists an own puzzle, and returns false if there was no need.
+fn Progress.add_opened(edit self, id: LevelId) -> ignorable Bool {
+  claim identical(self, Progress { ..old self, opened: @opened })
+  claim if id is :own(entries) and not (old @opened).has(entries.code()) {
+    result and @opened == old @opened + [entries.code()]
+  } else {
+    not result and @opened == old @opened
+  }
+
+  :own(entries) = id else return false
+  if @opened.has(entries.code()) { return false }
+  @opened.push(entries.code())
+  true
 }
 
 fn Progress.record(edit self, game: Game) {
@@ -43,12 +68,19 @@ fn Progress.record(edit self, game: Game) {
     other == own or @marked.get(other) == (old @marked).get(other)
   }
 
+  claim @opened == old @opened
+
   key = game.level.key()
   @marked[key] = game.cheats
   if game.is_won() and not @solved.has(key) { @solved.push(key) }
 }
 
 fn Progress.cheats_at(self, key: Str) -> List<Cheat> { @marked.get(key) else [] }
+
+// Newest first. A text that isn't a code costs only itself.
+fn Progress.own_puzzles(self) -> List<Entries> {
+  @opened.reversed().filter_map(code => Entries.from_code(code))
+}
 
 // This is `before` with any changes that couldn't be saved, and other tabs have since saved
 // `after`. Returns `after` with those changes too.
@@ -57,6 +89,12 @@ fn Progress.carried_over(self, before: Progress, after: Progress) -> Progress {
   claim every key: Text {
     result.solved.has(key)
       == (after.solved.has(key) or (@solved.has(key) and not before.solved.has(key)))
+  }
+
+  // The same goes for the list of own puzzles.
+  claim every code: Text {
+    result.opened.has(code)
+      == (after.opened.has(code) or (@opened.has(code) and not before.opened.has(code)))
   }
 
   // A level keeps this tab's cheats, unless another tab has changed them since.
@@ -70,6 +108,9 @@ fn Progress.carried_over(self, before: Progress, after: Progress) -> Progress {
 
   var merged = after
   merged.solved += @solved.filter(key => not before.solved.has(key) and not after.solved.has(key))
+  merged.opened += @opened.filter(
+    code => not before.opened.has(code) and not after.opened.has(code)
+  )
   for key, cheats in @marked {
     if after.cheats_at(key) == before.cheats_at(key) { merged.marked[key] = cheats }
   }
@@ -89,10 +130,10 @@ var stored = newest_save() else Progress {}
 var current = @stored
 
 // A level stays solved even if its cheats are rubbed out afterward.
-pub fn is_solved(level: Level) -> Bool { @current.solved.has(level.key()) }
+pub fn is_solved(id: LevelId) -> Bool { @current.solved.has(id.key()) }
 
 pub fn first_unsolved() -> Level {
-  levels.all.first_where(level => not is_solved(level)) else levels.all[0]
+  levels.all.first_where(level => not is_solved(level.id)) else levels.all[0]
 }
 
 // The saved cheats are marked afresh, so any that the level doesn't allow are dropped.
@@ -102,6 +143,19 @@ pub fn save(game: Game) {
   // A tab that was asleep may not have heard of the newest save.
   take_up_newest()
   @current.record(game)
+  @current.add_opened(game.level.id)
+  write()
+}
+
+pub fn own_puzzles() -> List<Entries> { @current.own_puzzles() }
+
+pub fn note_opened(id: LevelId) {
+  if id is not :own(_) { return }
+  follow_other_tabs()
+  if @current.add_opened(id) { write() }
+}
+
+fn write() {
   @slot.set(@current)
   if not @slot.has_failed { @stored = @current }
 }

@@ -1,5 +1,5 @@
 import test_tabs { BrowserTab, css, open_blank_tab, open_tab }
-import ./helpers { word }
+import ./helpers { advice, awkward, link_to, mark, street, win_our_street, word }
 import ./verse { Trick }
 
 with test_tabs
@@ -332,4 +332,67 @@ test "a save with every level in it loses nothing to a change" {
   tab.click("Rub out")
   full.marked["playtime-12"] = []
   expect tab.stored(:local, "progress") == json.encode(full)
+}
+
+fn saved_by(tab: BrowserTab) -> Progress {
+  read_progress(tab.stored(:local, "progress") else "\{}") else panic("unreadable")
+}
+
+test "own puzzles that differ in anything share no cheats and no win" {
+  other = each(
+    Entries { ..street, title: "our street" },
+    Entries { ..street, names: street.names[..5] + ["Tim"] },
+    Entries { ..street, rhyme: street.rhyme + "!" },
+    Entries { ..street, wishes: street.wishes.reversed() },
+    Entries { ..street, watched: [4] },
+    Entries { ..street, tricks: [:extra, :skip] },
+  )
+  tab = open_tab(link_to(street))
+  win_our_street(tab)
+  tab.visit(link_to(other))
+  expect tab.address() == link_to(other) and rigged(tab).is_empty()
+  mark(tab, :skip, 1, 0)
+  tab.visit(link_to(street))
+  expect rigged(tab) == ["2", "4"] and advice(tab).starts_with("Rigged!")
+  expect saved_by(tab).solved == [LevelId.own(street).key()]
+  expect saved_by(tab).opened == [street.code(), other.code()]
+}
+
+test "an own puzzle that there was no room for is saved later, beside another tab's" {
+  first = open_blank_tab()
+  first.set_storage_full(true)
+  first.visit(link_to(street))
+  win_our_street(first)
+  expect says_it_cannot_save(first)
+  first.set_storage_full(false)
+  second = open_tab(link_to(awkward))
+  second.click(word(1, 1))
+  go_to(first, 4)
+  first.click(word(1, 0))
+  expect saved_by(first).opened == [awkward.code(), street.code()]
+  expect saved_by(first).solved == [awkward, street].map(entries => LevelId.own(entries).key())
+  second.visit(link_to(street))
+  expect rigged(second) == ["2", "4"]
+}
+
+test "two tabs on one own puzzle show the same cheats, and list it once" {
+  (first, second) = (open_tab(link_to(street)), open_tab(link_to(street)))
+  mark(first, :skip, 2, 0)
+  mark(second, :extra, 4, 0)
+  expect advice(first).starts_with("Rigged!") and saved_by(first).opened == [street.code()]
+}
+
+test "opening an own puzzle keeps all of a save from before there were any" {
+  tab = open_with_save(`{"solved":["playtime-2"],"marked":{"playtime-4":[` + good_cheat + "]}}", 4)
+  tab.visit(link_to(street))
+  tab.visit("/?playtime=4")
+  expect rigged(tab) == ["1"] and solved(tab) == ["2"]
+}
+
+test "junk in the list of own puzzles costs only itself" {
+  for bad in junk {
+    codes = [json.quote(street.code()), bad, json.quote(awkward.code())].join(",")
+    save = read_progress(`{"solved":["playtime-2"],"opened":[` + codes + "]}") else panic("no save")
+    expect save.solved == ["playtime-2"] and save.own_puzzles() == [awkward, street]
+  }
 }
