@@ -15,6 +15,10 @@ pub type Bond = friends | rivals
 // A wish as it's entered, which may have too many children or too few.
 pub data Group { bond: Bond, seats: List<Int> }
 
+pub fn Group.of(wish: Wish) -> Group {
+  Group { bond: if wish is :friends(_) { :friends } else { :rivals }, seats: wish.seats() }
+}
+
 fn Group.wish(self) -> Wish {
   match @bond {
     :friends => :friends(@seats)
@@ -46,6 +50,23 @@ pub fn Entries.tidied(self) -> Entries {
     watched: @watched.sorted(),
     tricks: Trick.all.filter(trick => @tricks.has(trick)),
   }
+}
+
+// Those who stood after the child move up a seat, and the count has a verse fewer.
+pub fn Entries.remove_child(edit self, seat: Int) {
+  @names.remove(seat)
+  @smallest = if @smallest is some(smallest) { seat_without(seat, smallest) } else { none }
+  @wishes.retain(wish => not wish.seats.has(seat) or wish.seats.size > 2)
+  for edit wish in @wishes {
+    wish.seats = wish.seats.filter_map(other => seat_without(seat, other))
+  }
+
+  verses = @names.size - 1
+  @watched.retain(verse => verse < verses)
+}
+
+fn seat_without(removed: Int, seat: Int) -> Int? {
+  if seat < removed { seat } else if seat > removed { seat - 1 } else { none }
 }
 
 pub fn Entries.own_rhyme(self) -> Rhyme { Rhyme { text: @rhyme, filler: "um" } }

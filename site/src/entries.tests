@@ -96,3 +96,37 @@ test "a code is the one that it has always been" {
       + "Indpc2hlcyI6W3siYm9uZCI6ImZyaWVuZHMiLCJzZWF0cyI6WzAsMl19LHsiYm9uZCI6InJpdmFscyIsInNlYX"
       + "RzIjpbMSw1XX1dLCJ3YXRjaGVkIjpbNF0sInRyaWNrcyI6WyJleHRyYSIsInNraXAiLCJyZXZlcnNlIl19"
 }
+
+fn without(entries: Entries, seat: Int) -> Entries {
+  var fewer = copy entries
+  fewer.remove_child(seat)
+  fewer
+}
+
+test "removing a child drops a wish that's left with one, and a watched verse that's gone" {
+  expect without(Entries { ..street, watched: [3, 4] }, 5)
+    == Entries { ..street, names: street.names[..5], wishes: street.wishes[..1], watched: [3] }
+}
+
+// Each wish as the names of its children.
+fn wished_for(entries: Entries) -> List<List<Text>> {
+  entries.wishes.map(wish => wish.seats.map(seat => entries.names[seat]))
+}
+
+test "whoever is removed, the others keep their wishes, and the smallest is who it was" {
+  before = Entries {
+    ..crowd,
+    wishes: [Group { bond: :friends, seats: [0, 3, 8] }, Group { bond: :rivals, seats: [1, 5] }],
+  }
+
+  for seat, name in before.names {
+    after = without(before, seat)
+    expect after.names == before.names.filter(other => other != name)
+    expect after.smallest.map(at => after.names[at])
+      == (if name == "Isabella" { none } else { some("Isabella") })
+    expect wished_for(after)
+      == wished_for(before)
+        .map(names => names.filter(other => other != name))
+        .filter(names => names.size > 1)
+  }
+}

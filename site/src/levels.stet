@@ -1,12 +1,12 @@
 // What a level is, and the twelve playtimes, from easiest to hardest. Those are solved and checked
 // when the page is built.
 import ./cast { usual_names }
-import ./entries { Entries, Field }
+import ./entries { Entries, Field, Group }
 import ./pocket { Refusal, has_best_pocket, rigs, with_best_pocket }
 import ./puzzle { Pocket, Puzzle, Setup, Wish }
 import ./rhymes { Rhyme, Traditional }
 import ./solver
-import ./verse { Cheat }
+import ./verse { Cheat, Trick }
 
 // What a level's address names, and what its progress is saved under.
 pub type LevelId = playtime(Int) | surprise(Int) | own(Entries)
@@ -65,6 +65,21 @@ pub fn Level.own(entries: Entries) -> Level {
     names: entries.names,
     rhyme: entries.own_rhyme(),
     puzzle: with_best_pocket(entries.setup(), entries.tricks),
+  }
+}
+
+// What the maker starts with while this level is open.
+pub fn Level.entries(self) -> Entries {
+  if @id is :own(entries) { return entries }
+  setup = @puzzle.setup
+  Entries {
+    title: @title,
+    names: @names,
+    smallest: setup.smallest,
+    rhyme: @rhyme.text,
+    wishes: setup.wishes.map(wish => Group.of(wish)),
+    watched: setup.watched,
+    tricks: Trick.all.filter(trick => setup.pocket.holds(trick) > 0),
   }
 }
 

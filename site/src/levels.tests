@@ -1,4 +1,4 @@
-import ./helpers { fingerprint, single_cheats }
+import ./helpers { fingerprint, single_cheats, some_level }
 import ./verse { Cheat }
 
 // Wins and cheats are saved under a playtime's number, so a new playtime goes at the end.
@@ -56,3 +56,13 @@ test "many cheats leave some later verse with the same child" {
 
 expect all.size == 12
 expect Traditional.spells_out.rhyme().words() == ["O", "U", "T", "spells", "out"]
+
+test "any playtime or surprise can be made into an own puzzle as it is" (pick: u16) {
+  level = some_level(pick)
+  own = Level.own(level.entries().tidied())
+  expect own.title == level.title
+    and own.names == level.names
+    and own.rhyme.text == level.rhyme.text
+  expect Setup { ..own.puzzle.setup, pocket: level.puzzle.setup.pocket } == level.puzzle.setup
+  expect own.puzzle.solution.size <= level.puzzle.solution.size and own.entries() == level.entries()
+}
