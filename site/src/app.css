@@ -38,6 +38,7 @@ main {
 }
 
 @media (max-width: 48rem) {
+  h1 { margin-right: auto; font-size: clamp(0.95rem, 5vw, 1.45rem) }
   .page { padding: 0 0.5rem }
   .masthead { justify-content: space-between; gap: 0.3rem; padding: 0.4rem 0 0.8rem }
 }

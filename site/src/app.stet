@@ -4,6 +4,7 @@ import ./chart { Chart }
 import ./help { Help }
 import ./hopscotch { Hopscotch }
 import ./keys
+import ./maker { MakeYourOwn }
 import ./play
 import ./stage { Stage }
 import ./tricks { Advice, Tricks }
@@ -12,7 +13,7 @@ import ./wishes { Wishes }
 view Page() {
   <div class="page" on.keydown={keys.press_on_page(event)}>
     <header class="masthead" id="top">
-      <h1>"The Smallest Child Counts"</h1><Hopscotch/><Help/>
+      <h1>"The Smallest Child Counts"</h1><Hopscotch/><MakeYourOwn/><Help/>
     </header>
     if play.is_from_broken_link {
       <p class="alert warning" role="alert">"That link doesn’t lead to a puzzle."</p>

@@ -2,6 +2,7 @@
 import ./count { Count, side_after }
 import ./hints { Hint }
 import ./levels { Level }
+import ./pocket { Refusal }
 import ./puzzle { Wish }
 import ./rhymes { Rhyme }
 import ./scene { Cue }
@@ -20,6 +21,11 @@ pub fn trick_effect(level: Level, trick: Trick) -> Text {
     :skip => "{name} skips the child at the word you pick, for the rest of that verse."
     :reverse => "After the word you pick, {name} counts the other way from then on."
   }
+}
+
+pub table refusal_text(refusal: Refusal) -> Str {
+  :honest_count_wins => "An honest count already does that."
+  :too_hard          => "No four cheats can do that."
 }
 
 table trick_noun(trick: Trick) -> Str {

@@ -1,0 +1,197 @@
+import test_tabs { BrowserTab, css, in_row, open_tab, role }
+import ./helpers {
+  advice, awkward, crowd, link_to, mark, outs, pocket, street, title, win_our_street, word,
+}
+
+with test_tabs
+
+fn set_tick(tab: BrowserTab, target: Str, is_ticked: Bool) {
+  if tab.is_checked(target) != is_ticked { tab.click(target) }
+}
+
+// Opens the maker, and enters everything as a player would.
+fn enter(tab: BrowserTab, entries: Entries) {
+  tab.click("Make your own")
+  tab.type("Title", entries.title)
+  while tab.count(css(".group")) > 0 { tab.click("Remove wish 1") }
+  while tab.count(css(".child")) > entries.names.size { tab.click("Remove child 1") }
+  while tab.count(css(".child")) < entries.names.size { tab.click("Add a child") }
+  for seat, name in entries.names { tab.type("Name {seat + 1}", name) }
+  if entries.smallest is some(seat) { tab.click("Child {seat + 1} is the smallest") }
+  tab.type("Rhyme", entries.rhyme)
+  for index, wish in entries.wishes {
+    tab.click("Add a wish")
+    tab.type("Kind of wish {index + 1}", wish.bond.name)
+    for seat in wish.seats { tab.click(in_row("Wish {index + 1}", entries.names[seat])) }
+  }
+
+  for verse in 0..entries.names.size - 1 {
+    set_tick(tab, "Verse {verse + 1}", entries.watched.has(verse))
+  }
+
+  for trick in Trick.all {
+    set_tick(tab, role(:checkbox, trick_title(trick)), entries.tricks.has(trick))
+  }
+}
+
+fn make(tab: BrowserTab, entries: Entries) {
+  enter(tab, entries)
+  tab.click("Play it")
+}
+
+fn problems(tab: BrowserTab) -> List<Text> { tab.texts(css(".problem")) }
+
+// All that the maker holds, a part at a time.
+fn entered(tab: BrowserTab) -> List<Text> {
+  names = List.filled_by(tab.count(css(".child")), seat => {
+    crown = if tab.is_checked("Child {seat + 1} is the smallest") { "*" } else { "" }
+    tab.value("Name {seat + 1}") + crown
+  })
+
+  wishes = List.filled_by(
+    tab.count(css(".group")),
+    index => "{tab.value("Kind of wish {index + 1}")}: {ticked_in(tab, "wish-{index + 1}")}",
+  )
+  [tab.value("Title"), names.join(" "), tab.value("Rhyme")]
+    + wishes
+    + [ticked_in(tab, "watched"), ticked_in(tab, "tricks")]
+}
+
+fn ticked_in(tab: BrowserTab, part: Str) -> Text {
+  tab.texts(css("#maker-{part} label:has(:checked)")).join(", ")
+}
+
+test "Our street is made, and won" {
+  tab = open_tab("/")
+  make(tab, street)
+  expect not tab.is_visible(css(".maker")) and tab.address() == link_to(street)
+  expect pocket(tab) == "Extra word 1 left, Skip a child 1 left"
+    and outs(tab) == "Mia Zoë Tom Noah Sam Priya"
+  win_our_street(tab)
+  expect advice(tab).starts_with("Rigged! Sam")
+}
+
+test "the maker is filled in from a playtime, which stays as it was" {
+  tab = open_tab("/?playtime=12")
+  tab.click("Make your own")
+  expect entered(tab) == [
+    "The last day of term",
+    "Ada Ben Cleo Eli Dot* Fay Gus Hana Ivo",
+    "One two sky blue all out but you",
+    "friends: Eli, Fay, Gus",
+    "friends: Ada, Ben, Cleo",
+    "rivals: Hana, Ivo",
+    "Verse 3, Verse 8",
+    "Extra word, Skip a child, Turn round",
+  ]
+  expect tab.is_disabled("Add a child")
+  tab.click("Play it")
+  expect pocket(tab) == "Extra word 1 left, Turn round 2 left"
+  mark(tab, :reverse, 1, 0)
+  mark(tab, :reverse, 4, 2)
+  mark(tab, :extra, 7, 0)
+  expect advice(tab).starts_with("Rigged!") and tab.count(css(".solved")) == 0
+  tab.click("12. The last day of term")
+  expect pocket(tab) == "Extra word 2 left, Skip a child 1 left, Turn round 1 left"
+}
+
+test "the pocket is of the tricks that are ticked, and the maker remembers which those were" {
+  tab = open_tab("/")
+  make(tab, Entries { ..street, tricks: [:skip, :reverse] })
+  expect pocket(tab) == "Skip a child 2 left"
+  tab.click("Make your own")
+  expect ticked_in(tab, "tricks") == "Skip a child, Turn round"
+}
+
+test "a refusal keeps the entries, and goes when they change" {
+  (entries, refusal) = each(
+    (Entries { ..street, watched: [0, 1] }, "No four cheats can do that."),
+    (
+      Entries { ..street, smallest: 4, wishes: [friends([0, 5])] },
+      "An honest count already does that.",
+    ),
+    (
+      Entries { ..crowd, wishes: [friends([0, 1, 2]), friends([3, 5, 6]), friends([7, 8])] },
+      "No four cheats can do that.",
+    ),
+  )
+  tab = open_tab("/")
+  enter(tab, entries)
+  before = entered(tab)
+  tab.click("Play it")
+  expect problems(tab) == [refusal] and entered(tab) == before and tab.address() == "/?playtime=1"
+  tab.click("Verse 4")
+  expect problems(tab).is_empty()
+}
+
+fn friends(seats: List<Int>) -> Group { Group { bond: :friends, seats } }
+
+test "a bad text is pointed out where it is, until it's mended" {
+  (field, text, problem) = each(
+    ("Name 6", " mia ", "Another child has this name."),
+    ("Name 6", "Bartholomew", "A name has 1 to 10 characters."),
+    ("Name 2", "   ", "A name has 1 to 10 characters."),
+    ("Rhyme", "Ip dip", "A rhyme has 3 to 16 words."),
+    ("Rhyme", "a b c d e f g h i j k l m n o p q", "A rhyme has 3 to 16 words."),
+    ("Title", "", "A title has 1 to 40 characters."),
+  )
+  tab = open_tab(link_to(street))
+  tab.click("Make your own")
+  good = tab.value(field)
+  tab.type(field, text)
+  expect problems(tab).is_empty()
+  tab.click("Play it")
+  expect problems(tab) == [problem] and tab.address() == link_to(street)
+  expect tab.is_focused(field)
+    and tab.attribute(field, "aria-invalid") == "true"
+    and tab.value(field) == text
+  expect tab.texts(css("#{tab.attribute(field, "aria-describedby") else ""}")) == [problem]
+  tab.type(field, good)
+  expect problems(tab).is_empty()
+}
+
+test "bad ticks are pointed out where they are" {
+  tab = open_tab(link_to(street))
+  tab.click("Make your own")
+  for trick in Trick.all { tab.click(role(:checkbox, trick_title(trick))) }
+  tab.click(in_row("Wish 1", "Sam"))
+  tab.click(in_row("Wish 2", "Priya"))
+  tab.click("Play it")
+  expect ["wish-1", "wish-2", "tricks"].flat_map(part => tab.texts(css("#maker-{part} > .problem")))
+    == ["The smallest child can’t be in a wish.", "Choose 2 rivals.", "Choose at least one trick."]
+  expect tab.is_focused(css("#maker-wish-1")) and tab.address() == link_to(street)
+}
+
+test "removing Tom drops the rivals' wish, and removing the smallest asks for another" {
+  tab = open_tab(link_to(street))
+  tab.click("Make your own")
+  tab.click("Remove child 6")
+  expect entered(tab)[1..5] == ["Mia Noah Zoë Sam* Priya", street.rhyme, "friends: Mia, Zoë", ""]
+  tab.click("Remove child 4")
+  expect entered(tab)[1] == "Mia Noah Zoë Priya" and tab.is_disabled("Remove child 1")
+  tab.click("Play it")
+  expect problems(tab) == ["Choose the smallest child."]
+}
+
+test "any text can be entered, and so can the largest puzzle" {
+  entries = each(awkward, crowd)
+  tab = open_tab("/")
+  make(tab, entries)
+  expect tab.address() == link_to(entries) and tab.texts(css(".head")) == entries.names
+}
+
+test "leaving the maker changes nothing, and nor do the page's keys while it's open" {
+  tab = open_tab("/?playtime=4")
+  tab.click(word(1, 0))
+  (screen, save) = (outs(tab), tab.stored(:local, "progress"))
+  tab.click("Make your own")
+  tab.type("Title", "Another")
+  tab.click("Remove child 1")
+  for key in ["ctrl+z", "h", "c"] { tab.press(key) }
+  if each(true, false) { tab.click("Cancel") } else { tab.press("escape") }
+  expect title(tab) == "Not speaking" and outs(tab) == screen and tab.address() == "/?playtime=4"
+  expect tab.stored(:local, "progress") == save and tab.count(css(".hinted")) == 0
+  expect tab.is_enabled("Undo") and tab.is_visible("Count it out")
+  tab.click("Make your own")
+  expect entered(tab)[..2] == ["Not speaking", "Ada Ben Cleo Eli Dot* Fay Gus"]
+}
