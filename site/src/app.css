@@ -4,7 +4,7 @@ h1 { margin: 0; font-size: 1.45rem; font-style: italic }
 
 .alert { margin: 0 0 0.6rem; padding-block: 0.4rem }
 
-.story h2 { margin: 0 0 0.2rem; font-family: var(--font-heading); font-size: 1.5rem }
+.story h2 { margin: 0 0 0.2rem; font-family: var(--font-heading); font-size: 1.5rem; text-align: left; white-space: pre-wrap; overflow-wrap: anywhere }
 .story p { margin: 0; color: var(--faint); font-size: 0.95rem; line-height: 1.4 }
 
 main {
@@ -14,7 +14,8 @@ main {
   align-items: start;
 }
 
-.story { grid-area: story }
+.story { grid-area: story; display: flex; align-items: start; justify-content: space-between; gap: 0.5rem }
+.story hgroup { min-width: 0 }
 .playground { grid-area: playground; position: sticky; top: 0.75rem; display: grid; grid-template-columns: minmax(0, 1fr); gap: 0.75rem; container-type: inline-size }
 .desk { grid-area: desk; --dock-height: 5.75rem }
 

@@ -6,6 +6,7 @@ import ./hopscotch { Hopscotch }
 import ./keys
 import ./maker { MakeYourOwn }
 import ./play
+import ./sharing { CopyLink }
 import ./stage { Stage }
 import ./tricks { Advice, Tricks }
 import ./wishes { Wishes }
@@ -19,7 +20,10 @@ view Page() {
       <p class="alert warning" role="alert">"That link doesn’t lead to a puzzle."</p>
     }
     <main key={play.level.key()}>
-      <hgroup class="story"><h2>{play.level.title}</h2><p>{play.level.story}</p></hgroup>
+      <div class="story">
+        <hgroup><h2 dir="auto">{play.level.title}</h2><p>{play.level.story}</p></hgroup>
+        if play.level.id is :own(_) { <CopyLink/> }
+      </div>
       <div class="playground"><Stage/><Wishes/></div>
       <div class="desk">
         <div class="dock"><Tricks/><Advice/></div>

@@ -6,6 +6,7 @@ import ./hopscotch
 import ./levels { Level }
 import ./play
 import ./pocket { Refusal }
+import ./sharing { Shelf }
 import ./verse { Trick }
 import ./wording { refusal_text, trick_title }
 
@@ -84,6 +85,7 @@ pub view MakeYourOwn() {
     // Unlike a plain Dialog, this doesn't lose the entries to a stray click outside it.
     <dialog.AlertDialog class="maker" aria-label="The maker" on.close={@is_open = false}>
       <h2 tabindex="-1" autofocus>"Make your own"</h2>
+      <Shelf on.choose={@is_open = false}/>
       <form on.submit={play_it()}>
         <label>"Title" <TextField field={:title} text={edit @draft.title}/></label>
         <Problem field={:title}/>

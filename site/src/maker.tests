@@ -195,3 +195,58 @@ test "leaving the maker changes nothing, and nor do the page's keys while it's o
   tab.click("Make your own")
   expect entered(tab)[..2] == ["Not speaking", "Ada Ben Cleo Eli Dot* Fay Gus"]
 }
+
+// The rows of the maker's list.
+fn listed(tab: BrowserTab) -> List<Text> {
+  tab.click("Make your own")
+  rows = tab.texts(css(".shelf li"))
+  tab.click("Cancel")
+  rows
+}
+
+const with_tom = "Our street Mia, Noah, Zoë, Sam, Priya, Tom"
+const with_tim = "Our street Mia, Noah, Zoë, Sam, Priya, Tim"
+
+test "a copied link opens the same puzzle in another browser, with no cheats and no win" {
+  tab = open_tab(link_to(street))
+  win_our_street(tab)
+  tab.click("Copy link")
+  link = tab.copied() else ""
+  expect tab.is_visible("Link copied.")
+    and link.starts_with("http")
+    and link.ends_with(link_to(street))
+  friend = open_tab("/", browser: "friend")
+  expect listed(friend).is_empty() and not friend.is_visible("Copy link")
+  friend.visit(link[(link.find_bytes("/?own") else 0)..])
+  expect outs(friend) == "Mia Zoë Tom Noah Sam Priya" and friend.count(css(".cheat")) == 0
+  expect listed(friend) == [with_tom]
+}
+
+test "the maker lists each own puzzle once, newest first, and each keeps its cheats and win" {
+  tab = open_tab("/")
+  make(tab, street)
+  win_our_street(tab)
+  tab.click("Make your own")
+  tab.type("Name 6", "Tim")
+  tab.click("Play it")
+  expect tab.address() != link_to(street) and tab.count(css(".cheat")) == 0
+  expect listed(tab) == [with_tim, "{with_tom} Solved"]
+  make(tab, street)
+  expect tab.address() == link_to(street) and advice(tab).starts_with("Rigged!")
+  expect pocket(tab) == "Extra word 0 left, Skip a child 0 left"
+  tab.reload()
+  expect listed(tab) == [with_tim, "{with_tom} Solved"]
+  tab.click("Make your own")
+  tab.click(css(".shelf li:first-child a"))
+  expect not tab.is_visible(css(".maker")) and tab.texts(css(".head")).last() == "Tim"
+  tab.back()
+  expect tab.texts(css(".head")).last() == "Tom"
+}
+
+test "a puzzle that's refused isn't listed, whether it came by the maker or by an address" {
+  too_hard = Entries { ..street, watched: [0, 1] }
+  tab = open_tab(link_to(too_hard))
+  make(tab, too_hard)
+  tab.click("Cancel")
+  expect listed(tab).is_empty()
+}

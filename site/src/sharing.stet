@@ -1,0 +1,46 @@
+// The ways back to an own puzzle: its link, and the list of those that this browser has opened.
+import browser
+import icons { Icon }
+import router
+import widgets/toasts
+import ./hopscotch { address_of }
+import ./progress
+
+action copy_link() {
+  skip if running
+
+  if await Clipboard.write("{window.origin}{router.url}") {
+    toasts.show("Link copied.", kind: :success, duration: 3s)
+  } else {
+    toasts.show("This browser wouldn’t copy it. Copy the page’s address instead.", kind: :error)
+  }
+}
+
+pub view CopyLink() {
+  <button class="small copy" on.click={copy_link()}><Icon name={icons.link}/>"Copy link"</button>
+}
+
+// The names are there to tell apart two puzzles that have one title.
+pub view Shelf(on.choose) {
+  live puzzles = progress.own_puzzles()
+
+  if not @puzzles.is_empty() {
+    <section class="shelf" aria-label="Your puzzles">
+      <h3>"Your puzzles"</h3>
+      <ul>
+        for index, entries in @puzzles key index {
+          <li>
+            <div>
+              <a href={address_of(:own(entries))} dir="auto" on.click={on.choose()}>
+                {entries.title}
+              </a>
+              " "
+              <small>{entries.names.join(", ")}</small>
+            </div>
+            if progress.is_solved(:own(entries)) { " "<span class="badge success">"Solved"</span> }
+          </li>
+        }
+      </ul>
+    </section>
+  }
+}
