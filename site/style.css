@@ -25,7 +25,11 @@
 .wears-heart { --worn: #e0528f }
 .wears-star { --worn: #249a62 }
 .wears-flower { --worn: #1b9bb3 }
+.wears-gem { --worn: #e2651d }
 .wears-bolt { --worn: #8055c9 }
+.wears-thorn { --worn: #96542b }
+.wears-tear { --worn: #2f5fd0 }
+.wears-wall { --worn: #77801c }
 .wears-crown { --worn: #e5a50a }
 .wears-plain { --worn: #9aa0a8 }
 

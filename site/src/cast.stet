@@ -27,13 +27,23 @@ pub fn usual_names(setup: Setup) -> List<Text> {
 }
 
 // The children in a wish wear the same color and the same badge.
-pub type Badge = heart | star | flower | bolt | crown | plain
+pub type Badge = heart | star | flower | gem | bolt | thorn | tear | wall | crown | plain
 
-const friendship_badges: List<Badge> = [:heart, :star, :flower]
+const friendship_badges: List<Badge> = [:heart, :star, :flower, :gem]
+const rivalry_badges: List<Badge> = [:bolt, :thorn, :tear, :wall]
 
 pub fn badge_of_wish(setup: Setup, index: Int) -> Badge {
-  if setup.wishes[index] is :rivals(_, _) { return :bolt }
-  friendship_badges[setup.wishes[..index].count(wish => wish is :friends(_))]
+  friendships = setup.wishes[..index].count(wish => wish is :friends(_))
+  if setup.wishes[index] is :friends(_) {
+    friendship_badges[friendships]
+  } else {
+    rivalry_badges[index - friendships]
+  }
+}
+
+pub proof fn each_wish_has_its_own_badge(setup: Setup, earlier: Int, later: Int) {
+  require 0 <= earlier < later < setup.wishes.size <= 4
+  claim badge_of_wish(setup, earlier) != badge_of_wish(setup, later)
 }
 
 pub fn badge_at(setup: Setup, seat: Int) -> Badge {

@@ -63,7 +63,11 @@ pub table badge_shape(badge: Badge) -> Str {
   :heart  => "M0 7L-6.5 0A4 4 0 0 1 0 -4.5A4 4 0 0 1 6.5 0Z"
   :star   => "M0 -8L2.4 -3L8 -2.3L4 1.6L5 7L0 4.4L-5 7L-4 1.6L-8 -2.3L-2.4 -3Z"
   :flower => "M-3 -3a3.6 3.6 0 1 1 6 0a3.6 3.6 0 1 1 0 6a3.6 3.6 0 1 1 -6 0a3.6 3.6 0 1 1 0 -6Z"
+  :gem    => "M-4 -6H4L8 -1.5L0 7.5L-8 -1.5Z"
   :bolt   => "M2 -8L-6 1.5H-1L-2 8L6 -1.5H1Z"
+  :thorn  => "M0 -8L7.5 6H-7.5Z"
+  :tear   => "M0 -8.5L4.6 -0.5A5.3 5.3 0 1 1 -4.6 -0.5Z"
+  :wall   => "M-6 -6H-1.5V6H-6ZM1.5 -6H6V6H1.5Z"
   :crown  => "M-7 5L-8 -5L-3.5 -1L0 -7L3.5 -1L8 -5L7 5Z"
   :plain  => ""
 }

@@ -2,9 +2,9 @@
 import codec
 import json
 import test_tabs { css, open_tab, wait }
-import ./entries { Entries }
+import ./entries { Bond, Entries, Group }
 import ./helpers {
-  advice, awkward, caption, link_to, mark, outs, pocket, street, title, win_our_street, word,
+  advice, awkward, caption, crowd, link_to, mark, outs, pocket, street, title, win_our_street, word,
 }
 
 with test_tabs
@@ -87,4 +87,25 @@ test "Back and Forward go between own puzzles and playtimes" {
   expect title(tab) == "Our street"
   tab.forward()
   expect title(tab) == "Didn’t see you there"
+}
+
+test "four wishes have four badges, whichever kinds they are" {
+  (bonds, badges) = each(
+    ([Bond.friends, :friends, :rivals, :rivals], ["heart", "star", "bolt", "thorn"]),
+    ([Bond.friends, :friends, :friends, :friends], ["heart", "star", "flower", "gem"]),
+    ([Bond.rivals, :rivals, :rivals, :rivals], ["bolt", "thorn", "tear", "wall"]),
+  )
+  wishes = List.filled_by(4, index => Group { ..crowd.wishes[index], bond: bonds[index] })
+  tab = open_tab(link_to(Entries { ..crowd, wishes }))
+  for index, badge in badges {
+    expect tab.texts(css(".head:has(.wears-{badge})"))
+      == wishes[index].seats.map(seat => crowd.names[seat])
+  }
+}
+
+test "one skip wins the largest puzzle" {
+  tab = open_tab(link_to(crowd))
+  expect pocket(tab) == "Skip a child 1 left"
+  tab.click(word(4, 0))
+  expect advice(tab).starts_with("Rigged!")
 }
