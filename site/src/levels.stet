@@ -93,9 +93,13 @@ pub fn LevelId.key(self) -> Text {
 
 pub fn Level.key(self) -> Text { @id.key() }
 
-// No level is saved over another, or taken for the one that's open.
+// No level is saved over another, or taken for the one that's open. Own puzzles have different keys
+// because each one's code reads back as its entries.
 pub proof fn each_level_has_its_own_key(one: Level, other: Level) {
-  claim (one.key() == other.key()) == (one.id == other.id)
+  claim if one.key() returns key and other.key() returns other_key {
+    (if one.id is :own(entries) { Entries.from_code(entries.code()) == entries })
+      and (key == other_key) == (one.id == other.id)
+  }
 }
 
 data Draft {
