@@ -32,6 +32,7 @@ main {
 
 /* In one column, the tricks stay at the bottom of the screen, where a thumb can reach them. */
 @media (max-width: 63rem) {
+  h1 { flex: 1; line-height: 1.1 }
   main { grid-template: "story" "playground" "desk" / minmax(0, 1fr); gap: 0.75rem }
   .playground { position: static; grid-template-columns: repeat(auto-fit, minmax(min(20rem, 100%), 1fr)); align-items: start }
   .desk { --dock-height: 0px; display: flex; flex-direction: column }
@@ -39,7 +40,7 @@ main {
 }
 
 @media (max-width: 48rem) {
-  h1 { margin-right: auto; font-size: clamp(0.95rem, 5vw, 1.45rem) }
+  h1 { font-size: clamp(0.95rem, 5vw, 1.45rem) }
   .page { padding: 0 0.5rem }
   .masthead { justify-content: space-between; gap: 0.3rem; padding: 0.4rem 0 0.8rem }
 }

@@ -1,6 +1,7 @@
 .chart {
   --line-height: 2.125rem;
   --word-height: 1.6rem;
+  --face: 2.5rem;
   --gutters: 2.25rem minmax(0, 1fr) 10rem;
   border: 1px solid var(--edge);
   border-radius: 1rem;
@@ -9,6 +10,9 @@
 }
 
 ol { margin: 0; padding: 0; list-style: none }
+
+/* A name or a word that hasn't room is cut short. */
+.head span, .said, .outcome b, .would-be span { overflow: hidden; text-overflow: ellipsis; white-space: pre }
 
 .heads, .verse { display: grid; grid-template-columns: var(--gutters) }
 
@@ -24,9 +28,9 @@ ol { margin: 0; padding: 0; list-style: none }
   font-weight: 700;
 }
 
-.columns-of-children { grid-column: 2; display: grid; grid-template-columns: repeat(var(--columns), minmax(0, 1fr)) }
-.head { display: grid; justify-items: center }
-.head span { padding: 0 0.3em; border-radius: 0.6rem; line-height: 1.35 }
+.columns-of-children { grid-column: 2; container-type: inline-size; display: grid; grid-template-columns: repeat(var(--columns), minmax(0, 1fr)) }
+.head { --portrait: min(var(--face), 96cqw / var(--columns)); display: grid; grid-template-columns: minmax(0, 1fr); justify-items: center }
+.head span { max-width: calc(100% - 1px); padding: 0 min(0.3em, 50cqw / var(--columns) - 1.4em); border-radius: 0.6rem; font-size: min(1em, 35cqw / var(--columns)); line-height: 1.35 }
 .content span { background: var(--good); color: var(--on-side) }
 .heading { align-self: end; padding-left: 0.9rem; color: var(--faint) }
 
@@ -74,6 +78,8 @@ ol { margin: 0; padding: 0; list-style: none }
   transition: left 0.35s, top 0.35s, background-color 0.2s, scale 0.15s;
 }
 
+.said { margin: 0 -1.5px; padding: 0 0.05em; line-height: 1.5 }
+
 /* A word's round end points the way that the finger is going. */
 .clockwise { border-radius: 0.2rem 0.8rem 0.8rem 0.2rem }
 .anticlockwise { border-radius: 0.8rem 0.2rem 0.2rem 0.8rem }
@@ -115,17 +121,21 @@ button.word:hover { z-index: 1; scale: 1.12 }
   padding-left: 0.9rem;
   font-size: 0.9rem;
   line-height: 1.15;
+  text-align: left;
   animation: appear 0.5s;
 }
 
+.outcome > div:first-of-type { min-width: 0; max-width: 100% }
+.outcome b { display: block; margin-block: -0.1em; padding-block: 0.1em }
 .outcome small { display: block; color: var(--side); font-size: 0.72rem; font-weight: 700 }
 
-.would-be { --portrait: 1.55rem; display: flex; align-items: center; margin: 0 0.5rem 0 auto; color: var(--crayon); font-size: 0.68rem; font-weight: 700; animation: appear 0.2s }
-.would-be > div { display: grid; justify-items: center; width: 1.9rem }
+.would-be { --portrait: 1.55rem; display: flex; flex: none; align-items: center; margin: 0 0.5rem 0 auto; color: var(--crayon); font-size: 0.68rem; font-weight: 700; animation: appear 0.2s }
+.would-be > div { display: flex; flex-direction: column; align-items: center; width: 1.9rem }
+.would-be span { max-width: 2.5rem }
 
 @media (max-width: 40rem) {
   .chart { --gutters: 1.1rem minmax(0, 1fr) 2.8rem; --line-height: 2.25rem; --word-height: 1.9rem }
-  .heads { --portrait: 1.9rem; font-size: 0.68rem }
+  .heads { --face: 1.9rem; font-size: 0.68rem }
   .heading { padding: 0; line-height: 1.1; text-align: center }
   .word { width: min(100% / var(--columns) - 2px, 3.5rem); letter-spacing: -0.03em }
   .outcome { --portrait: 1.6rem; flex-direction: column; justify-content: center; gap: 0; padding: 0.15rem 0; font-size: 0.68rem; text-align: center }

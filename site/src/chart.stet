@@ -42,7 +42,7 @@ view Head(seat: Int) {
 
   <div class="head" class.content={is_well_placed == true}>
     <Portrait setup={play.setup} seat={seat} mood={mood}/>
-    <span>{name_at(seat)}</span>
+    <span dir="auto">{name_at(seat)}</span>
   </div>
 }
 
@@ -163,7 +163,7 @@ view Word(verse: Int, mark: Mark, is_last: Bool, edit tab_stop: (Int, Int)) {
     }
     on.blur={play.forget_focus()}
   >
-    {text_of(mark)}
+    <span class="said" dir="auto">{text_of(mark)}</span>
     if mark.is_cheat and play.count.verses[verse].cheat is some(cheat) {
       <span class="sticker"><TrickIcon trick={cheat.trick}/></span>
     }
@@ -173,11 +173,13 @@ view Word(verse: Int, mark: Mark, is_last: Bool, edit tab_stop: (Int, Int)) {
 view Outcome(seat: Int, would_be: Int?, role: Str) {
   <div class="outcome" key={seat}>
     <Portrait setup={play.setup} seat={seat}/>
-    <div><b>{name_at(seat)}</b><small>{role}</small></div>
+    <div><b dir="auto">{name_at(seat)}</b><small>{role}</small></div>
     if would_be is some(other) and other != seat {
       <div class="would-be" aria-hidden="true">
         <Icon name={icons.arrow_right}/>
-        <div><Portrait setup={play.setup} seat={other}/><span>{name_at(other)}</span></div>
+        <div>
+          <Portrait setup={play.setup} seat={other}/><span dir="auto">{name_at(other)}</span>
+        </div>
       </div>
     }
   </div>

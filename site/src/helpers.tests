@@ -181,3 +181,13 @@ pub fn win_our_street(tab: BrowserTab) {
   mark(tab, :skip, 2, 0)
   mark(tab, :extra, 4, 0)
 }
+
+// The crowd, with every name, word and the title as long as it can be, in this character.
+pub fn widest(character: Str) -> Entries {
+  Entries {
+    ..crowd,
+    title: character.repeat(40),
+    names: List.filled_by(9, seat => "{character.repeat(9)}{seat}"),
+    rhyme: List.filled(16, character.repeat(10)).join(" "),
+  }
+}

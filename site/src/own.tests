@@ -1,10 +1,11 @@
 // Playing an own puzzle that was reached by its address.
 import codec
 import json
-import test_tabs { css, open_tab, wait }
+import test_tabs { BoundingBox, css, open_tab, wait }
 import ./entries { Bond, Entries, Group }
 import ./helpers {
-  advice, awkward, caption, crowd, link_to, mark, outs, pocket, street, title, win_our_street, word,
+  advice, awkward, caption, crowd, link_to, mark, outs, pocket, street, title, widest,
+  win_our_street, word,
 }
 
 with test_tabs
@@ -108,4 +109,47 @@ test "one skip wins the largest puzzle" {
   expect pocket(tab) == "Skip a child 1 left"
   tab.click(word(4, 0))
   expect advice(tab).starts_with("Rigged!")
+}
+
+fn expect_apart(boxes: [BoundingBox]) {
+  for index, box in boxes { expect not boxes[..index].any(other => other.overlaps(box)) }
+}
+
+test "long names and words never overlap or widen the page" {
+  set_time_limit(120s)
+  tab = open_tab(link_to(each(crowd, widest("W"), widest("😀"))))
+  tab.set_reduced_motion(true)
+  for is_won in [false, true] {
+    if is_won { tab.click(word(4, 0)) }
+    for width in [320, 641, 1009] {
+      tab.resize(width, 800)
+      wait(1s)
+      expect not tab.overflows_horizontally(css("html"))
+      expect_apart(tab.bounding_boxes(css(".head span")))
+      expect_apart(tab.bounding_boxes(css(".head .backdrop")))
+      expect_apart(tab.bounding_boxes(css(".verse :is(.said, .outcome b)")))
+      expect_apart(tab.bounding_boxes(css(".yard :is(.name, .spoken)")))
+      expect not tab.overflows_horizontally(css(".outcome, .advice, .caption, .wish, .story"))
+    }
+  }
+
+  tab.resize(320, 800)
+  tab.click("Make your own")
+  expect not tab.overflows_horizontally(css(".maker"))
+}
+
+test "the playtimes' own names and words are never cut short" {
+  tab = open_tab("/?{each("playtime=12", "playtime=10", "playtime=9", "surprise=4")}")
+  for width in [320, 641, 1009] {
+    tab.resize(width, 800)
+    expect not tab.overflows_horizontally(
+      css(".head span, .said, .outcome b, .yard .name, .yard .spoken")
+    )
+  }
+}
+
+test "a name that reads from right to left keeps its place in a sentence" {
+  tab = open_tab(link_to(Entries { ..street, names: ["שרה"] + street.names[1..] }))
+  expect tab.texts(css(".wish b"))[0] == "\u{2068}שרה\u{2069} and Zoë together"
+  expect tab.texts(css(".head"))[0] == "שרה"
 }

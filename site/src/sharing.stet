@@ -5,6 +5,7 @@ import router
 import widgets/toasts
 import ./hopscotch { address_of }
 import ./progress
+import ./wording { isolated }
 
 action copy_link() {
   skip if running
@@ -35,7 +36,7 @@ pub view Shelf(on.choose) {
                 {entries.title}
               </a>
               " "
-              <small>{entries.names.join(", ")}</small>
+              <small>{entries.names.map(name => isolated(name)).join(", ")}</small>
             </div>
             if progress.is_solved(:own(entries)) { " "<span class="badge success">"Solved"</span> }
           </li>

@@ -13,7 +13,7 @@ figcaption {
   color: var(--ink);
 }
 
-.caption { flex: 1; margin: 0; font-size: 0.88rem; line-height: 1.25 }
+.caption { flex: 1; display: -webkit-box; -webkit-box-orient: vertical; -webkit-line-clamp: 3; overflow: hidden; margin: 0; font-size: 0.88rem; line-height: 1.25; white-space: pre-wrap; overflow-wrap: anywhere }
 .recite { flex: none; border: 1.5px solid var(--ink); background: none; color: var(--ink); width: 8.6rem; font-weight: 700; white-space: nowrap }
 
 @container (max-width: 26.5rem) {

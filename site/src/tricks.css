@@ -17,7 +17,7 @@
 .trick.spent { border-style: dashed }
 .trick[aria-pressed="true"] { background: var(--crayon); color: var(--on-side) }
 
-.advice { display: flex; align-items: center; gap: 0.75rem; min-height: 2.25rem; margin: 0; font-size: 0.9rem; line-height: 1.25 }
+.advice { display: flex; align-items: center; gap: 0.75rem; min-height: 2.25rem; margin: 0; font-size: 0.9rem; line-height: 1.25; white-space: pre-wrap; overflow-wrap: anywhere }
 .advice b { color: var(--good) }
 .hint { color: var(--gold); font-weight: 700 }
 

@@ -12,8 +12,9 @@ ul { margin: 0; padding: 0; list-style: none }
 .wish { display: flex; align-items: center; gap: 0.7rem; padding: 0.3rem 0; line-height: 1.25 }
 .wish > div { min-width: 0 }
 .wish b { font-size: 0.93rem }
+h3, .wish b { white-space: pre-wrap; overflow-wrap: anywhere }
 /* This stays on one line, so that the chart below doesn't jump when it changes. */
-.wish small { display: block; overflow: hidden; text-overflow: ellipsis; white-space: nowrap; color: var(--faint); font-size: 0.78rem }
+.wish small { display: block; overflow: hidden; text-overflow: ellipsis; white-space: pre; color: var(--faint); font-size: 0.78rem }
 .faces { --portrait: 2.3rem; display: flex; gap: 0.15rem; margin-left: auto }
 
 .tick {

@@ -34,7 +34,25 @@ table trick_noun(trick: Trick) -> Str {
   :reverse => "turn"
 }
 
-pub fn name_at(level: Level, seat: Int) -> Text { level.names[seat] }
+// In a sentence, text that reads from right to left would otherwise change places with what's
+// beside it. The two marks are invisible, and keep it to itself.
+pub fn isolated(text: Str) -> Text {
+  for character in text.chars {
+    if turns_text_round(character) { return "\u{2068}{text}\u{2069}" }
+  }
+
+  text
+}
+
+// These are the blocks of the scripts that read from right to left, and the marks that set a
+// direction.
+fn turns_text_round(character: Char) -> Bool {
+  character is '\u{590}'..='\u{8ff}' | '\u{fb1d}'..='\u{fdff}' | '\u{fe70}'..='\u{fefc}'
+    | '\u{10800}'..='\u{10fff}' | '\u{1e800}'..='\u{1efff}' | '\u{200f}' | '\u{202a}'..='\u{202e}'
+    | '\u{2066}'..='\u{2068}'
+}
+
+fn name_at(level: Level, seat: Int) -> Text { isolated(level.names[seat]) }
 
 // The name of the smallest child, who does the counting.
 pub fn counter(level: Level) -> Text { name_at(level, level.puzzle.setup.smallest) }
@@ -76,7 +94,7 @@ pub fn caption(level: Level, count: Count, cue: Cue) -> Text {
     :beat(verse, index) => {
       beat = count.verses[verse].beats[index]
       hop = if beat.skipped is some(seat) { "skips {name_at(level, seat)} and " } else { "" }
-      word = spoken(level.rhyme, count, cue) else never
+      word = isolated(spoken(level.rhyme, count, cue) else never)
       "Verse {verse + 1}: “{word}” {hop}lands on {name_at(level, beat.child)}."
     }
     :out(verse) =>
@@ -98,7 +116,7 @@ pub fn hint_text(hint: Hint, is_exact: Bool, rhyme: Rhyme) -> Text {
   suggestion =
     "Try {if trick == :extra { "an" } else { "a" }} {trick_noun(trick)} in verse {verse + 1}"
   if is_exact {
-    "{suggestion}, on the ringed “{rhyme.words()[word]}”."
+    "{suggestion}, on the ringed “{isolated(rhyme.words()[word])}”."
   } else {
     "{suggestion}. Ask again for the very word."
   }

@@ -5,18 +5,20 @@
 .pointer { stroke: #ffe9a0; stroke-width: 6 }
 .swinging { transition: rotate 0.18s ease-out }
 
-text { fill: #fff; text-anchor: middle }
-.spoken { font: italic 700 32px var(--font-heading) }
-.spoken.cheat { fill: #ffa9b8 }
-.name { font-size: 16px; font-weight: 700; paint-order: stroke; stroke: #525d6b; stroke-width: 4px; stroke-linejoin: round }
+.spoken, .name { overflow: hidden; color: #fff; text-align: center; text-overflow: ellipsis; white-space: pre }
+.spoken { font: italic 700 32px / 48px var(--font-heading) }
+.spoken.long { font-size: 22px }
+.spoken.cheat { color: #ffa9b8 }
+.name { margin-top: 12px; font-size: 16px; font-weight: 700; line-height: 24px; text-shadow: 0 0 2px #525d6b, 0 0 2px #525d6b, 0 0 2px #525d6b, 0 0 3px #525d6b }
 
 .kid { --height: 1; --distance: 1; transition: translate 0.55s ease-in-out, opacity 0.15s }
 .crowded .kid:not(.aside, .captain) { --distance: 0.88 }
 .smallest { --height: 0.8 }
 .aside { --distance: 0.76 }
-.aside .name { font-size: 15px; stroke: none }
+.aside .name { font-size: 15px; text-shadow: none }
+.kid:not(.captain) .long { font-size: 13px }
 .captain { --distance: 1.7 }
-.captain .name { font-size: 22px }
+.captain .name { margin-top: 8px; font-size: 22px; line-height: 32px }
 .unseen { opacity: 0.4 }
 
 .body { scale: calc(var(--height) * var(--distance)); transition: scale 0.55s }

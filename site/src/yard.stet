@@ -1,5 +1,6 @@
 // The playground, drawn as it stands at one moment of the count.
 import math { tau }
+import unicode
 import ./cast { badge_at, child_at }
 import ./figures { Figure, Mood, badge_shape }
 import ./play
@@ -52,10 +53,24 @@ view Chalk(cue: Cue) {
     }
   </g>
   if cue is :start | :beat(_, _) {
-    <text class="spoken" class.cheat={cue.is_cheat(play.count)} x={ring_x} y={ring_y + 4.0}>
-      {wording.spoken(play.level.rhyme, play.count, cue) else "{play.words[0]}…"}
-    </text>
+    word = wording.spoken(play.level.rhyme, play.count, cue) else "{play.words[0]}…"
+    <g transform="translate({ring_x} {ring_y})">
+      <Label
+        text={word}
+        class="spoken"
+        class.cheat={cue.is_cheat(play.count)}
+        width={124}
+        middle={-6}
+      />
+    </g>
   }
+}
+
+// SVG can't cut its own text short, so this is a line of HTML.
+view Label(text: Str, width: Int, middle: Int, ...div) {
+  <foreignObject x={-width / 2} y={middle - 24} width={width} height="48">
+    <div dir="auto" class.long={unicode.display_width(text) > 6} ...>{text}</div>
+  </foreignObject>
 }
 
 fn position(place: Place, seat: Int) -> (F64, F64) {
@@ -88,6 +103,11 @@ view Kid(seat: Int, cue: Cue) {
   place = cue.place_of(play.count, seat)
   (x, y) = position(place, seat)
   beat = cue.beat_of(play.count)
+  (room, middle) = match place {
+    :circle => (if play.setup.children >= 8 { 76 } else { 84 }, 14)
+    :side(_, _) => (84, 11)
+    :middle => (260, 26)
+  }
 
   <g
     class="kid"
@@ -108,8 +128,6 @@ view Kid(seat: Int, cue: Cue) {
         }
       </g>
     </g>
-    <text class="name" y={if place == :middle { 34 } else if place == :circle { 20 } else { 16 }}>
-      {play.level.names[seat]}
-    </text>
+    <Label text={play.level.names[seat]} class="name" width={room} middle={middle}/>
   </g>
 }
