@@ -30,10 +30,11 @@ main {
   background: var(--table);
 }
 
-/* In one column, the tricks stay at the bottom of the screen, where a thumb can reach them. */
+/* In one column the chart comes first, and the tricks stay at the bottom of the screen, where a thumb
+   can reach them. */
 @media (max-width: 63rem) {
   h1 { flex: 1; line-height: 1.1 }
-  main { grid-template: "story" "playground" "desk" / minmax(0, 1fr); gap: 0.75rem }
+  main { grid-template: "story" "desk" "playground" / minmax(0, 1fr); gap: 0.75rem }
   .playground { position: static; grid-template-columns: repeat(auto-fit, minmax(min(20rem, 100%), 1fr)); align-items: start }
   .desk { --dock-height: 0px; display: flex; flex-direction: column }
   .dock { order: 1; top: auto; bottom: 0; height: auto; padding: 0.5rem 0 0.25rem; gap: 0.25rem; border-top: 1px solid var(--edge) }
@@ -41,6 +42,8 @@ main {
 
 @media (max-width: 48rem) {
   h1 { font-size: clamp(0.95rem, 5vw, 1.45rem) }
-  .page { padding: 0 0.5rem }
+  .page { padding: 0 0.5rem 1rem }
+  .story h2 { max-height: 6lh; overflow: hidden; font-size: 1.25rem; line-height: 1.2 }
+  .story p { font-size: 0.88rem }
   .masthead { justify-content: space-between; gap: 0.3rem; padding: 0.4rem 0 0.8rem }
 }

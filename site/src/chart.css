@@ -2,6 +2,7 @@
   --line-height: 2.125rem;
   --word-height: 1.6rem;
   --face: 2.5rem;
+  --covered: 11rem;
   --gutters: 2.25rem minmax(0, 1fr) 10rem;
   border: 1px solid var(--edge);
   border-radius: 1rem;
@@ -34,7 +35,7 @@ ol { margin: 0; padding: 0; list-style: none }
 .content span { background: var(--good); color: var(--on-side) }
 .heading { align-self: end; padding-left: 0.9rem; color: var(--faint) }
 
-.verse { scroll-margin: 11rem; background: color-mix(in srgb, var(--side) 8%, transparent) }
+.verse { scroll-margin: var(--covered) 0 11rem; background: color-mix(in srgb, var(--side) 8%, transparent) }
 .verse + .verse { border-top: 1px solid color-mix(in srgb, var(--edge) 60%, transparent) }
 .captain { --side: var(--gold); border-radius: 0 0 1rem 1rem }
 
@@ -74,7 +75,7 @@ ol { margin: 0; padding: 0; list-style: none }
   font-weight: 600;
   line-height: 1;
   white-space: nowrap;
-  scroll-margin-block: 11rem 7rem;
+  scroll-margin-block: var(--covered) 7rem;
   transition: left 0.35s, top 0.35s, background-color 0.2s, scale 0.15s;
 }
 
@@ -133,12 +134,17 @@ button.word:hover { z-index: 1; scale: 1.12 }
 .would-be > div { display: flex; flex-direction: column; align-items: center; width: 1.9rem }
 .would-be span { max-width: 2.5rem }
 
+/* In one column the heads have the wishes above them, which can take six lines. */
+@media (max-width: 63rem) {
+  .chart { --covered: 13rem }
+}
+
 @media (max-width: 40rem) {
   .chart { --gutters: 1.1rem minmax(0, 1fr) 2.8rem; --line-height: 2.25rem; --word-height: 1.9rem }
   .heads { --face: 1.9rem; font-size: 0.68rem }
   .heading { padding: 0; line-height: 1.1; text-align: center }
   .word { width: min(100% / var(--columns) - 2px, 3.5rem); letter-spacing: -0.03em }
-  .outcome { --portrait: 1.6rem; flex-direction: column; justify-content: center; gap: 0; padding: 0.15rem 0; font-size: 0.68rem; text-align: center }
+  .outcome { --portrait: 1.6rem; flex-direction: column; justify-content: center; gap: 0; padding: 0.15rem; font-size: 0.68rem; text-align: center }
   .outcome small { font-size: 0.6rem }
   .would-be { display: none }
 }

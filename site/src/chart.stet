@@ -8,6 +8,7 @@ import ./play
 import ./recital
 import ./tricks { TrickIcon }
 import ./verse { Verse }
+import ./wishes { Tally }
 
 fn name_at(seat: Int) -> Text { play.level.names[seat] }
 
@@ -17,6 +18,7 @@ pub view Chart() {
 
   <section class="chart" aria-label="The whole count" style.--columns={play.setup.children}>
     <div class="heads">
+      <Tally/>
       <div class="columns-of-children">
         for seat in 0..play.setup.children { <Head seat={seat}/> }
       </div>

@@ -116,6 +116,11 @@ pub fn ask_for_hint() {
   @hint = hint_for(@game)
   if @hint is some(:mark(cheat)) { hold(cheat.trick) }
   if @hint is some(given) { Window.scroll_into_view("verse-{given.cheat().verse + 1}") }
+
+  // A long rhyme's verse can be taller than the screen.
+  if @is_hint_exact and @hint is some(:mark(cheat)) {
+    Window.scroll_into_view("verse-{cheat.verse + 1}-word-{cheat.word}")
+  }
 }
 
 // Plays the held trick on a word, or takes back the cheat that's there already.

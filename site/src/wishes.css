@@ -30,6 +30,19 @@ h3, .wish b { white-space: pre-wrap; overflow-wrap: anywhere }
 
 .met .tick { border: 0; background: var(--good); color: var(--on-side); animation: pop 0.4s }
 
+.tally { display: none; grid-column: 1 / -1; flex-wrap: wrap; gap: 0.15rem 0.7rem; margin-bottom: 0.3rem; padding: 0 0.5rem 0.35rem; border-bottom: 1px solid var(--edge); font-size: 0.75rem; line-height: 1.1rem }
+.tally h3 { font-size: 0.85rem; line-height: inherit }
+.tally ul { display: contents }
+.tally li { display: flex; align-items: center; gap: 0.28em; max-width: 100%; white-space: pre }
+.who { overflow: hidden; text-overflow: ellipsis }
+.tally .tick { width: 1rem; height: 1rem }
+.tally .tick :global(svg) { width: 0.7rem; height: 0.7rem; stroke-width: 3 }
+.emblem { flex: none; width: 0.75rem; fill: var(--worn) }
+
+@media (max-width: 63rem) {
+  .tally { display: flex }
+}
+
 @container (max-width: 26.5rem) {
   .wishes { padding-inline: 0.75rem }
   .wish { gap: 0.5rem }

@@ -1,8 +1,9 @@
 // The goal, as a list that's ticked off as the count changes.
 import icons { Icon }
-import ./figures { Portrait }
+import ./cast { Badge, badge_of_wish }
+import ./figures { Portrait, badge_shape }
 import ./play
-import ./wording { fates, wish_text }
+import ./wording { fates, names, wish_text, wish_word }
 
 pub view Wishes() {
   live smallest = play.setup.smallest
@@ -24,9 +25,7 @@ pub view Wishes() {
 
 view WishRow(seats: List<Int>, is_met: Bool, children: view()) {
   <li class="wish" class.met={is_met}>
-    <span class="tick" role="img" aria-label={if is_met { "Met" } else { "Not met" }}>
-      <Icon name={if is_met { icons.check } else { icons.x }}/>
-    </span>
+    <Tick is_met={is_met}/>
     <div><b>children()</b><small>{fates(play.level, play.count, seats)}</small></div>
     <span class="faces">
       for seat in seats {
@@ -34,4 +33,43 @@ view WishRow(seats: List<Int>, is_met: Bool, children: view()) {
       }
     </span>
   </li>
+}
+
+// The same list in brief, for a screen that has no room for the playground beside the chart.
+pub view Tally() {
+  <div class="tally">
+    <h3>"{play.counter} wants"</h3>
+    <ul>
+      for index, wish in play.setup.wishes key index {
+        <TallyItem
+          badge={badge_of_wish(play.setup, index)}
+          who={names(play.level, wish.seats())}
+          what={wish_word(wish)}
+          is_met={wish.is_met(play.count)}
+        />
+      }
+      <TallyItem
+        badge={:crown}
+        who={play.counter}
+        what="as captain"
+        is_met={play.count.captain == play.setup.smallest}
+      />
+    </ul>
+  </div>
+}
+
+view TallyItem(badge: Badge, who: Str, what: Str, is_met: Bool) {
+  <li class="wears-{badge.name}" class.met={is_met}>
+    <Tick is_met={is_met}/>
+    <span class="who">{who}</span>" "<span>{what}</span>
+    <svg class="emblem" viewBox="-9 -9 18 18" aria-hidden="true">
+      <path d={badge_shape(badge)}/>
+    </svg>
+  </li>
+}
+
+view Tick(is_met: Bool) {
+  <span class="tick" role="img" aria-label={if is_met { "Met" } else { "Not met" }}>
+    <Icon name={if is_met { icons.check } else { icons.x }}/>
+  </span>
 }

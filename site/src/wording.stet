@@ -68,7 +68,11 @@ pub fn names(level: Level, seats: [Int]) -> Text {
 }
 
 pub fn wish_text(level: Level, wish: Wish) -> Text {
-  "{names(level, wish.seats())} {if wish is :friends(_) { "together" } else { "apart" }}"
+  "{names(level, wish.seats())} {wish_word(wish)}"
+}
+
+pub fn wish_word(wish: Wish) -> Str {
+  if wish is :friends(_) { "together" } else { "apart" }
 }
 
 // Where a count leaves some children, as in "Ada: Suns · Ben: captain".
