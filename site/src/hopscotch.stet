@@ -23,18 +23,8 @@ pub fn is_address_broken() -> Bool {
 fn number_in_address(name: Str) -> Int { router.query(name)?.to_int() else 0 }
 
 fn own_level_in_address() -> Level? {
-  entries = (try Entries.from_code(try code_in_address())).tidied()
-  if @just_made is some(level) and level.id == :own(entries) { return level }
-  Level.own(entries) catch _ { return none }
-}
-
-// What the maker last made, so that its pocket needn't be worked out a second time.
-var just_made: Level? = none
-
-pub fn open_made(level: Level) {
-  if level.id == play.level.id { return }
-  @just_made = level
-  router.push(address_of(level.id))
+  entries = try Entries.from_code(try code_in_address())
+  Level.own(entries.tidied()) catch _ { return none }
 }
 
 fn code_in_address() -> Text? {

@@ -1,8 +1,9 @@
 // The dialog in which a player makes a puzzle of their own.
 import icons { Icon }
+import router
 import widgets/dialog
 import ./entries { Entries, Field, Group, fewest_children, most_children, most_wishes }
-import ./hopscotch
+import ./hopscotch { address_of }
 import ./levels { Level }
 import ./play
 import ./pocket { Refusal }
@@ -38,7 +39,7 @@ fn play_it() {
   }
 
   @is_open = false
-  hopscotch.open_made(level)
+  if level.id != play.level.id { router.push(address_of(level.id)) }
 }
 
 fn id_of(field: Field) -> HtmlName {

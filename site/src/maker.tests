@@ -208,7 +208,7 @@ const with_tom = "Our street Mia, Noah, Zoë, Sam, Priya, Tom"
 const with_tim = "Our street Mia, Noah, Zoë, Sam, Priya, Tim"
 
 test "a copied link opens the same puzzle in another browser, with no cheats and no win" {
-  tab = open_tab(link_to(street))
+  tab = open_tab(link_to(street).replace("?own", "?from=chat&own="))
   win_our_street(tab)
   tab.click("Copy link")
   link = tab.copied() else ""

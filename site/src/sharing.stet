@@ -1,16 +1,16 @@
 // The ways back to an own puzzle: its link, and the list of those that this browser has opened.
 import browser
 import icons { Icon }
-import router
 import widgets/toasts
 import ./hopscotch { address_of }
+import ./play
 import ./progress
 import ./wording { isolated }
 
 action copy_link() {
   skip if running
 
-  if await Clipboard.write("{window.origin}{router.url}") {
+  if await Clipboard.write("{window.origin}{window.location.pathname}{address_of(play.level.id)}") {
     toasts.show("Link copied.", kind: :success, duration: 3s)
   } else {
     toasts.show("This browser wouldn’t copy it. Copy the page’s address instead.", kind: :error)
