@@ -102,6 +102,18 @@ pub proof fn each_level_has_its_own_key(one: Level, other: Level) {
   }
 }
 
+// However it was reached, an own puzzle can't be won honestly, and can be won with its pocket. No
+// fewer cheats of its tricks would do, whatever pocket they came from.
+pub proof fn an_own_puzzle_is_fair(level: Level, entries: Entries, cheats: [Cheat]) {
+  require level.id == :own(entries)
+
+  spec setup = level.puzzle.setup
+  claim not setup.is_won_by([]) and setup.is_won_by(level.puzzle.solution)
+  claim if rigs(cheats, setup, entries.tricks) {
+    cheats.size >= Int(setup.pocket.extra) + setup.pocket.skip + setup.pocket.reverse
+  }
+}
+
 data Draft {
   title: Text,
   story: Text,

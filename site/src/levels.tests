@@ -1,4 +1,4 @@
-import ./helpers { fingerprint, single_cheats, some_level }
+import ./helpers { fingerprint, single_cheats, some_level, street }
 import ./verse { Cheat }
 
 // Wins and cheats are saved under a playtime's number, so a new playtime goes at the end.
@@ -65,4 +65,15 @@ test "any playtime or surprise can be made into an own puzzle as it is" (pick: u
     and own.rhyme.text == level.rhyme.text
   expect Setup { ..own.puzzle.setup, pocket: level.puzzle.setup.pocket } == level.puzzle.setup
   expect own.puzzle.solution.size <= level.puzzle.solution.size and own.entries() == level.entries()
+}
+
+test "any entries at all are made or refused, without a panic" (
+  entries: Entries,
+  wishes: List<Group>,
+  watched: List<Int>,
+) {
+  for tried in [entries, Entries { ..street, wishes }, Entries { ..street, watched }] {
+    level = Level.own(tried.tidied()) catch _ { continue }
+    expect level.entries() == tried.tidied()
+  }
 }

@@ -1,4 +1,5 @@
 import test_tabs { BrowserTab, css, in_row, open_tab, role }
+import unicode
 import ./helpers {
   advice, awkward, crowd, link_to, mark, outs, pocket, street, title, win_our_street, word,
 }
@@ -249,4 +250,44 @@ test "a puzzle that's refused isn't listed, whether it came by the maker or by a
   make(tab, too_hard)
   tab.click("Cancel")
   expect listed(tab).is_empty()
+}
+
+// Some generated text, cut to the most characters that a field can have.
+fn cut(text: Str, most: Int) -> Text { unicode.first_graphemes(text, most) }
+
+test "whatever the text, an address opens just what was entered, unless the maker would refuse it" (
+  title_text: Text,
+  name: Text,
+  last_word: Text,
+) {
+  set_time_limit(120s)
+  entries = Entries {
+    ..awkward,
+    title: cut("A{title_text}", 40),
+    names: awkward.names[..3] + [cut(name, 10)],
+    rhyme: "Ip dip {cut(last_word, 10)}",
+  }.tidied()
+
+  is_made = {
+    _ = Level.own(entries)
+    true
+  } catch _ {
+    false
+  }
+
+  tab = open_tab(link_to(entries))
+  expect tab.address() == (if is_made { link_to(entries) } else { "/?playtime=1" })
+  if not is_made { return }
+  tab.click("Make your own")
+  expect ["Title", "Name 4", "Rhyme"].map(field => tab.value(field))
+    == [entries.title, entries.names[3], entries.rhyme]
+  tab.click("Play it")
+  expect tab.address() == link_to(entries)
+}
+
+test "random steps in the maker break nothing" {
+  set_time_limit(120s)
+  tab = open_tab(link_to(street))
+  tab.click("Make your own")
+  tab.run_random_steps(80)
 }
