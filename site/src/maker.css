@@ -23,4 +23,4 @@ bdi { overflow: hidden; text-overflow: ellipsis; white-space: pre }
 label + .problem { margin-top: -0.7rem }
 
 footer { position: sticky; bottom: 0; display: flex; flex-wrap: wrap; align-items: center; justify-content: end; gap: 0.5rem; margin: 0; padding: 0.7rem 0; border-top: 1px solid var(--edge); background: var(--paper) }
-.refusal { margin-right: auto }
+.refusal { flex: 1 0 100% }
