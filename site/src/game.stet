@@ -2,27 +2,33 @@
 import ./count { Count }
 import ./levels { Level }
 import ./puzzle { Setup, times_played }
+import ./solver
 import ./verse { Cheat, Trick }
 
-// The cheats are in the order that they were marked.
-pub type Game { pub readonly level: Level, pub readonly cheats: List<Cheat> }
-  claim @level.puzzle.setup.allows(@cheats)
+pub type Game {
+  pub readonly level: Level,
+  pub readonly asked: List<Int>,     // The verses that the player has asked Miss Finch to watch.
+  pub readonly cheats: List<Cheat>,  // These are in the order that they were marked.
+}
+  claim @level.puzzle.setup.also_watching(@asked).allows(@cheats)
+  // Whatever she has been asked, the allowed cheats can win.
+  claim @level.puzzle.setup.also_watching(@asked).can_be_won_from([])
   claim every method { @level == old @level }
 
 pub fn Game.new(take level: Level) -> Game {
-  claim result.level == level and result.cheats.is_empty()
+  claim result.level == level and result.asked.is_empty() and result.cheats.is_empty()
 
-  Game { level, cheats: [] }
+  Game { level, asked: [], cheats: [] }
 }
 
 // Marks the cheats one after another, as a player would. Any that the level doesn't allow drop out.
 pub fn Game.after_marking(level: Level, cheats: [Cheat]) -> Game {
-  claim result.level == level
+  claim result.level == level and result.asked.is_empty()
   claim if level.puzzle.setup.allows(cheats) { result.cheats == cheats }
 
   var game = Game(level)
   for index, cheat in cheats {
-    invariant game.level == level
+    invariant game.level == level and game.asked.is_empty()
     invariant if level.puzzle.setup.allows(cheats) { game.cheats == cheats[..index] }
 
     game.mark(cheat)
@@ -31,7 +37,8 @@ pub fn Game.after_marking(level: Level, cheats: [Cheat]) -> Game {
   game
 }
 
-pub fn Game.setup(self) -> read Setup { @level.puzzle.setup }
+// The level's setup as it's being played, with the verses that were asked for watched too.
+pub fn Game.setup(self) -> Setup { @level.puzzle.setup.also_watching(@asked) }
 
 // The count that the chart shows has a beat for each word of the rhyme that it shows.
 pub fn Game.count(self) -> Count {
@@ -93,9 +100,37 @@ pub proof fn the_player_is_told_the_truth(game: Game, cheat: Cheat, after: Game)
 }
 
 pub fn Game.take_back(edit self, verse: Int) {
-  claim @cheats == (old @cheats).filter(cheat => cheat.verse != verse)
+  claim @cheats == (old @cheats).filter(cheat => cheat.verse != verse) and @asked == old @asked
 
   @cheats = @cheats.filter(cheat => cheat.verse != verse)
+}
+
+// Has Miss Finch watch one more verse, whose cheat goes back into the pocket. Returns false if
+// she's watching it already, or if no cheats could win with her there.
+pub fn Game.ask_to_watch(edit self, verse: Int) -> ignorable Bool {
+  spec before = old @setup()
+  claim result
+    == (not before.watched.has(verse) and before.also_watching([verse]).can_be_won_from([]))
+  claim if result {
+    @asked == old @asked + [verse]
+      and @cheats == (old @cheats).filter(cheat => cheat.verse != verse)
+  } else {
+    identical(self, old self)
+  }
+
+  if @setup().watched.has(verse) or solver.solve(@setup().also_watching([verse])) is none {
+    return false
+  }
+
+  @take_back(verse)
+  @asked.push(verse)
+  true
+}
+
+pub fn Game.look_away(edit self, verse: Int) {
+  claim @asked == (old @asked).filter(other => other != verse) and @cheats == old @cheats
+
+  @asked = @asked.filter(other => other != verse)
 }
 
 // Marks a cheat, in place of any that its verse had. If the pocket has run out of that trick, the
@@ -103,6 +138,7 @@ pub fn Game.take_back(edit self, verse: Int) {
 pub fn Game.mark(edit self, cheat: Cheat) -> ignorable Bool {
   claim result == (@setup().has_moment_for(cheat) and @setup().pocket.holds(cheat.trick) > 0)
   claim if result { @cheats.has(cheat) } else { @cheats == old @cheats }
+  claim @asked == old @asked
 
   // Nothing else is lost if there's room.
   claim if result and old @left(cheat.trick) > 0 {
@@ -134,7 +170,7 @@ pub fn Game.mark(edit self, cheat: Cheat) -> ignorable Bool {
     prove times_played(@cheats, cheat.trick) > 0
     proof count_range(@cheats, other => other.trick == cheat.trick)
     last = @cheats.find_last_where(other => other.trick == cheat.trick) else never
-    proof fewer_are_allowed(@level.puzzle.setup, @cheats, last)
+    proof fewer_are_allowed(@setup(), @cheats, last)
     @cheats.remove(last)
   }
 
@@ -142,7 +178,7 @@ pub fn Game.mark(edit self, cheat: Cheat) -> ignorable Bool {
   prove every other in @cheats { other.verse != cheat.verse }
   spec kept = @cheats
   @cheats.push(cheat)
-  proof one_more_is_allowed(@level.puzzle.setup, kept, cheat, @cheats)
+  proof one_more_is_allowed(@setup(), kept, cheat, @cheats)
   true
 }
 

@@ -1,4 +1,4 @@
-import ./helpers { first_idle_by_queue, single_cheats, some_game }
+import ./helpers { can_win, first_idle_by_queue, single_cheats, some_game }
 import ./puzzle { Pocket, Puzzle }
 import ./rhymes { Traditional }
 
@@ -48,6 +48,44 @@ test "with none left, moving a cheat along its own verse disturbs no other" {
 test "a cheat is refused while the teacher watches, or if the pocket never had it" {
   reverse = Cheat { verse: 1, word: 0, trick: :reverse }
   expect after([extra(1), extra(4), reverse]).cheats == [extra(1)]
+}
+
+test "a verse that's asked for gives up its cheat, and takes none until she looks away" {
+  skip = Cheat { verse: 2, word: 0, trick: :skip }
+  var game = after([extra(3), extra(0), skip])
+  expect game.ask_to_watch(0) and game.cheats == [extra(3), skip] and game.left(:extra) == 1
+  expect not game.mark(extra(0)) and not game.ask_to_watch(0)
+  game.look_away(0)
+  expect game == after([extra(3), skip]) and game.mark(extra(0))
+}
+
+test "a verse that the puzzle has her watch can't be asked for, or looked away from" {
+  var game = after([])
+  expect not game.ask_to_watch(4)
+  game.look_away(4)
+  expect game == after([]) and not game.mark(extra(4))
+}
+
+test "she watches a verse just when trying everything still finds a win" (
+  pick: u16,
+  good: u8,
+  others: List<(u8, u8, Trick)>,
+  verses: [u8; 3],
+) {
+  set_time_limit(120s)
+  var game = some_game(pick, good, others)
+  var setup = game.level.puzzle.setup
+  for drawn in verses {
+    verse = Int(drawn) % (setup.children - 1)
+    harder = Setup { ..copy setup, watched: setup.watched + [verse] }
+    agrees = not setup.watched.has(verse) and can_win(harder, [], 0)
+    kept = game.cheats.filter(cheat => not agrees or cheat.verse != verse)
+    if agrees { setup = harder }
+    expect game.ask_to_watch(verse) == agrees and game.setup() == setup and game.cheats == kept
+  }
+
+  for verse in 0..setup.children { game.look_away(verse) }
+  expect game == Game.after_marking(game.level, game.cheats)
 }
 
 test "the first idle cheat is the one that the queue finds" (

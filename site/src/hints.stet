@@ -31,8 +31,7 @@ pub fn hint_for(game: Game) -> Hint? {
 
   if game.is_won() { return none }
   marked = game.cheats
-  prove game.level.puzzle.solution.starts_with(marked[..0])
-    and game.setup().can_be_won_from(marked[..0])
+  prove game.setup().can_be_won_from(marked[..0])
   for kept in reverse 0..marked.size + 1 {
     invariant every more in kept..marked.size + 1 {
       not game.setup().can_be_won_from(marked[..more])

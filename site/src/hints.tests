@@ -6,9 +6,11 @@ test "following the hints wins from wherever the player has got to, and wastes n
   pick: u16,
   good: u8,
   others: List<(u8, u8, Trick)>,
+  asked: List<u8>,
 ) {
   set_time_limit(120s)
   var game = some_game(pick, good, others)
+  for verse in asked { game.ask_to_watch(Int(verse) % (game.setup().children - 1)) }
 
   // At worst, four cheats are taken back and four are marked.
   for _ in 0..8 {

@@ -56,6 +56,10 @@ pub data Setup {
   watched: List<Int> = [],  // The verses in which the teacher is looking.
 }
 
+pub fn Setup.also_watching(self, verses: [Int]) -> Setup {
+  Setup { ..self, watched: @watched + verses }
+}
+
 pub fn Setup.count(self, cheats: [Cheat]) -> Count { count_out(@children, @words, cheats) }
 
 pub fn Setup.is_goal_met(self, count: Count) -> Bool {
