@@ -41,6 +41,26 @@ ol { margin: 0; padding: 0; list-style: none }
 
 .number { display: grid; place-content: center; justify-items: center; color: var(--faint); font-size: 0.8rem; font-weight: 700 }
 
+.ask {
+  display: grid;
+  place-content: center;
+  justify-items: center;
+  gap: 0;
+  width: 1.6rem;
+  height: 2.25rem;
+  min-height: 0;
+  padding: 0;
+  border: 1px solid var(--edge);
+  border-radius: 0.5rem;
+  background: var(--paper);
+  color: inherit;
+  font: inherit;
+  line-height: 1.1;
+}
+
+.ask span { display: grid }
+.ask:hover, .ask[aria-pressed="true"] { border-color: var(--faint); color: var(--ink) }
+
 .track {
   position: relative;
   container-type: inline-size;

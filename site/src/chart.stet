@@ -61,11 +61,11 @@ view VerseRow(index: Int, verse: Verse, edit tab_stop: (Int, Int)) {
     aria-label="Verse {index + 1}"
   >
     <div class="number">
-      {index + 1}
-      if @is_watched {
-        <span role="img" aria-label="Miss Finch is watching" data-tip="Miss Finch is watching">
-          <Icon name={icons.eye}/>
-        </span>
+      if play.level.puzzle.setup.watched.has(index) {
+        {index + 1}
+        <OpenEye/>
+      } else {
+        <AskButton verse={index}/>
       }
     </div>
     <div class="track" style.--lines={@band.lines()}>
@@ -85,6 +85,29 @@ view VerseRow(index: Int, verse: Verse, edit tab_stop: (Int, Int)) {
       role={@side.title}
     />
   </li>
+}
+
+view OpenEye() {
+  <span role="img" aria-label="Miss Finch is watching" data-tip="Miss Finch is watching">
+    <Icon name={icons.eye}/>
+  </span>
+}
+
+// The verse's number is part of the button, which makes that tall enough for a finger.
+view AskButton(verse: Int) {
+  live is_asked = play.game.asked.has(verse)
+  live label = "Ask Miss Finch to watch verse {verse + 1}"
+
+  <button
+    class="ask"
+    aria-label={@label}
+    aria-pressed={@is_asked}
+    data-tip={@label}
+    on.click={if @is_asked { play.look_away(verse) } else { play.ask_to_watch(verse) }}
+  >
+    {verse + 1}
+    if @is_asked { <OpenEye/> } else { <Icon name={icons.eye_closed}/> }
+  </button>
 }
 
 // Behind the words are a line down from each child who's still in, and the finger's route.

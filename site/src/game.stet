@@ -105,6 +105,12 @@ pub fn Game.take_back(edit self, verse: Int) {
   @cheats = @cheats.filter(cheat => cheat.verse != verse)
 }
 
+pub fn Game.rub_out(edit self) {
+  claim @cheats.is_empty() and @asked == old @asked
+
+  @cheats = []
+}
+
 // Has Miss Finch watch one more verse, whose cheat goes back into the pocket. Returns false if
 // she's watching it already, or if no cheats could win with her there.
 pub fn Game.ask_to_watch(edit self, verse: Int) -> ignorable Bool {

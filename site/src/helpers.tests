@@ -177,6 +177,17 @@ pub fn mark(tab: BrowserTab, trick: Trick, verse: Int, index: Int) {
   tab.click(word(verse, index))
 }
 
+// The button that asks Miss Finch to watch a verse, or to look away again.
+pub fn ask(verse: Int) -> Text { "Ask Miss Finch to watch verse {verse}" }
+
+// The numbers of the verses that she's watching.
+pub fn watched(tab: BrowserTab) -> List<Text> { tab.texts(css(".watched .number")) }
+
+// The numbers of the verses that have a cheat.
+pub fn rigged(tab: BrowserTab) -> List<Text> { tab.texts(css(".verse:has(.cheat) .number")) }
+
+pub fn solved(tab: BrowserTab) -> List<Text> { tab.texts(css(".solved")) }
+
 pub fn win_our_street(tab: BrowserTab) {
   mark(tab, :skip, 2, 0)
   mark(tab, :extra, 4, 0)

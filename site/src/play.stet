@@ -34,7 +34,7 @@ pub var hint: Hint? = none
 pub var is_hint_exact = false
 
 pub live level = @game.level
-pub live setup = @level.puzzle.setup
+pub live setup = @game.setup()
 pub live counter = wording.counter(@level)
 pub live words = @level.rhyme.words()
 pub live count = @game.count()
@@ -143,21 +143,29 @@ fn new_cheat_at(verse: Int, mark: Mark) -> Cheat? {
 
 pub fn take_back(verse: Int) { change(it => it.take_back(verse)) }
 
-pub fn start_again() { change(it => it = Game(it.level)) }
+pub fn start_again() { change(it => it.rub_out()) }
+
+pub fn ask_to_watch(verse: Int) {
+  change(it => it.ask_to_watch(verse))
+  if not @game.asked.has(verse) { toasts.show(wording.unwinnable_text(@game, verse)) }
+}
+
+pub fn look_away(verse: Int) { change(it => it.look_away(verse)) }
 
 pub fn undo() {
-  if @history.undo(edit @game) { after_change() }
+  before = @game
+  if @history.undo(edit @game) { after_change(before) }
 }
 
 fn change(make_change: fn(edit Game)) {
-  before = @game.cheats
+  before = @game
   @history.change(edit @game, make_change)
-  if @game.cheats != before { after_change() }
+  if @game != before { after_change(before) }
 }
 
-fn after_change() {
+fn after_change(before: Game) {
   forget_old_count()
-  progress.save(@game)
+  if @game.cheats != before.cheats { progress.save(@game) }
 }
 
 // These all belong to one count, and may name a beat that the next one hasn't got.

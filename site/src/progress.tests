@@ -1,13 +1,8 @@
 import test_tabs { BrowserTab, css, open_blank_tab, open_tab }
-import ./helpers { advice, awkward, link_to, mark, street, win_our_street, word }
+import ./helpers { advice, awkward, link_to, mark, rigged, solved, street, win_our_street, word }
 import ./verse { Trick }
 
 with test_tabs
-
-// The numbers of the verses that have a cheat.
-fn rigged(tab: BrowserTab) -> List<Text> { tab.texts(css(".verse:has(.cheat) .number")) }
-
-fn solved(tab: BrowserTab) -> List<Text> { tab.texts(css(".solved")) }
 
 fn go_to(tab: BrowserTab, playtime: Int) { tab.click(css(".hopscotch a:nth-child({playtime})")) }
 

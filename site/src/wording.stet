@@ -1,5 +1,6 @@
 // What the page calls things.
 import ./count { Count, side_after }
+import ./game { Game }
 import ./hints { Hint }
 import ./levels { Level }
 import ./pocket { Refusal }
@@ -109,6 +110,12 @@ pub fn caption(level: Level, count: Count, cue: Cue) -> Text {
 
 pub fn idle_text(cheat: Cheat) -> Text {
   "The {trick_noun(cheat.trick)} in verse {cheat.verse + 1} changes nobody’s fate."
+}
+
+// Why Miss Finch won't watch a verse.
+pub fn unwinnable_text(game: Game, verse: Int) -> Text {
+  too = if game.setup().watched.is_empty() { "" } else { " too" }
+  "If Miss Finch watched verse {verse + 1}{too}, this puzzle couldn’t be won."
 }
 
 pub fn hint_text(hint: Hint, is_exact: Bool, rhyme: Rhyme) -> Text {

@@ -1,0 +1,164 @@
+// Asking Miss Finch to watch a verse.
+import test_tabs { BrowserTab, css, open_tab }
+import ./helpers { advice, ask, link_to, mark, outs, pocket, rigged, solved, street, watched, word }
+
+with test_tabs
+
+// Returns the hints that were given.
+fn follow_two_hints(tab: BrowserTab) -> List<Text> {
+  var given = List<Text>()
+  for _ in 0..2 {
+    tab.click("Hint")
+    given.push(advice(tab).cut('.').0)
+    tab.click("Hint")
+    tab.click(css(".ringed"))
+  }
+
+  given
+}
+
+fn is_won(tab: BrowserTab) -> Bool { advice(tab).starts_with("Rigged!") }
+
+test "asking takes a cheat out of a win, which stays solved and can be won another way" {
+  tab = open_tab("/?playtime=5")
+  mark(tab, :extra, 2, 0)
+  mark(tab, :skip, 4, 1)
+  expect outs(tab) == "Eli Fay Ada Ben Cleo Dot" and is_won(tab)
+  tab.click(ask(2))
+  expect pocket(tab) == "Extra word 1 left, Skip a child 0 left" and rigged(tab) == ["4"]
+  expect not is_won(tab) and solved(tab) == ["5"]
+  mark(tab, :extra, 1, 0)
+  mark(tab, :skip, 3, 0)
+  expect outs(tab) == "Fay Eli Cleo Ada Ben Dot" and is_won(tab)
+}
+
+test "a win that has no cheat in the verse stands, and the one that she spoils stays solved" {
+  tab = open_tab("/?playtime=5")
+  mark(tab, :extra, 2, 0)
+  mark(tab, :skip, 4, 1)
+  tab.click(ask(5))
+  expect watched(tab) == ["5"] and is_won(tab)
+  tab.click(ask(2))
+  tab.reload()
+  expect rigged(tab) == ["4"] and solved(tab) == ["5"]
+}
+
+test "a verse that's asked for plays like any watched verse, and the hints go by it" {
+  tab = open_tab("/?playtime=5")
+  honest = outs(tab)
+  expect tab.count(css(".teacher")) == 0 and tab.attribute(ask(2), "aria-pressed") == "false"
+  tab.click(ask(2))
+  expect outs(tab) == honest and watched(tab) == ["2"] and tab.count(css(".teacher")) == 1
+  expect tab.attribute(ask(2), "aria-pressed") == "true"
+  tab.hover(word(2, 0))
+  expect tab.count(css(".teacher.watching")) == 1 and tab.count(css(".would-be")) == 0
+  tab.click(word(2, 0))
+  expect rigged(tab).is_empty() and tab.is_visible("Not now! Miss Finch is watching verse 2.")
+  expect follow_two_hints(tab) == ["Try an extra word in verse 1", "Try a skip in verse 3"]
+  expect is_won(tab) and solved(tab) == ["5"]
+}
+
+test "she watches several verses beside the puzzle's own, and looks away from one at a time" {
+  tab = open_tab("/?playtime=6")
+  expect tab.texts(css(".ask")) == ["1", "2", "3", "4", "5"]
+  tab.click(ask(2))
+  tab.click(ask(3))
+  expect watched(tab) == ["2", "3", "6"]
+  expect follow_two_hints(tab) == ["Try a turn in verse 1", "Try an extra word in verse 4"]
+  expect outs(tab) == "Ben Ada Fay Gus Eli Cleo Dot" and is_won(tab)
+  tab.click(ask(3))
+  mark(tab, :extra, 3, 0)
+  mark(tab, :extra, 2, 0)
+  expect watched(tab) == ["2", "6"] and rigged(tab) == ["1", "3"]
+}
+
+test "Undo takes back a press, and Rub out clears only the cheats" {
+  tab = open_tab("/?playtime=5")
+  mark(tab, :extra, 2, 0)
+  tab.click(ask(2))
+  tab.click("Undo")
+  expect watched(tab).is_empty() and rigged(tab) == ["2"]
+  expect rigged(open_tab("/?playtime=5")) == ["2"]
+  tab.click(ask(2))
+  mark(tab, :extra, 1, 0)
+  tab.click("Rub out")
+  expect watched(tab) == ["2"] and rigged(tab).is_empty()
+  tab.click(ask(2))
+  expect watched(tab).is_empty() and rigged(tab).is_empty() and tab.count(css(".teacher")) == 0
+  tab.click("Undo")
+  expect watched(tab) == ["2"]
+}
+
+test "a hint goes when she's asked, looks away, or has either undone" {
+  tab = open_tab("/?playtime=5")
+  for target in [ask(2), ask(2), "Undo", "Undo"] {
+    tab.click("Hint")
+    expect tab.count(css(".hinted")) == 1
+    tab.click(target)
+    expect tab.count(css(".hinted")) == 0
+  }
+}
+
+test "what's asked is no part of the address or the save, and ends with the visit" {
+  tab = open_tab("/?playtime=5")
+  tab.click(ask(2))
+  expect tab.stored(:local, "progress") is none
+  mark(tab, :extra, 1, 0)
+  expect tab.address() == "/?playtime=5"
+  expect tab.stored(:local, "progress")
+    == `{"solved":[],"marked":{"playtime-5":[{"verse":0,"word":0,"trick":"extra"}]},"opened":[]}`
+  tab.reload()
+  expect rigged(tab) == ["1"] and watched(tab).is_empty()
+  tab.click(ask(2))
+  tab.click("6. Miss Finch looks up")
+  expect watched(tab) == ["6"]
+  tab.click("5. A pocketful")
+  expect rigged(tab) == ["1"] and watched(tab).is_empty() and tab.is_disabled("Undo")
+}
+
+test "an own puzzle keeps its link, its entries and its one place in the list" {
+  tab = open_tab(link_to(street))
+  tab.click("Copy link")
+  link = tab.copied() else panic("nothing was copied")
+  tab.set_clipboard("")
+  tab.click(ask(2))
+  mark(tab, :skip, 1, 0)
+  mark(tab, :extra, 4, 0)
+  expect outs(tab) == "Zoë Priya Noah Tom Mia Sam" and is_won(tab) and watched(tab) == ["2"]
+  tab.click("Copy link")
+  expect tab.copied() == link
+  tab.click("Make your own")
+  expect tab.texts(css(".shelf a")) == ["Our street"]
+  expect tab.texts(css(".shelf .badge")) == ["Solved"]
+  expect tab.count(css("#maker-watched input")) == 5
+  expect tab.count(css("#maker-watched :checked")) == 0
+}
+
+test "the maker starts with just the verses that a playtime has her watch" {
+  tab = open_tab("/?playtime=6")
+  tab.click(ask(2))
+  tab.click("Make your own")
+  expect tab.texts(css("#maker-watched label:has(:checked)")) == ["Verse 6"]
+}
+
+test "she won't watch the verse that every win needs, and nothing changes" {
+  tab = open_tab("/?playtime=1")
+  tab.click(word(2, 0))
+  tab.click(ask(2))
+  expect tab.is_visible("If Miss Finch watched verse 2, this puzzle couldn’t be won.")
+  expect watched(tab).is_empty() and tab.attribute(ask(2), "aria-pressed") == "false"
+  expect is_won(tab)
+  tab.click("Undo")
+  expect rigged(tab).is_empty() and tab.is_disabled("Undo")
+}
+
+test "she won't watch two verses that leave no win, though she would watch either" {
+  tab = open_tab("/?playtime=5")
+  tab.click(ask(2))
+  tab.click(ask(1))
+  expect tab.is_visible("If Miss Finch watched verse 1 too, this puzzle couldn’t be won.")
+  expect watched(tab) == ["2"]
+  tab.click(ask(2))
+  tab.click(ask(1))
+  expect watched(tab) == ["1"]
+}
