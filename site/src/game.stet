@@ -111,6 +111,14 @@ pub fn Game.rub_out(edit self) {
   @cheats = []
 }
 
+// Takes another game's cheats in place of its own, apart from those in a verse that's asked for.
+pub fn Game.take_up(edit self, other: Game) {
+  require other.level == @level
+  claim @cheats == other.cheats.filter(cheat => not @asked.has(cheat.verse)) and @asked == old @asked
+
+  @cheats = other.cheats.filter(cheat => not @asked.has(cheat.verse))
+}
+
 // Has Miss Finch watch one more verse, whose cheat goes back into the pocket. Returns false if
 // she's watching it already, or if no cheats could win with her there.
 pub fn Game.ask_to_watch(edit self, verse: Int) -> ignorable Bool {

@@ -82,11 +82,15 @@ fn open(level: Level) {
 // Takes up the cheats that another tab has saved for the open level. Undo would erase them, so its
 // steps are forgotten.
 pub fn catch_up() {
-  saved = progress.game_for(@level)
-  if saved.cheats == @game.cheats { return }
   forget_old_count()
-  @game = saved
+  @game = with_saved_cheats(@game)
   @history.clear()
+}
+
+// Another tab can save a cheat in a verse that's only watched in this one, and that's left out.
+fn with_saved_cheats(take game: Game) -> Game {
+  game.take_up(progress.game_for(game.level))
+  game
 }
 
 fn first_trick(game: Game) -> Trick {
@@ -150,21 +154,28 @@ pub fn ask_to_watch(verse: Int) {
   if not @game.asked.has(verse) { toasts.show(wording.unwinnable_text(@game, verse)) }
 }
 
-pub fn look_away(verse: Int) { change(it => it.look_away(verse)) }
+// This shows any cheat that another tab has saved in the verse, and has nothing to save.
+pub fn look_away(verse: Int) {
+  @history.change(edit @game, it => {
+    it.look_away(verse)
+    it = with_saved_cheats(it)
+  })
+
+  forget_old_count()
+}
 
 pub fn undo() {
-  before = @game
-  if @history.undo(edit @game) { after_change(before) }
+  if not @history.undo(edit @game) { return }
+  forget_old_count()
+
+  // If this only brought Miss Finch back, a save could erase another tab's cheat from her verse.
+  if @game != with_saved_cheats(@game) { progress.save(@game) }
 }
 
 fn change(make_change: fn(edit Game)) {
   before = @game
   @history.change(edit @game, make_change)
-  if @game != before { after_change(before) }
-}
-
-fn after_change(before: Game) {
-  forget_old_count()
+  if @game != before { forget_old_count() }
   if @game.cheats != before.cheats { progress.save(@game) }
 }
 

@@ -161,8 +161,9 @@ fn write() {
 }
 
 fn follow_other_tabs() {
+  before = game_for(play.level)
   take_up_newest()
-  play.catch_up()
+  if game_for(play.level) != before { play.catch_up() }
 }
 
 // If the save can't be read at all, the tab keeps what it has.
