@@ -1,6 +1,8 @@
 // Asking Miss Finch to watch a verse.
-import test_tabs { BrowserTab, css, open_tab }
-import ./helpers { advice, ask, link_to, mark, outs, pocket, rigged, solved, street, watched, word }
+import test_tabs { BrowserTab, css, open_blank_tab, open_tab, wait }
+import ./helpers {
+  advice, ask, crowd, link_to, mark, outs, pocket, rigged, solved, street, watched, word,
+}
 import ./verse { Trick }
 
 with test_tabs
@@ -162,6 +164,68 @@ test "she won't watch two verses that leave no win, though she would watch eithe
   tab.click(ask(2))
   tab.click(ask(1))
   expect watched(tab) == ["1"]
+}
+
+test "the buttons fit any screen, are big enough for a finger, and cover no word" {
+  set_time_limit(120s)
+  (address, numbers) = each(("/?playtime=12", "1 2 4 5 6 7"), (link_to(crowd), "1 2 3 4 5 6 7 8"))
+  tab = open_tab(address)
+  tab.click(ask(2))
+  expect tab.texts(css(".ask")).join(" ") == numbers and watched(tab).has("2")
+  for width in [320, 640, 641, 1009] {
+    tab.resize(width, 640)
+    wait(1s)
+    expect not tab.overflows_horizontally(css("html"))
+    words = tab.bounding_boxes(css(".word"))
+    for button in tab.bounding_boxes(css(".ask")) {
+      expect button.x >= 0.0 and button.width >= 24.0 and button.height >= 24.0
+      expect not words.any(box => box.overlaps(button))
+    }
+  }
+}
+
+test "a tap asks her, and another has her look away" {
+  tab = open_blank_tab()
+  tab.add_touch_screen()
+  tab.resize(320, 640)
+  tab.visit("/?playtime=12")
+  tab.tap(ask(2))
+  expect watched(tab) == ["2", "3", "8"]
+  tab.tap(ask(2))
+  expect watched(tab) == ["3", "8"]
+}
+
+test "the keyboard alone asks her, and has her look away" {
+  tab = open_tab("/?playtime=12")
+  tab.resize(320, 640)
+  for _ in 0..40 {
+    if not tab.is_focused(ask(2)) { tab.press("tab") }
+  }
+
+  tab.press("enter")
+  expect watched(tab) == ["2", "3", "8"] and tab.is_focused(ask(2))
+  tab.press("space")
+  expect watched(tab) == ["3", "8"] and tab.is_focused(ask(2))
+}
+
+test "Tab never leaves a button under the heads or the tricks" {
+  tab = open_tab("/?playtime=12")
+  tab.resize(320, 640)
+  tab.focus(ask(2))
+  for (key, verses) in [("tab", [4, 5, 6, 7]), ("shift+tab", [6, 5, 4, 2])] {
+    for verse in verses {
+      tab.press(key)
+      (button, heads) = (tab.bounding_box(ask(verse)), tab.bounding_box(css(".heads")))
+      expect tab.is_focused(ask(verse)) and heads.y + heads.height <= button.y
+      expect button.y + button.height <= tab.bounding_box(css(".dock")).y
+    }
+  }
+}
+
+test "How to play explains the buttons" {
+  tab = open_tab("/")
+  tab.click("How to play")
+  expect tab.has_text(css(".help"), "press the button at a verse’s number and she watches")
 }
 
 fn open_twice() -> (BrowserTab, BrowserTab) { (open_tab("/?playtime=5"), open_tab("/?playtime=5")) }

@@ -46,7 +46,7 @@ ol { margin: 0; padding: 0; list-style: none }
   place-content: center;
   justify-items: center;
   gap: 0;
-  width: 1.6rem;
+  width: 1.5rem;
   height: 2.25rem;
   min-height: 0;
   padding: 0;
@@ -56,6 +56,7 @@ ol { margin: 0; padding: 0; list-style: none }
   color: inherit;
   font: inherit;
   line-height: 1.1;
+  scroll-margin-block: var(--covered) 11rem;
 }
 
 .ask span { display: grid }
@@ -160,7 +161,7 @@ button.word:hover { z-index: 1; scale: 1.12 }
 }
 
 @media (max-width: 40rem) {
-  .chart { --gutters: 1.1rem minmax(0, 1fr) 2.8rem; --line-height: 2.25rem; --word-height: 1.9rem }
+  .chart { --gutters: 1.6rem minmax(0, 1fr) 2.8rem; --line-height: 2.25rem; --word-height: 1.9rem }
   .heads { --face: 1.9rem; font-size: 0.68rem }
   .heading { padding: 0; line-height: 1.1; text-align: center }
   .word { width: min(100% / var(--columns) - 2px, 3.5rem); letter-spacing: -0.03em }

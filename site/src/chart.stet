@@ -87,8 +87,14 @@ view VerseRow(index: Int, verse: Verse, edit tab_stop: (Int, Int)) {
   </li>
 }
 
+// These tooltips go to the side, since below they would cover the next verse's button.
 view OpenEye() {
-  <span role="img" aria-label="Miss Finch is watching" data-tip="Miss Finch is watching">
+  <span
+    role="img"
+    aria-label="Miss Finch is watching"
+    data-tip="Miss Finch is watching"
+    data-tip-side="left"
+  >
     <Icon name={icons.eye}/>
   </span>
 }
@@ -103,6 +109,7 @@ view AskButton(verse: Int) {
     aria-label={@label}
     aria-pressed={@is_asked}
     data-tip={@label}
+    data-tip-side="left"
     on.click={if @is_asked { play.look_away(verse) } else { play.ask_to_watch(verse) }}
   >
     {verse + 1}

@@ -114,7 +114,8 @@ pub fn Game.rub_out(edit self) {
 // Takes another game's cheats in place of its own, apart from those in a verse that's asked for.
 pub fn Game.take_up(edit self, other: Game) {
   require other.level == @level
-  claim @cheats == other.cheats.filter(cheat => not @asked.has(cheat.verse)) and @asked == old @asked
+  claim @cheats == other.cheats.filter(cheat => not @asked.has(cheat.verse))
+    and @asked == old @asked
 
   @cheats = other.cheats.filter(cheat => not @asked.has(cheat.verse))
 }

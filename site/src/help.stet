@@ -27,7 +27,9 @@ pub view Help() {
       <p>
         "The chart is the circle laid flat, with each word under the child that it lands on. "
         "Choose a cheat and pick a word, until all of {play.counter}’s wishes are met. A verse has "
-        "room for one cheat, and for none if Miss Finch is watching."
+        "room for one cheat, and for none if Miss Finch is watching. To make a puzzle harder, press "
+        "the button at a verse’s number and she watches that verse too, so long as you could still "
+        "win, until you press it again."
       </p>
       <ul>
         for trick in Trick.all {

@@ -1,7 +1,7 @@
 // What the tests share.
 import codec
 import sha256
-import test_tabs { BrowserTab, css }
+import test_tabs { BrowserTab, css, role }
 import ./entries { Entries, Group }
 import ./game { Game }
 import ./levels { Level }
@@ -178,7 +178,7 @@ pub fn mark(tab: BrowserTab, trick: Trick, verse: Int, index: Int) {
 }
 
 // The button that asks Miss Finch to watch a verse, or to look away again.
-pub fn ask(verse: Int) -> Text { "Ask Miss Finch to watch verse {verse}" }
+pub fn ask(verse: Int) -> Text { role(:button, "Ask Miss Finch to watch verse {verse}") }
 
 // The numbers of the verses that she's watching.
 pub fn watched(tab: BrowserTab) -> List<Text> { tab.texts(css(".watched .number")) }
