@@ -10,10 +10,16 @@ pub type Game {
   pub readonly asked: List<Int>,     // The verses that the player has asked Miss Finch to watch.
   pub readonly cheats: List<Cheat>,  // These are in the order that they were marked.
 }
-  claim @level.puzzle.setup.also_watching(@asked).allows(@cheats)
+  claim @level.puzzle.setup.allows(@cheats) and keep_out_of(@asked, @cheats)
   // Whatever she has been asked, the allowed cheats can win.
-  claim @level.puzzle.setup.also_watching(@asked).can_be_won_from([])
+  claim any win: List<Cheat> {
+    @level.puzzle.setup.is_won_by(win) and keep_out_of(@asked, win)
+  }
   claim every method { @level == old @level }
+
+spec fn keep_out_of(verses: [Int], cheats: [Cheat]) -> Bool {
+  every cheat in cheats { not verses.has(cheat.verse) }
+}
 
 pub fn Game.new(take level: Level) -> Game {
   claim result.level == level and result.asked.is_empty() and result.cheats.is_empty()
@@ -38,7 +44,18 @@ pub fn Game.after_marking(level: Level, cheats: [Cheat]) -> Game {
 }
 
 // The level's setup as it's being played, with the verses that were asked for watched too.
-pub fn Game.setup(self) -> Setup { @level.puzzle.setup.also_watching(@asked) }
+pub fn Game.setup(self) -> Setup {
+  spec opened = @level.puzzle.setup
+  claim result == Setup { ..opened, watched: result.watched }
+  claim every verse: Int {
+    result.watched.has(verse) == (opened.watched.has(verse) or @asked.has(verse))
+  }
+
+  // Once she has looked away from them all, it's just the puzzle that was opened.
+  claim if @asked.is_empty() { result == opened }
+
+  @level.puzzle.setup.also_watching(@asked)
+}
 
 // The count that the chart shows has a beat for each word of the rhyme that it shows.
 pub fn Game.count(self) -> Count {
@@ -117,7 +134,16 @@ pub fn Game.take_up(edit self, other: Game) {
   claim @cheats == other.cheats.filter(cheat => not @asked.has(cheat.verse))
     and @asked == old @asked
 
-  @cheats = other.cheats.filter(cheat => not @asked.has(cheat.verse))
+  kept = other.cheats.filter(cheat => not @asked.has(cheat.verse))
+  prove every trick: Trick {
+    times_played(kept, trick) <= times_played(other.cheats, trick)
+  }
+
+  prove every later in 0..kept.size {
+    every earlier in 0..later { kept[earlier].verse != kept[later].verse }
+  }
+
+  @cheats = kept
 }
 
 // Has Miss Finch watch one more verse, whose cheat goes back into the pocket. Returns false if
@@ -132,6 +158,9 @@ pub fn Game.ask_to_watch(edit self, verse: Int) -> ignorable Bool {
   } else {
     identical(self, old self)
   }
+
+  // A win stands unless it had a cheat in that verse.
+  claim if old @is_won() and every cheat in old @cheats { cheat.verse != verse } { @is_won() }
 
   if @setup().watched.has(verse) or solver.solve(@setup().also_watching([verse])) is none {
     return false
@@ -219,4 +248,12 @@ proof fn one_more_is_allowed(setup: Setup, cheats: List<Cheat>, cheat: Cheat, al
 pub proof fn every_game_needs_cheats_and_can_be_won(game: Game) {
   claim if game.cheats.is_empty() { not game.is_won() }
   claim Game.after_marking(game.level, game.level.puzzle.solution).is_won()
+  claim game.setup().can_be_won_from([])
+}
+
+// Asking changes nothing about what wins, and a reload, which forgets it, loses no cheat and no
+// win.
+pub proof fn asking_only_takes_verses_away(game: Game) {
+  claim game.is_won() == game.level.puzzle.setup.is_won_by(game.cheats)
+  claim Game.after_marking(game.level, game.cheats).cheats == game.cheats
 }
