@@ -37,6 +37,11 @@ pub fn Game.after_marking(level: Level, cheats: [Cheat]) -> Game {
     invariant game.level == level and game.asked.is_empty()
     invariant if level.puzzle.setup.allows(cheats) { game.cheats == cheats[..index] }
 
+    // An allowed cheat finds room in the pocket and in its verse, so it moves no other.
+    prove if level.puzzle.setup.allows(cheats) {
+      game.left(cheat.trick) > 0 and every other in game.cheats { other.verse != cheat.verse }
+    }
+
     game.mark(cheat)
   }
 
