@@ -55,3 +55,60 @@ README.md gives the first three as choices. Each was seen to happen.
 4. **May a notice cover the tricks on a phone?** At 390 by 800, Miss Finch's refusal lies over the
    trick, Hint, Undo and Rub out for about five seconds, and a tap on Undo does nothing. The notice
    that storage is full covers them too, until it's dismissed.
+
+## 2027-01-09, a second review, of a33772d
+
+The code is the same as above, and this looked where that review didn't. One small bug was found, and
+no wrong answer, panic or lost save.
+
+### What was tried
+
+All of it was on the released site, in Chromium. Phones and high contrast were emulated.
+
+- 2,000 random steps that mixed clicks, keys, hints, asking and recitals with changing level and Back.
+  The order always agreed with a separate model. So did the playground's caption, pointer and sides,
+  and who would go out, at 367 words that were pointed at or focused.
+- A whole recital, caption by caption, and muting it across a reload.
+- Whether the ringed word and the focused word are in sight, on eight puzzles in seven window sizes
+  from 320 by 568 to 1280 by 600. The opening screen at 390 by 800, with the widest titles and names.
+- 120 own puzzles of nine children and sixteen words, each made from a known win. None was refused. On
+  the 57 that took three or four cheats, no move, hint or asking took 0.1 s, with the processor slowed
+  to a quarter. With 1,000 own puzzles saved, a move took 0.2 s and opening the maker 0.4 s.
+- 22 odd addresses, with huge numbers, bad escapes, deep JSON and tracking parameters. Copy link from
+  `index.html` and from a folder. A rhyme entered with line breaks and tabs.
+- Shortcuts while a dialog is open, double clicks on the buttons that close one, Undo on a Russian
+  keyboard, the order of Tab, dark mode, high contrast and larger fonts.
+
+### Bugs
+
+**1. In a short window, Hint and the arrow keys put their word behind the tricks.**
+
+- **Input:** With nothing saved, open `?playtime=1` at 800 by 300, as on a phone on its side with the
+  browser's bars showing. Tap Hint twice.
+- **Right answer:** The advice says "Try an extra word in verse 2, on the ringed “Ip”", so that word
+  should be in sight. There's room, since the heads and the tricks leave 100 pixels between them. It's
+  in sight at 800 by 340.
+- **What it did:** The page scrolled until that "Ip" was at 205 to 236 pixels, wholly behind the bar of
+  tricks, which begins at 202. The only "Ip" in sight was verse 1's, which is the wrong one. Two more
+  taps on Hint changed nothing, and the player has to scroll by hand. All 16 exact hints on the eight
+  puzzles were hidden at this size. At 800 by 320, about half of the word is.
+- **With the keys,** open it at 640 by 300, which is a window of 1280 by 600 zoomed to 200%. Tab to
+  verse 1's "Ip" and press Down four times. Each word that got the focus was wholly behind that bar.
+
+### For the owner to decide
+
+Each was seen to happen. The four above are still open.
+
+5. **Should the maker keep a draft?** Type in it and press Escape, and all of it is gone, with no
+   question and no way back. README.md only says that leaving changes nothing. Ctrl-clicking one of
+   "Your puzzles", to look at it in another tab, also closes the maker and loses the draft.
+6. **Should a puzzle be removable from "Your puzzles", or a character have a size limit?** Whatever
+   link is opened stays listed until the site's data is cleared, which takes the wins too. Edit a
+   link so that its title is "a" and 100,000 combining accents, which counts as one character. It took
+   25 s to open, and with that save, opening the maker on playtime 1 froze the page for 19 s. Only
+   someone who meant harm would send one.
+7. **Should the page work in high contrast?** With forced colors, a solved playtime looks just like an
+   unsolved one. A hint's verse has no outline, and its "ringed" word has no ring and is only larger.
+8. **Are these the same name but for capitals?** README.md leaves that to Stet's `unicode`. The maker
+   accepts "Işık" with "IŞIK", "İpek" with "ipek" and "Νίκος" with "ΝΙΚΟΣ". It refuses "Weiß" with
+   "Weiss".
