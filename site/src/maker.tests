@@ -189,12 +189,53 @@ test "leaving the maker changes nothing, and nor do the page's keys while it's o
   tab.type("Title", "Another")
   tab.click("Remove child 1")
   for key in ["ctrl+z", "h", "c"] { tab.press(key) }
-  if each(true, false) { tab.click("Cancel") } else { tab.press("escape") }
+  is_canceled = each(true, false)
+  if is_canceled { tab.click("Cancel") } else { tab.press("escape") }
   expect title(tab) == "Not speaking" and outs(tab) == screen and tab.address() == "/?playtime=4"
   expect tab.stored(:local, "progress") == save and tab.count(css(".hinted")) == 0
   expect tab.is_enabled("Undo") and tab.is_visible("Count it out")
   tab.click("Make your own")
-  expect entered(tab)[..2] == ["Not speaking", "Ada Ben Cleo Eli Dot* Fay Gus"]
+  if is_canceled {
+    expect entered(tab)[..2] == ["Not speaking", "Ada Ben Cleo Eli Dot* Fay Gus"]
+  } else {
+    expect entered(tab)[..2] == ["Another", "Ben Cleo Eli Dot* Fay Gus"]
+  }
+}
+
+test "Escape keeps a draft, on any puzzle, until Cancel" {
+  tab = open_tab("/?playtime=1")
+  before = tab.screen()
+  tab.click("Make your own")
+  tab.type("Title", "Our street")
+  tab.type("Name 1", "Mia")
+  tab.press("escape")
+  expect tab.screen() == before
+  tab.click("5. A pocketful")
+  tab.click("Make your own")
+  expect tab.value("Title") == "Our street" and tab.value("Name 1") == "Mia"
+  tab.click("Cancel")
+  tab.click("Make your own")
+  expect tab.value("Title") == "A pocketful"
+  tab.press("escape")
+  tab.click("1. One little um")
+  tab.click("Make your own")
+  expect tab.value("Title") == "One little um"
+}
+
+test "picking a listed puzzle keeps a draft, until a reload" {
+  tab = open_tab("/")
+  make(tab, street)
+  tab.click("1. One little um")
+  tab.click("Make your own")
+  expect tab.value("Title") == "One little um"
+  tab.type("Title", "Next door")
+  tab.click(role(:link, "Our street"))
+  expect title(tab) == "Our street"
+  tab.click("Make your own")
+  expect tab.value("Title") == "Next door"
+  tab.reload()
+  tab.click("Make your own")
+  expect tab.value("Title") == "Our street"
 }
 
 // The rows of the maker's list.
