@@ -238,6 +238,85 @@ test "picking a listed puzzle keeps a draft, until a reload" {
   expect tab.value("Title") == "Our street"
 }
 
+// Each kind of control that changes an entry, with the texts that are typed in it if it's a field.
+const edits: List<(Text, List<Text>)> = [
+  ("Title", ["Next door"]),
+  ("Title", ["Our street "]),
+  ("Title", ["Our stree", "Our street"]),
+  ("Name 2", [""]),
+  ("Rhyme", ["Ip dip"]),
+  ("Kind of wish 1", ["rivals"]),
+  ("Child 5 is the smallest", []),
+  ("Add a child", []),
+  ("Remove child 6", []),
+  ("Add a wish", []),
+  ("Remove wish 1", []),
+  ("#maker-wish-1 label:first-child input", []),
+  ("Verse 1", []),
+  ("#maker-tricks label:first-child input", []),
+]
+
+// Each way out of the maker but Cancel and playing it, with some of what can be done meanwhile.
+type Detour = another_puzzle | go_back | pick_listed | pick_for_new_tab | another_tab_saves
+
+fn take_detour(tab: BrowserTab, detour: Detour) {
+  match detour {
+    :another_puzzle => {
+      tab.press("escape")
+      tab.click("1. One little um")
+      tab.click(word(2, 0))
+    }
+    :go_back => {
+      tab.back()
+      tab.press("escape")
+    }
+    :pick_listed => tab.click(role(:link, "Our street"))
+    :pick_for_new_tab => {
+      tab.key_down("ctrl")
+      tab.click(role(:link, "Our street"))
+      tab.key_up("ctrl")
+    }
+    :another_tab_saves => {
+      tab.press("escape")
+      tab.store(:local, "progress", none)
+    }
+  }
+}
+
+test "whatever was changed, and however the maker was left, it opens as it was left" {
+  set_time_limit(120s)
+  (control, texts) = edits[each(0..edits.size)]
+  tab = open_tab(link_to(street))
+  tab.click("Make your own")
+  if texts.is_empty() {
+    tab.click(if control.starts_with("#") { css(control) } else { control })
+  }
+
+  for text in texts { tab.type(control, text) }
+  as_left = entered(tab)
+  for detour in Detour.all {
+    take_detour(tab, detour)
+    tab.click("Make your own")
+    expect entered(tab) == as_left
+  }
+}
+
+test "a draft outlasts a refusal, stays in its tab, and is gone once it's played" {
+  tab = open_tab("/?playtime=1")
+  make(tab, Entries { ..street, watched: [0, 1] })
+  tab.press("escape")
+  other = open_tab("/?playtime=1")
+  other.click("Make your own")
+  expect other.value("Title") == "One little um"
+  tab.click("Make your own")
+  expect tab.value("Title") == "Our street" and problems(tab) == ["No four cheats can do that."]
+  tab.click("Verse 2")
+  tab.click("Play it")
+  tab.click("5. A pocketful")
+  tab.click("Make your own")
+  expect tab.value("Title") == "A pocketful"
+}
+
 // The rows of the maker's list.
 fn listed(tab: BrowserTab) -> List<Text> {
   tab.click("Make your own")
