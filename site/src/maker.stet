@@ -15,16 +15,35 @@ var is_open = false
 var draft = play.level.entries()
 live tidy = @draft.tidied()
 
+// Once an entry has been changed, the draft is kept until it's canceled or played.
+var is_kept = false
+
+task keep_once_changed {
+  run while @is_open
+
+  at_first = @draft
+  await until @draft != at_first
+  @is_kept = true
+}
+
 // Problems aren't pointed out until Play it has been pressed. A refusal is shown for as long as the
 // entries are those that were refused.
 var has_tried = false
 var refused: (Entries, Refusal)? = none
 
 fn open() {
-  @draft = play.level.entries()
-  @has_tried = false
-  @refused = none
+  if not @is_kept {
+    @draft = play.level.entries()
+    @has_tried = false
+    @refused = none
+  }
+
   @is_open = true
+}
+
+fn close_and_forget() {
+  @is_open = false
+  @is_kept = false
 }
 
 fn play_it() {
@@ -38,7 +57,7 @@ fn play_it() {
     return
   }
 
-  @is_open = false
+  close_and_forget()
   if level.id != play.level.id { router.push(address_of(level.id)) }
 }
 
@@ -83,7 +102,7 @@ fn add_wish() {
 pub view MakeYourOwn() {
   <button class="small make" on.click={open()}>"Make your own"</button>
   if @is_open {
-    // Unlike a plain Dialog, this doesn't lose the entries to a stray click outside it.
+    // Unlike a plain Dialog, this isn't closed by a stray click outside it.
     <dialog.AlertDialog class="maker" aria-label="The maker" on.close={@is_open = false}>
       <h2 tabindex="-1" autofocus>"Make your own"</h2>
       <Shelf on.choose={@is_open = false}/>
@@ -99,7 +118,7 @@ pub view MakeYourOwn() {
           if @refused is some((entries, refusal)) and entries == @tidy {
             <p class="problem refusal" role="alert">{refusal_text(refusal)}</p>
           }
-          <button type="button" on.click={@is_open = false}>"Cancel"</button>
+          <button type="button" on.click={close_and_forget()}>"Cancel"</button>
           <button class="primary">"Play it"</button>
         </footer>
       </form>
