@@ -1,6 +1,7 @@
 // Where notices show.
 import test_tabs { BrowserTab, css, open_blank_tab, wait }
 import ./helpers { ask, rigged, word }
+import ./levels
 
 with test_tabs
 
@@ -48,4 +49,52 @@ test "so does the notice that storage is full" {
   tab.set_storage_full(true)
   tab.tap(word(1, 0))
   expect_undo_in_reach(tab, "Your changes couldn't be saved on this device.")
+}
+
+// In one column the tricks leave the foot of the window with the chart's end, and pass its top.
+test "in any window, however it's scrolled, notices are in sight and clear of the tricks" {
+  set_time_limit(120s)
+  (width, height) = each((320, 300), (320, 568), (800, 300), (1008, 500), (1009, 300), (1280, 400))
+  tab = open_blank_tab()
+  tab.set_reduced_motion(width == 800)
+  tab.resize(width, height)
+  tab.visit("/?playtime=12")
+  tab.set_storage_full(true)
+
+  // A win has the tallest advice, and there are as many notices as can show at once.
+  for cheat in levels.all[11].puzzle.solution {
+    tab.press("{Int(cheat.trick) + 1}")
+    tab.press_in(word(cheat.verse + 1, cheat.word), "enter")
+  }
+
+  for index in 0..3 { tab.press_in(word(8, index), "enter") }
+  wait(1s)
+  expect tab.count(notices) == 4
+  tab.scroll_by(css("html"), 0.0, -9999.0)
+  var top = 1.0
+  while top != tab.bounding_box(css(".page")).y {
+    top = tab.bounding_box(css(".page")).y
+    expect_clear_of_the_tricks(tab)
+    newest = tab.bounding_boxes(css(".toast")).last() else panic("no toast")
+    expect 0.0 <= newest.x and newest.x + newest.width <= F64(width)
+    expect 0.0 <= newest.y and newest.y + newest.height <= F64(height)
+    tab.scroll_by(css("html"), 0.0, 40.0)
+  }
+
+  expect top < 0.0
+}
+
+test "the notice that storage is full hides no other, and stays until it's dismissed" {
+  tab = open_phone("/?playtime=1")
+  tab.set_storage_full(true)
+  tab.tap(word(1, 0))
+  wait(1m)
+  tab.tap(ask(2))
+  wait(1s)
+  boxes = tab.bounding_boxes(notices)
+  expect boxes.size == 2 and not boxes[0].overlaps(boxes[1])
+  wait(1m)
+  tab.tap("Dismiss")
+  tab.tap(word(1, 1))
+  expect not tab.is_visible(notices)
 }
