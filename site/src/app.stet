@@ -4,6 +4,7 @@ import ./chart { Chart }
 import ./help { Help }
 import ./hopscotch { Hopscotch }
 import ./keys
+import ./layout { Dock }
 import ./maker { MakeYourOwn }
 import ./play
 import ./sharing { CopyLink }
@@ -26,7 +27,7 @@ view Page() {
       </div>
       <div class="playground"><Stage/><Wishes/></div>
       <div class="desk">
-        <div class="dock"><Tricks/><Advice/></div>
+        <Dock class="dock"><Tricks/><Advice/></Dock>
         <Chart/>
       </div>
     </main>

@@ -56,7 +56,6 @@ test "in any window, however it's scrolled, notices are in sight and clear of th
   set_time_limit(120s)
   (width, height) = each((320, 300), (320, 568), (800, 300), (1008, 500), (1009, 300), (1280, 400))
   tab = open_blank_tab()
-  tab.set_reduced_motion(width == 800)
   tab.resize(width, height)
   tab.visit("/?playtime=12")
   tab.set_storage_full(true)
@@ -67,7 +66,7 @@ test "in any window, however it's scrolled, notices are in sight and clear of th
     tab.press_in(word(cheat.verse + 1, cheat.word), "enter")
   }
 
-  for index in 0..3 { tab.press_in(word(8, index), "enter") }
+  for verse in [8, 8, 3] { tab.press_in(word(verse, 0), "enter") }
   wait(1s)
   expect tab.count(notices) == 4
   tab.scroll_by(css("html"), 0.0, -9999.0)
@@ -75,7 +74,7 @@ test "in any window, however it's scrolled, notices are in sight and clear of th
   while top != tab.bounding_box(css(".page")).y {
     top = tab.bounding_box(css(".page")).y
     expect_clear_of_the_tricks(tab)
-    newest = tab.bounding_boxes(css(".toast")).last() else panic("no toast")
+    newest = tab.bounding_box(css(".toast", showing: "verse 3"))
     expect 0.0 <= newest.x and newest.x + newest.width <= F64(width)
     expect 0.0 <= newest.y and newest.y + newest.height <= F64(height)
     tab.scroll_by(css("html"), 0.0, 40.0)

@@ -1,6 +1,7 @@
 // What the browser remembers between visits. Levels are known by their keys.
 import json { Json }
 import storage
+import widgets/toasts
 import ./entries { Entries }
 import ./game { Game }
 import ./levels { Level, LevelId }
@@ -120,10 +121,18 @@ fn Progress.carried_over(self, before: Progress, after: Progress) -> Progress {
 
 const storage_key = "progress"
 
-// This slot only writes, and says when it can't. Its value isn't used, since a slot reads all of a
+// This slot only writes, and knows when it can't. Its value isn't used, since a slot reads all of a
 // save or none, and stops following other tabs once a save has failed.
-live slot = storage.slot(storage_key, Progress {})
+live slot = storage.slot(storage_key, Progress {}, shows_notice: false)
 live other_tabs = storage.watch(storage_key, on.outside_change: follow_other_tabs())
+
+// The slot's own notice would lie over the toasts. One with a button goes when its task stops.
+task warn_while_unsaved {
+  run while @slot.has_failed
+
+  warning = "Your changes couldn't be saved on this device."
+  _ = await toasts.show_with_button(warning, "Dismiss", kind: :error, duration: 0s)
+}
 
 // What the browser held when this tab last looked, and the same with any changes that didn't fit.
 var stored = newest_save() else Progress {}

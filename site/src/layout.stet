@@ -1,0 +1,31 @@
+// What the page has to know of its own layout, where the styles can't work it out.
+import browser
+
+// The width at which the styles go to one column.
+const narrow = "(max-width: 63rem)"
+
+pub var has_one_column = Window.matches_media(narrow)
+
+task follow_width {
+  loop {
+    await Window.wait_for(["resize"])
+    @has_one_column = Window.matches_media(narrow)
+  }
+}
+
+// In one column the dock scrolls up with the chart's end. It's high once its middle is above the
+// window's, and the styles then move the notices out of its way.
+pub view Dock(children: view(), ...div) {
+  var is_high = false
+
+  fn follow(element: HTMLElement) {
+    await until @has_one_column
+    IntersectionObserver(
+      changes => { for change in changes { @is_high = change.intersection_ratio >= 0.5 } },
+      root_margin: "9999px 0px -50% 0px",
+      threshold: 0.5,
+    ).observe(element)
+  }
+
+  <div class.high={@is_high} on.mount={await follow(element)} ...>children()</div>
+}
