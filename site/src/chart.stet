@@ -4,6 +4,7 @@ import ./band { Band, Mark, cell, middle }
 import ./count { side_after }
 import ./figures { Mood, Portrait }
 import ./keys
+import ./layout
 import ./play
 import ./recital
 import ./tricks { TrickIcon }
@@ -87,12 +88,16 @@ view VerseRow(index: Int, verse: Verse, edit tab_stop: (Int, Int)) {
   </li>
 }
 
-// These tooltips go to the side, since below they would cover the next verse's button.
+// The chart's tooltips go to its left. In one column there's no room, and they'd cover the words.
+fn tip(text: Str) -> Text? {
+  if layout.has_one_column { none } else { Text(text) }
+}
+
 view OpenEye() {
   <span
     role="img"
     aria-label="Miss Finch is watching"
-    data-tip="Miss Finch is watching"
+    data-tip={tip("Miss Finch is watching")}
     data-tip-side="left"
   >
     <Icon name={icons.eye}/>
@@ -108,7 +113,7 @@ view AskButton(verse: Int) {
     class="ask"
     aria-label={@label}
     aria-pressed={@is_asked}
-    data-tip={@label}
+    data-tip={tip(@label)}
     data-tip-side="left"
     on.click={if @is_asked { play.look_away(verse) } else { play.ask_to_watch(verse) }}
   >

@@ -36,12 +36,12 @@ const tipped: List<Text> = [
   ".hopscotch > :first-child",
   ".hopscotch > :last-child",
   ".masthead > .icon",
-  ".stage .icon",
   "#verse-1 .ask",
   "#verse-2 .ask > span",
   "#verse-3 .number > span",
   "#verse-7 .ask",
   "#verse-8 .number > span",
+  ".stage .icon",  // A short, wide window only reaches this near the end of the page.
 ]
 
 test "no tooltip covers a word in any window, whether the mouse or the keys brought it up" {
@@ -75,4 +75,13 @@ test "the chart has its tooltips wherever there's room beside it" {
     wait(1s)
     expect tab.texts(role(:tooltip)) == [text]
   }
+}
+
+test "a tooltip that's showing covers no word when the window narrows" {
+  tab = open_tab("/?playtime=12")
+  tab.press_in(word(1, 0), "tab")
+  wait(1s)
+  expect tab.is_visible(role(:tooltip))
+  tab.resize(960, 800)
+  expect_no_word_covered(tab)
 }
