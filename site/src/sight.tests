@@ -1,6 +1,7 @@
 // Hint and the keys bring their word into sight.
 import test_tabs { BrowserTab, css, open_blank_tab, wait }
-import ./helpers { advice, outs, word }
+import ./entries { Entries }
+import ./helpers { advice, link_to, outs, widest, word }
 
 with test_tabs
 
@@ -11,11 +12,11 @@ fn open_window(address: Str, width: Int, height: Int) -> BrowserTab {
   tab
 }
 
-// Once the chart has settled, all of the first match is in the window, below the heads and clear of
+// Once the chart has settled, all of the target is in the window, below the heads and clear of
 // the tricks.
 fn expect_in_sight(tab: BrowserTab, target: Str, height: Int) {
   wait(500ms)
-  (box, heads) = (tab.bounding_boxes(target)[0], tab.bounding_box(css(".heads")))
+  (box, heads) = (tab.bounding_box(target), tab.bounding_box(css(".heads")))
   expect 0.0 <= heads.y and heads.y + heads.height <= box.y
   expect box.y + box.height <= F64(height) and not box.overlaps(tab.bounding_box(css(".dock")))
 }
@@ -39,4 +40,54 @@ test "in a short window, Down and Up keep the focus in sight" {
       expect_in_sight(tab, word(verse, 0), 300)
     }
   }
+}
+
+// The least height, at each side of the widths where the layout changes, and some greater ones.
+const windows = [
+  (320, 300), (640, 300), (641, 300), (1008, 300), (1009, 300), (320, 415), (320, 416), (641, 368),
+  (360, 568),
+]
+
+// Between them these have the tallest heads, the tallest advice and the tallest verses.
+fn tall_puzzle() -> Text {
+  most = widest("W")
+  few = Entries { ..most, names: most.names[..4], smallest: 3, wishes: [], tricks: [:skip] }
+  each("/?playtime=12", link_to(most), link_to(few))
+}
+
+// A skip that's to be taken back has a ring each time round.
+const first_ringed = css(".ringed:not(.ringed ~ *)")
+
+test "in any window, every key and every hint leaves its word wholly in sight" {
+  set_time_limit(120s)
+  (width, height) = windows[each(0..windows.size)]
+  tab = open_window(tall_puzzle(), width, height)
+  tab.focus(word(1, 0))
+
+  // Enter and Delete move the word, and Shift+Tab goes to its verse's button.
+  for key in "end enter down left home delete up end delete enter shift+tab tab".words() {
+    tab.press(key)
+    expect_in_sight(tab, css(":focus"), height)
+  }
+
+  // The hints take that cheat back if it was a mistake, and lead to a win.
+  while not advice(tab).starts_with("Rigged!") {
+    tab.press("h")
+    if not advice(tab).starts_with("Take back") { tab.press("h") }
+    expect_in_sight(tab, first_ringed, height)
+    tab.press_in(first_ringed, "enter")
+  }
+
+  for key in ["end", "down", "down", "up"] {
+    tab.press(key)
+    expect_in_sight(tab, css(":focus"), height)
+  }
+}
+
+test "a short window still shows which wishes are met" {
+  tab = open_window(link_to(widest("W")), 320, 300)
+  tab.focus(word(8, 0))
+  ticks = tab.bounding_boxes(css(".tally :is(.tick, .emblem)"))
+  expect ticks.size == 10 and ticks.all(box => box.y >= 0.0 and box.x + box.width <= 320.0)
+  expect not tab.overflows_horizontally(css("html"))
 }
