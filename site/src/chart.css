@@ -2,7 +2,8 @@
   --line-height: 2.125rem;
   --word-height: 1.6rem;
   --face: 2.5rem;
-  --covered: 11rem;
+  --above: 11rem;
+  --below: 5rem;
   --gutters: 2.25rem minmax(0, 1fr) 10rem;
   border: 1px solid var(--edge);
   border-radius: 1rem;
@@ -35,7 +36,11 @@ ol { margin: 0; padding: 0; list-style: none }
 .content span { background: var(--good); color: var(--on-side) }
 .heading { align-self: end; padding-left: 0.9rem; color: var(--faint) }
 
-.verse { scroll-margin: var(--covered) 0 11rem; background: color-mix(in srgb, var(--side) 8%, transparent) }
+/* What's scrolled to stays clear of the heads and the tricks. Both margins have to fit in the window,
+   with a word between them. */
+.verse, .ask, .word { scroll-margin-block: var(--above) var(--below) }
+
+.verse { background: color-mix(in srgb, var(--side) 8%, transparent) }
 .verse + .verse { border-top: 1px solid color-mix(in srgb, var(--edge) 60%, transparent) }
 .captain { --side: var(--gold); border-radius: 0 0 1rem 1rem }
 
@@ -56,7 +61,6 @@ ol { margin: 0; padding: 0; list-style: none }
   color: inherit;
   font: inherit;
   line-height: 1.1;
-  scroll-margin-block: var(--covered) 11rem;
 }
 
 .ask span { display: grid }
@@ -96,7 +100,6 @@ ol { margin: 0; padding: 0; list-style: none }
   font-weight: 600;
   line-height: 1;
   white-space: nowrap;
-  scroll-margin-block: var(--covered) 7rem;
   transition: left 0.35s, top 0.35s, background-color 0.2s, scale 0.15s;
 }
 
@@ -155,9 +158,10 @@ button.word:hover { z-index: 1; scale: 1.12 }
 .would-be > div { display: flex; flex-direction: column; align-items: center; width: 1.9rem }
 .would-be span { max-width: 2.5rem }
 
-/* In one column the heads have the wishes above them, which can take six lines. */
+/* In one column the heads have the wishes above them, which can take six lines if there's room. */
 @media (max-width: 63rem) {
-  .chart { --covered: 13rem }
+  .chart { --above: min(13rem, 100dvh - var(--below) - 2.5rem); --below: 9.5rem }
+  .heads :global(.tally) { max-height: calc(var(--above) - 5rem); overflow: hidden }
 }
 
 @media (max-width: 40rem) {

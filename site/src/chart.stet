@@ -13,9 +13,27 @@ import ./wishes { Tally }
 
 fn name_at(seat: Int) -> Text { play.level.names[seat] }
 
+// A little longer than the transitions in chart.css.
+const slide_time = 400ms
+
+fn keep_in_sight() {
+  if play.hint is not none { return play.show_hint() }
+  for (id, _) in Window.find(".word:focus-visible", "id") { Window.scroll_into_view(id) }
+}
+
 pub view Chart() {
   // The verse and the word where Tab stops, so that it doesn't have to go through them all.
   var tab_stop = (0, 0)
+
+  // A change slides the words to new places, unless the player has asked for less motion.
+  task follow_words {
+    restart on play.count
+
+    await next_draw()
+    keep_in_sight()
+    await sleep(slide_time)
+    keep_in_sight()
+  }
 
   <section class="chart" aria-label="The whole count" style.--columns={play.setup.children}>
     <div class="heads">
@@ -161,15 +179,6 @@ fn label_of(mark: Mark) -> Text {
   }
 }
 
-fn is_ringed(verse: Int, mark: Mark) -> Bool {
-  match play.hint {
-    some(:mark(cheat)) =>
-      play.is_hint_exact and cheat.verse == verse and mark.kind == :word(cheat.word)
-    some(:take_back(cheat)) => cheat.verse == verse and mark.is_cheat
-    none => false
-  }
-}
-
 view Word(verse: Int, mark: Mark, is_last: Bool, edit tab_stop: (Int, Int)) {
   fn pick() {
     play.press(verse, mark)
@@ -181,7 +190,7 @@ view Word(verse: Int, mark: Mark, is_last: Bool, edit tab_stop: (Int, Int)) {
     class.last={is_last}
     class.cheat={mark.is_cheat}
     class.spoken={recital.cue == :beat(verse, mark.beat) and mark.kind != :skipped}
-    class.ringed={is_ringed(verse, mark)}
+    class.ringed={play.is_ringed(verse, mark)}
     class.long={text_of(mark).size >= 5}
     class.silent={mark.kind == :skipped}
     id="verse-{verse + 1}-{mark.id()}"

@@ -2,7 +2,7 @@
 import router
 import extra/undo
 import widgets/toasts
-import ./band { Mark }
+import ./band { Band, Mark }
 import ./count { Count }
 import ./game { Game }
 import ./hints { Hint, hint_for }
@@ -119,11 +119,24 @@ pub fn ask_for_hint() {
   @is_hint_exact = @hint is not none
   @hint = hint_for(@game)
   if @hint is some(:mark(cheat)) { hold(cheat.trick) }
-  if @hint is some(given) { Window.scroll_into_view("verse-{given.cheat().verse + 1}") }
+  show_hint()
+}
 
-  // A long rhyme's verse can be taller than the screen.
-  if @is_hint_exact and @hint is some(:mark(cheat)) {
-    Window.scroll_into_view("verse-{cheat.verse + 1}-word-{cheat.word}")
+pub fn show_hint() {
+  verse = @hint?.cheat().verse else return
+  Window.scroll_into_view("verse-{verse + 1}")
+
+  // A verse can be taller than the room between the heads and the tricks.
+  if Band(@count.verses[verse]).marks.first_where(mark => is_ringed(verse, mark)) is some(ringed) {
+    Window.scroll_into_view("verse-{verse + 1}-{ringed.id()}")
+  }
+}
+
+pub fn is_ringed(verse: Int, mark: Mark) -> Bool {
+  match @hint {
+    some(:mark(cheat)) => @is_hint_exact and cheat.verse == verse and mark.kind == :word(cheat.word)
+    some(:take_back(cheat)) => cheat.verse == verse and mark.is_cheat
+    none => false
   }
 }
 

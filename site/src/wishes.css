@@ -43,6 +43,14 @@ h3, .wish b { white-space: pre-wrap; overflow-wrap: anywhere }
   .tally { display: flex }
 }
 
+/* A short window has room for only one line of them, if a word is to fit above the tricks. The names
+   are the last to be cut short. */
+@media (height < 23rem), (height < 26rem) and (max-width: 40rem) {
+  .tally { flex-wrap: nowrap }
+  .tally li { min-width: 2.5rem }
+  .tally h3, .what { flex: 1; max-width: max-content; overflow: hidden; text-overflow: ellipsis; white-space: pre }
+}
+
 @container (max-width: 26.5rem) {
   .wishes { padding-inline: 0.75rem }
   .wish { gap: 0.5rem }

@@ -61,7 +61,7 @@ pub view Tally() {
 view TallyItem(badge: Badge, who: Str, what: Str, is_met: Bool) {
   <li class="wears-{badge.name}" class.met={is_met}>
     <Tick is_met={is_met}/>
-    <span class="who">{who}</span>" "<span>{what}</span>
+    <span class="who">{who}</span>" "<span class="what">{what}</span>
     <svg class="emblem" viewBox="-9 -9 18 18" aria-hidden="true">
       <path d={badge_shape(badge)}/>
     </svg>
