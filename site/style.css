@@ -40,7 +40,7 @@ html, body { background: var(--table); color: var(--ink) }
 .toasts, #notices { --toasts-inset: auto auto 1rem 1rem; inset: var(--toasts-inset); width: min(21rem, 100vw - 1rem) }
 
 /* A toast that has its own Dismiss needs no ×. */
-.toast button + .toast-dismiss { display: none }
+.toast button ~ .toast-dismiss { display: none }
 
 /* In one column they take the half of the window that the tricks aren't in, less half of the tallest
    that those can be. Toasts that haven't room run off the window's edge, oldest first. */
@@ -48,7 +48,7 @@ html, body { background: var(--table); color: var(--ink) }
   .toasts, #notices { --toasts-inset: 0 0 auto; margin-inline: auto; max-height: calc(50dvh - 4.75rem) !important }
   .toasts { display: flex; flex-direction: column-reverse }
 
-  :root:has(.dock.high) :is(.toasts, #notices) { --toasts-inset: auto 0 0.25rem; flex-direction: column }
+  .high-dock .toasts, .high-dock ~ #notices { --toasts-inset: auto 0 0.25rem; flex-direction: column }
 }
 
 @keyframes appear { from { opacity: 0 } }

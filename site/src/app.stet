@@ -1,10 +1,11 @@
+import browser
 import widgets/toasts
 import widgets/tooltips
 import ./chart { Chart }
 import ./help { Help }
 import ./hopscotch { Hopscotch }
 import ./keys
-import ./layout { Dock }
+import ./layout
 import ./maker { MakeYourOwn }
 import ./play
 import ./sharing { CopyLink }
@@ -13,7 +14,7 @@ import ./tricks { Advice, Tricks }
 import ./wishes { Wishes }
 
 view Page() {
-  <div class="page" on.keydown={keys.press_on_page(event)}>
+  <div class="page" class.high-dock={layout.is_dock_high} on.keydown={keys.press_on_page(event)}>
     <header class="masthead" id="top">
       <h1>"The Smallest Child Counts"</h1><Hopscotch/><MakeYourOwn/><Help/>
     </header>
@@ -27,7 +28,7 @@ view Page() {
       </div>
       <div class="playground"><Stage/><Wishes/></div>
       <div class="desk">
-        <Dock class="dock"><Tricks/><Advice/></Dock>
+        <div class="dock" on.mount={await layout.follow_dock(element)}><Tricks/><Advice/></div>
         <Chart/>
       </div>
     </main>

@@ -13,19 +13,15 @@ task follow_width {
   }
 }
 
-// In one column the dock scrolls up with the chart's end. It's high once its middle is above the
-// window's, and the styles then move the notices out of its way.
-pub view Dock(children: view(), ...div) {
-  var is_high = false
+// In one column the dock of tricks scrolls up with the chart's end. It's high once its middle is
+// above the window's, and the styles then move the notices out of its way.
+pub var is_dock_high = false
 
-  fn follow(element: HTMLElement) {
-    await until @has_one_column
-    IntersectionObserver(
-      changes => { for change in changes { @is_high = change.intersection_ratio >= 0.5 } },
-      root_margin: "9999px 0px -50% 0px",
-      threshold: 0.5,
-    ).observe(element)
-  }
+pub fn follow_dock(dock: HTMLElement) {
+  await until @has_one_column
+  IntersectionObserver(note_dock, root_margin: "9999px 0px -50% 0px", threshold: 0.5).observe(dock)
+}
 
-  <div class.high={@is_high} on.mount={await follow(element)} ...>children()</div>
+fn note_dock(changes: [IntersectionObserverEntry]) {
+  for change in changes { @is_dock_high = change.intersection_ratio >= 0.5 }
 }

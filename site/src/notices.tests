@@ -93,6 +93,7 @@ test "the notice that storage is full hides no other, and stays until it's dismi
   boxes = tab.bounding_boxes(notices)
   expect boxes.size == 2 and not boxes[0].overlaps(boxes[1])
   wait(1m)
+  tab.press("tab")
   tab.tap("Dismiss")
   tab.tap(word(1, 1))
   expect not tab.is_visible(notices)
