@@ -166,6 +166,9 @@ pub const crowd = Entries {
   tricks: Trick.all,
 }
 
+// One character of this many code points.
+pub fn accented(code_points: Int) -> Text { "a" + "\u{301}".repeat(code_points - 1) }
+
 pub fn link_to(entries: Entries) -> Text { "/?own#{entries.code()}" }
 
 pub fn title(tab: BrowserTab) -> Text { tab.texts(css(".story h2")).join("") }

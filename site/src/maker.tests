@@ -1,7 +1,9 @@
-import test_tabs { BrowserTab, css, in_row, open_tab, role }
+import json
+import test_tabs { BrowserTab, css, in_row, open_blank_tab, open_tab, role }
 import unicode
 import ./helpers {
-  advice, awkward, crowd, link_to, mark, outs, pocket, street, title, win_our_street, word,
+  accented, advice, awkward, crowd, link_to, mark, outs, pocket, street, title, win_our_street,
+  word,
 }
 
 with test_tabs
@@ -132,6 +134,11 @@ test "a bad text is pointed out where it is, until it's mended" {
     ("Name 6", " mia ", "Another child has this name."),
     ("Name 6", "Bartholomew", "A name has 1 to 10 characters."),
     ("Name 2", "   ", "A name has 1 to 10 characters."),
+    ("Name 2", "\u{200b}", "A name has 1 to 10 characters."),
+    ("Name 2", "Mia\u{200b}", "Another child has this name."),
+    ("Name 2", accented(33), "A character has too many accents or joined parts."),
+    ("Title", "\u{200b} \u{200b}", "A title has 1 to 40 characters."),
+    ("Rhyme", "Ip dip \u{200b}", "A word can’t be invisible."),
     ("Rhyme", "Ip dip", "A rhyme has 3 to 16 words."),
     ("Rhyme", "a b c d e f g h i j k l m n o p q", "A rhyme has 3 to 16 words."),
     ("Title", "", "A title has 1 to 40 characters."),
@@ -370,6 +377,52 @@ test "a puzzle that's refused isn't listed, whether it came by the maker or by a
   make(tab, too_hard)
   tab.click("Cancel")
   expect listed(tab).is_empty()
+}
+
+fn renamed(first: Str, second: Str) -> Entries {
+  Entries { ..street, names: [Text(first), Text(second)] + street.names[2..] }
+}
+
+test "two names that differ only in a run of spaces are one name" {
+  twins = renamed("Jo Al", "Jo  Al")
+  tab = open_tab(link_to(twins))
+  expect tab.is_visible("That link doesn’t lead to a puzzle.")
+  tab.visit(link_to(street))
+  tab.click("Make your own")
+  tab.type("Name 1", "Jo Al")
+  tab.type("Name 2", "Jo  Al")
+  tab.click("Play it")
+  expect problems(tab) == ["Another child has this name."] and tab.is_focused("Name 2")
+}
+
+test "a name keeps its run of spaces or its joiners, and so the puzzle keeps its link" {
+  name = each("Jo  Al", "👨\u{200d}👩\u{200d}👧\u{200d}👦")
+  tab = open_tab(link_to(street))
+  tab.click("Make your own")
+  tab.type("Name 2", name)
+  tab.click("Play it")
+  expect tab.address() == link_to(renamed("Mia", name))
+}
+
+test "a link opens with a character of 32 code points, and not with a larger one" {
+  code_points = each(32, 33, 100_001)
+  tab = open_tab(link_to(Entries { ..street, title: accented(code_points) }))
+  expect tab.is_visible("That link doesn’t lead to a puzzle.") == (code_points > 32)
+  expect listed(tab).size == Int(code_points == 32)
+}
+
+test "a listed puzzle that's now refused is left out, and the others keep their wins" {
+  codes = [street, Entries { ..street, title: accented(100_001) }, renamed("Mia", "\u{200b}")].map(
+    entries => entries.code()
+  )
+  tab = open_blank_tab()
+  tab.store(
+    :local,
+    "progress",
+    `{"solved":["own-` + codes[0] + `"],"opened":` + json.encode(codes) + "}",
+  )
+  tab.visit("/?playtime=1")
+  expect listed(tab) == ["{with_tom} Solved"]
 }
 
 // Some generated text, cut to the most characters that a field can have.
