@@ -177,15 +177,15 @@ pub spec fn Entries.follow_the_rules(self) -> Bool {
   children = @names.size
   words = @own_rhyme().words()
   smallest = @smallest else return false
-  is_one_line_of_up_to(40, @title)
+  is_readable_in(40, @title)
     and 4 <= children <= 9
     and 0 <= smallest < children
     and (every later, name in @names {
-      is_one_line_of_up_to(10, name)
+      is_readable_in(10, name)
         and every other in @names[..later] { unicode.name_key(other) != unicode.name_key(name) }
     })
     and 3 <= words.size <= 16
-    and (every word in words { is_one_line_of_up_to(10, word) })
+    and (every word in words { is_readable_in(10, word) })
     and @wishes.size <= 4
     and (every later, wish in @wishes {
       2 <= wish.seats.size <= (if wish.bond == :friends { 4 } else { 2 })
@@ -199,8 +199,13 @@ pub spec fn Entries.follow_the_rules(self) -> Bool {
     and @tricks.size >= 1
 }
 
-spec fn is_one_line_of_up_to(characters: Int, text: Str) -> Bool {
-  1 <= unicode.grapheme_count(text) <= characters and not (text.has('\n') or text.has('\r'))
+spec fn is_readable_in(characters: Int, text: Str) -> Bool {
+  1 <= unicode.grapheme_count(text) <= characters
+    and not (text.has('\n') or text.has('\r'))
+    and (every character in unicode.graphemes(text).list() { character.char_count() <= 32 })
+    and any point in text.chars.list() {
+      not (point.is_space() or unicode.is_default_ignorable(point))
+    }
 }
 
 spec fn are_different_and_below(limit: Int, numbers: [Int]) -> Bool {

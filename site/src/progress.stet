@@ -80,6 +80,11 @@ fn Progress.cheats_at(self, key: Str) -> List<Cheat> { @marked.get(key) else [] 
 
 // Newest first. A text that isn't a code costs only itself.
 fn Progress.own_puzzles(self) -> List<Entries> {
+  // Whatever an older page let in, just the puzzles that follow today's rules are listed.
+  claim result == @opened.reversed()
+    .filter_map(code => Entries.from_code(code))
+    .filter(entries => entries.follow_the_rules())
+
   @opened.reversed().filter_map(code => Entries.from_code(code))
 }
 

@@ -1,5 +1,7 @@
 import test_tabs { BrowserTab, css, open_blank_tab, open_tab }
-import ./helpers { advice, awkward, link_to, mark, rigged, solved, street, win_our_street, word }
+import ./helpers {
+  accented, advice, awkward, link_to, mark, rigged, solved, street, widest, win_our_street, word,
+}
 import ./verse { Trick }
 
 with test_tabs
@@ -389,5 +391,28 @@ test "junk in the list of own puzzles costs only itself" {
     codes = [json.quote(street.code()), bad, json.quote(awkward.code())].join(",")
     save = read_progress(`{"solved":["playtime-2"],"opened":[` + codes + "]}") else panic("no save")
     expect save.solved == ["playtime-2"] and save.own_puzzles() == [awkward, street]
+  }
+}
+
+// Every move reads and writes the whole save, so what's in it can slow any puzzle.
+test "the largest own puzzle stays in the save, and a huge one from an older page doesn't" {
+  set_time_limit(120s)
+  four_bytes_each = "😀" + "\u{e0100}".repeat(31)
+  kept = [street, widest(four_bytes_each)]
+  huge = Entries { ..street, title: accented(100_001) }
+  tab = open_with_save(json.encode(with_all_won([kept[0], huge, kept[1]])), 1)
+  tab.click(word(1, 0))
+  var expected = with_all_won(kept)
+  expected.marked["playtime-1"] = [Cheat { verse: 0, word: 0, trick: :extra }]
+  expect tab.stored(:local, "progress") == json.encode(expected)
+  expect expected.own_puzzles() == kept.reversed()
+}
+
+fn with_all_won(puzzles: [Entries]) -> Progress {
+  keys = puzzles.map(entries => LevelId.own(entries).key())
+  Progress {
+    solved: keys,
+    marked: Map.of(keys, key => (key, [Cheat { verse: 1, word: 0, trick: :skip }])),
+    opened: puzzles.map(entries => entries.code()),
   }
 }
