@@ -2,7 +2,7 @@
 import json { Json }
 import storage
 import widgets/toasts
-import ./entries { Entries }
+import ./entries { Entries, too_long_for_a_code }
 import ./game { Game }
 import ./levels { Level, LevelId }
 import ./play
@@ -38,6 +38,10 @@ fn read_progress(text: Str) -> Progress? {
     progress.opened.push(code.as_text() else continue)
   }
 
+  // An older page took in puzzles of any size, and each move would have to read and write them.
+  progress.solved.retain(key => key.size < too_long_for_a_code)
+  progress.marked.retain((key, _) => key.size < too_long_for_a_code)
+  progress.opened.retain(code => code.size < too_long_for_a_code)
   progress
 }
 
@@ -81,11 +85,13 @@ fn Progress.cheats_at(self, key: Str) -> List<Cheat> { @marked.get(key) else [] 
 // Newest first. A text that isn't a code costs only itself.
 fn Progress.own_puzzles(self) -> List<Entries> {
   // Whatever an older page let in, just the puzzles that follow today's rules are listed.
-  claim result == @opened.reversed()
-    .filter_map(code => Entries.from_code(code))
-    .filter(entries => entries.follow_the_rules())
+  spec saved = @opened.reversed().filter_map(code => Entries.from_code(code))
+  claim every entries in result { entries.follow_the_rules() and saved.has(entries) }
+  claim every entries in saved { result.has(entries) or not entries.follow_the_rules() }
 
-  @opened.reversed().filter_map(code => Entries.from_code(code))
+  @opened.reversed()
+    .filter_map(code => Entries.from_code(code))
+    .filter(entries => entries.first_bad_field() is none)
 }
 
 // This is `before` with any changes that couldn't be saved, and other tabs have since saved
