@@ -310,3 +310,15 @@ fn saved_verses(tab: BrowserTab) -> List<Text> {
   save = tab.stored(:local, "progress") else ""
   [1, 2, 3, 4, 5].filter(verse => save.contains("\"verse\":{verse - 1}")).map(verse => "{verse}")
 }
+
+test "a tab's next cheat replaces another tab's that it had left out" {
+  (asker, other) = open_twice()
+  asker.click(ask(2))
+  mark(other, :extra, 2, 0)
+  expect rigged(asker).is_empty()
+  mark(asker, :skip, 3, 0)
+  expect rigged(other) == ["3"] and pocket(other) == "Extra word 1 left, Skip a child 0 left"
+  expect rigged(asker) == ["3"]
+  asker.click(ask(2))
+  expect watched(asker).is_empty() and rigged(asker) == ["3"]
+}

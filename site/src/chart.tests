@@ -83,3 +83,16 @@ test "the children in a wish share a badge" {
   expect tab.texts(css(".head:has(.wears-star)")) == ["Ada", "Ben"]
   expect tab.texts(css(".head:has(.wears-bolt)")) == ["Eli", "Gus"]
 }
+
+test "a screen reader is told whom each word and each kind of cheat lands on" {
+  tab = open_tab("/?playtime=1")
+  tab.click(word(2, 0))
+  expect tab.name_of(css("#verse-2-extra")) == "Extra word “um” on Fay"
+  expect tab.name_of(word(2, 0)) == "“Ip” on Dot"
+  tab.visit("/?playtime=2")
+  tab.click(word(1, 1))
+  expect tab.name_of(css("#verse-1-skipped-1")) == "Ben is skipped"
+  tab.visit("/?playtime=3")
+  tab.click(word(1, 2))
+  expect tab.name_of(word(1, 2)) == "“blue” on Cleo, then turn round"
+}

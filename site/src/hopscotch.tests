@@ -1,7 +1,7 @@
 import json
 import test_tabs { BrowserTab, css, open_blank_tab, open_tab, wait }
 import ./entries { Entries, Group }
-import ./helpers { advice, link_to, outs, street, title, word }
+import ./helpers { advice, link_to, mark, outs, street, title, win_our_street, word }
 import ./verse { Cheat }
 
 with test_tabs
@@ -171,4 +171,20 @@ test "an own puzzle's address gets the maker's checks" {
     tab = open_after_winning(1, address, "own")
     expect title(tab) == "Didn’t see you there" and says_link_is_broken(tab)
   }
+}
+
+test "a win on the last playtime or an own puzzle offers a surprise, and no next playtime" {
+  (last, own) = (open_tab("/?playtime=12"), open_tab(link_to(street)))
+  for cheat in levels.all[11].puzzle.solution {
+    mark(last, cheat.trick, cheat.verse + 1, cheat.word)
+  }
+
+  win_our_street(own)
+  for tab in [last, own] {
+    expect tab.is_visible("Try a surprise") and not tab.is_visible("Next playtime")
+  }
+}
+
+test "with every playtime solved, an address that names no level opens the first" {
+  expect open_after_winning(12, "/", "own").address() == "/?playtime=1"
 }

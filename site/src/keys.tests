@@ -116,3 +116,15 @@ test "the word that's shown is the one last gone to, whether by the pointer or t
   tab.hover(css("h2"))
   expect caption(tab).starts_with("Verse 1: “sky”")
 }
+
+test "Backspace takes back a cheat, and neither that nor an arrow with Alt or Ctrl moves the focus" {
+  tab = open_tab("/?playtime=1")
+  tab.press_in(word(5, 0), "enter")
+  expect outs(tab) == "Eli Ben Ada Cleo Fay Dot"
+  for key in ["alt+right", "ctrl+up", "backspace"] {
+    tab.press(key)
+    expect tab.is_focused(word(5, 0))
+  }
+
+  expect outs(tab) == "Eli Ben Ada Cleo Dot Fay"
+}

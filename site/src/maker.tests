@@ -464,3 +464,48 @@ test "random steps in the maker break nothing" {
   tab.click("Make your own")
   tab.run_random_steps(80)
 }
+
+test "a solved puzzle that's now refused is left out of the list, but stays in the save" {
+  code = renamed("Jo Al", "Jo  Al").code()
+  tab = open_blank_tab()
+  tab.store(:local, "progress", `{"solved":["own-` + code + `"],"opened":["` + code + `"]}`)
+  tab.visit("/?playtime=1")
+  tab.click(word(2, 0))
+  tab.click("Make your own")
+  expect not tab.is_visible("Your puzzles")
+  save = tab.stored(:local, "progress") else ""
+  expect save.contains(`"solved":["own-` + code + `","playtime-1"]`)
+  expect save.contains(`"opened":["` + code + `"]`)
+}
+
+test "of a rhyme's problems, the gravest is pointed out, whichever word has it" {
+  (rhyme, problem) = each(
+    ("Ip dip abcdefghijk", "A word has up to 10 characters."),
+    ("abcdefghijk dip \u{200b}", "A word can’t be invisible."),
+    ("abcdefghijk \u{200b} {accented(33)}", "A character has too many accents or joined parts."),
+    ("abcdefghijk {accented(33)}", "A rhyme has 3 to 16 words."),
+  )
+  tab = open_tab(link_to(street))
+  tab.click("Make your own")
+  tab.type("Rhyme", rhyme)
+  tab.click("Play it")
+  expect problems(tab) == [problem]
+}
+
+test "a child and wishes are added and removed, and the focus goes with them" {
+  tab = open_tab(link_to(street))
+  tab.click("Make your own")
+  tab.click("Add a child")
+  expect tab.is_focused("Name 7") and tab.is_visible(in_row("Wish 1", "Child 7"))
+  tab.type("Name 7", "Lee")
+  tab.click("Add a wish")
+  tab.click(in_row("Wish 3", "Mia"))
+  tab.click("Play it")
+  expect problems(tab) == ["Choose 2 to 4 friends."]
+  tab.click(in_row("Wish 3", "Lee"))
+  expect problems(tab) == ["A child can’t be in two wishes."]
+  tab.click("Add a wish")
+  expect tab.is_disabled("Add a wish")
+  tab.click("Remove wish 4")
+  expect tab.is_focused("Add a wish")
+}

@@ -153,3 +153,20 @@ test "a name that reads from right to left keeps its place in a sentence" {
   expect tab.texts(css(".wish b"))[0] == "\u{2068}שרה\u{2069} and Zoë together"
   expect tab.texts(css(".head"))[0] == "שרה"
 }
+
+test "U+FEFF is dropped at the ends of a title or a name, and splits a rhyme" {
+  tab = open_tab(link_to(Entries {
+    ..street,
+    title: "\u{feff}Our\u{feff}street\u{feff}",
+    names: ["\u{feff}Mia\u{feff}"] + street.names[1..],
+    rhyme: street.rhyme.replace("tiger", "ti\u{feff}ger"),
+  }))
+
+  expect tab.texts(css("#verse-1 .word"))
+    == ["Eeny", "meeny", "miny", "moe", "catch", "a", "ti", "ger"]
+  expect tab.address() == link_to(Entries {
+    ..street,
+    title: "Our\u{feff}street",
+    rhyme: "Eeny meeny miny moe catch a ti ger",
+  })
+}

@@ -1,5 +1,5 @@
 import test_tabs { css, open_tab }
-import ./helpers { advice, outs, word }
+import ./helpers { advice, ask, outs, rigged, word }
 
 with test_tabs
 
@@ -58,4 +58,18 @@ test "undo goes back a step at a time, even over rubbing everything out" {
   expect outs(tab) == "Eli Ben Ada Cleo Fay Dot"
   tab.click("Undo")
   expect outs(tab) == honest and tab.is_disabled("Undo")
+}
+
+test "a step that changes nothing leaves the hint, the recital and Undo as they were" {
+  take_it_back = "Take back the extra word in verse 5."
+  tab = open_tab("/?playtime=1")
+  tab.click(word(5, 0))
+  tab.click("Hint")
+  tab.click("Count it out")
+  tab.click(ask(2))
+  expect advice(tab) == take_it_back and tab.is_visible("Stop")
+  tab.press_in(word(3, 0), "delete")
+  expect advice(tab) == take_it_back and tab.is_visible("Stop")
+  tab.click("Undo")
+  expect rigged(tab).is_empty() and tab.is_visible("Count it out") and tab.is_disabled("Undo")
 }

@@ -1,6 +1,7 @@
 import test_tabs { BrowserTab, css, open_blank_tab, open_tab }
 import ./helpers {
-  accented, advice, awkward, link_to, mark, rigged, solved, street, widest, win_our_street, word,
+  accented, advice, ask, awkward, link_to, mark, rigged, solved, street, widest, win_our_street,
+  word,
 }
 import ./verse { Trick }
 
@@ -415,4 +416,21 @@ fn with_all_won(puzzles: [Entries]) -> Progress {
     marked: Map.of(keys, key => (key, [Cheat { verse: 1, word: 0, trick: :skip }])),
     opened: puzzles.map(entries => entries.code()),
   }
+}
+
+test "a move lists its own puzzle again, if another tab has dropped the list" {
+  tab = open_tab(link_to(street))
+  tab.store(:local, "progress", `{"solved":["playtime-2"],"marked":{}}`)
+  expect saved_by(tab).opened.is_empty()
+  mark(tab, :skip, 2, 0)
+  expect saved_by(tab).opened == [street.code()]
+}
+
+test "another tab's change ends the hint, even in a verse that this one leaves out" {
+  (asker, other) = (open_tab("/?playtime=5"), open_tab("/?playtime=5"))
+  asker.click(ask(2))
+  asker.click("Hint")
+  expect asker.count(css(".hinted")) == 1
+  mark(other, :extra, 2, 0)
+  expect asker.count(css(".hinted")) == 0
 }
