@@ -4,7 +4,7 @@ import router
 import ./entries { Entries }
 import ./levels { Level, LevelId }
 import ./play
-import ./progress
+import ./saving
 import ./surprises
 
 // This is a live value, since working out an own puzzle's pocket can take a moment.
@@ -13,7 +13,7 @@ live named_level: Level? = levels.numbered(number_in_address("playtime"))
   else own_level_in_address()
 
 // The level that the address asks for, or else the one that the player has got up to.
-pub fn wanted_level() -> Level { @named_level else progress.first_unsolved() }
+pub fn wanted_level() -> Level { @named_level else saving.first_unsolved() }
 
 pub fn is_address_broken() -> Bool {
   @named_level is none
@@ -61,7 +61,7 @@ fn open_surprise() {
 pub view Hopscotch() {
   <nav class="hopscotch" aria-label="Playtimes">
     for index, level in levels.all key index {
-      is_solved = progress.is_solved(level.id)
+      is_solved = saving.is_solved(level.id)
       <a
         href={address_of(level.id)}
         class.solved={is_solved}

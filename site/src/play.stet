@@ -1,5 +1,6 @@
 // The level that's open, and what the player has done to it.
 import router
+import storage
 import extra/undo
 import widgets/toasts
 import ./band { Band, Mark }
@@ -8,13 +9,13 @@ import ./game { Game }
 import ./hints { Hint, hint_for }
 import ./hopscotch { is_address_broken, name_in_address, wanted_level }
 import ./levels { Level }
-import ./progress
 import ./recital
+import ./saving
 import ./scene { Cue }
 import ./verse { Cheat, Trick }
 import ./wording
 
-pub var game = progress.game_for(wanted_level())
+pub var game = saving.game_for(wanted_level())
 pub var history = undo.History<Game>.new()
 
 // Whether the level was opened in place of one that a link failed to name.
@@ -67,30 +68,16 @@ task follow_address {
   if wanted.key() != @level.key() { open(wanted) }
   if is_address_broken() { @is_from_broken_link = true }
   name_in_address(wanted)
-  progress.note_opened(wanted.id)
+  if wanted.id is :own(_) { sync(:own_puzzle_opened) }
 }
 
 fn open(level: Level) {
   forget_old_count()
-  @game = progress.game_for(level)
+  @game = saving.game_for(level)
   @held = first_trick(@game)
   @is_from_broken_link = false
   @history.clear()
   Window.scroll_into_view("top")
-}
-
-// Takes up the cheats that another tab has saved for the open level. Undo would erase them, so its
-// steps are forgotten.
-pub fn catch_up() {
-  forget_old_count()
-  @game = with_saved_cheats(@game)
-  @history.clear()
-}
-
-// Another tab can save a cheat in a verse that's only watched in this one, and that's left out.
-fn with_saved_cheats(take game: Game) -> Game {
-  game.take_up(progress.game_for(game.level))
-  game
 }
 
 fn first_trick(game: Game) -> Trick {
@@ -148,7 +135,7 @@ pub fn press(verse: Int, mark: Mark) {
   }
 
   cheat = new_cheat_at(verse, mark) else return take_back(verse)
-  change(it => it.mark(cheat))
+  take_step(:mark(cheat))
 }
 
 // The cheat that pressing a mark would add, which is none if it would take one back.
@@ -158,38 +145,74 @@ fn new_cheat_at(verse: Int, mark: Mark) -> Cheat? {
   if mark.is_cheat or @game.cheats.has(cheat) { none } else { cheat }
 }
 
-pub fn take_back(verse: Int) { change(it => it.take_back(verse)) }
+pub fn take_back(verse: Int) { take_step(:take_back(verse)) }
 
-pub fn start_again() { change(it => it.rub_out()) }
+pub fn rub_out() { take_step(:rub_out) }
 
 pub fn ask_to_watch(verse: Int) {
-  change(it => it.ask_to_watch(verse))
+  take_step(:ask_to_watch(verse))
   if not @game.asked.has(verse) { toasts.show(wording.unwinnable_text(@game, verse)) }
 }
 
-// This shows any cheat that another tab has saved in the verse, and has nothing to save.
-pub fn look_away(verse: Int) {
-  @history.change(edit @game, it => {
-    it.look_away(verse)
-    it = with_saved_cheats(it)
-  })
+pub fn look_away(verse: Int) { take_step(:look_away(verse)) }
 
-  forget_old_count()
-}
+pub fn undo() { take_step(:undo) }
 
-pub fn undo() {
-  if not @history.undo(edit @game) { return }
-  forget_old_count()
+// The rest of this file keeps the open game and the save in step. The game always has the cheats
+// that are saved for its level, apart from any that another tab has marked in a verse that this one
+// has asked Miss Finch to watch.
 
-  // If this only brought Miss Finch back, a save could erase another tab's cheat from her verse.
-  if @game != with_saved_cheats(@game) { progress.save(@game) }
-}
+type Step = mark(Cheat) | take_back(Int) | rub_out | ask_to_watch(Int) | look_away(Int) | undo
 
-fn change(make_change: fn(edit Game)) {
+// All that the player does to the open game goes through here.
+fn take_step(step: Step) {
   before = @game
-  @history.change(edit @game, make_change)
-  if @game != before { forget_old_count() }
-  if @game.cheats != before.cheats { progress.save(@game) }
+  match step {
+    :mark(cheat) => @game.mark(cheat)
+    :take_back(verse) => @game.take_back(verse)
+    :rub_out => @game.rub_out()
+    :ask_to_watch(verse) => @game.ask_to_watch(verse)
+    :look_away(verse) => {
+      @game.look_away(verse)
+      @game.take_up(saving.game_for(before.level))
+    }
+    :undo => @history.undo(edit @game)
+  }
+
+  if @game == before { return }
+  if step != :undo { @history.record(before) }
+  forget_old_count()
+
+  // A game is saved when its cheats change. But looking away, and undoing that, only show and hide
+  // a cheat that another tab has saved, and a save could erase it.
+  only_shows_or_hides =
+    step is :look_away(_) or (step == :undo and @game.asked.size > before.asked.size)
+  if @game.cheats != before.cheats and not only_shows_or_hides { sync(:cheats_changed) }
+}
+
+type Occasion = cheats_changed | own_puzzle_opened | other_tab_saved
+
+live other_tabs = storage.watch(saving.storage_key, on.outside_change: sync(:other_tab_saved))
+
+// Once the page has loaded, the save is only read and written from here. It's always read first,
+// since a tab that was asleep may not have heard of the newest.
+fn sync(occasion: Occasion) {
+  known = saving.game_for(@level)
+  saving.take_up_newest()
+
+  // The later save stands, so this tab's new cheats replace any that it hadn't heard of.
+  if occasion == :cheats_changed { return saving.save(@game) }
+
+  // Another tab can change the open game's cheats, but never what's asked here. Undo would erase
+  // those cheats, so its steps are forgotten.
+  newest = saving.game_for(@level)
+  if newest != known {
+    @game.take_up(newest)
+    @history.clear()
+    forget_old_count()
+  }
+
+  if occasion == :own_puzzle_opened { saving.list(@level.id) }
 }
 
 // These all belong to one count, and may name a beat that the next one hasn't got.

@@ -1,27 +1,25 @@
-// What the browser remembers between visits. Levels are known by their keys.
+// What the browser remembers between visits, and how that's read, added to and merged. Levels are
+// known by their keys.
 import json { Json }
-import storage
-import widgets/toasts
 import ./entries { Entries, too_long_for_a_code }
 import ./game { Game }
-import ./levels { Level, LevelId }
-import ./play
+import ./levels { LevelId }
 import ./verse { Cheat }
 
-data Progress {
+pub data Progress {
   solved: List<Text> = [],
   marked: Map<Text, List<Cheat>> = Map(),
   opened: List<Text> = [],  // The codes of own puzzles, oldest first.
 }
 
-Progress is Json
+pub Progress is Json
 
 // A repeated name or a deep value would otherwise spoil the whole text.
 const lenient = json.Options { allow_duplicates: true, keep_deeper_raw: true }
 
 // Reads a save an entry at a time, so that one that can't be read costs only itself. Returns none
 // if the text isn't a JSON object.
-fn read_progress(text: Str) -> Progress? {
+pub fn read_progress(text: Str) -> Progress? {
   save = json.parse_with(text, lenient) catch _ { return none }
   if save.root().as_object() is none { return none }
 
@@ -46,7 +44,7 @@ fn read_progress(text: Str) -> Progress? {
 }
 
 // Lists an own puzzle, and returns false if there was no need.
-fn Progress.add_opened(edit self, id: LevelId) -> ignorable Bool {
+pub fn Progress.add_opened(edit self, id: LevelId) -> ignorable Bool {
   claim identical(self, Progress { ..old self, opened: @opened })
   claim if id is :own(entries) and not (old @opened).has(entries.code()) {
     result and @opened == old @opened + [entries.code()]
@@ -60,7 +58,7 @@ fn Progress.add_opened(edit self, id: LevelId) -> ignorable Bool {
   true
 }
 
-fn Progress.record(edit self, game: Game) {
+pub fn Progress.record(edit self, game: Game) {
   spec own = game.level.key()
 
   // Only a win solves a level, and only its own. No earlier win is lost.
@@ -80,10 +78,10 @@ fn Progress.record(edit self, game: Game) {
   if game.is_won() and not @solved.has(key) { @solved.push(key) }
 }
 
-fn Progress.cheats_at(self, key: Str) -> List<Cheat> { @marked.get(key) else [] }
+pub fn Progress.cheats_at(self, key: Str) -> List<Cheat> { @marked.get(key) else [] }
 
 // Newest first. A text that isn't a code costs only itself.
-fn Progress.own_puzzles(self) -> List<Entries> {
+pub fn Progress.own_puzzles(self) -> List<Entries> {
   // Whatever an older page let in, just the puzzles that follow today's rules are listed.
   spec saved = @opened.reversed().filter_map(code => Entries.from_code(code))
   claim every entries in result { entries.follow_the_rules() and saved.has(entries) }
@@ -96,7 +94,7 @@ fn Progress.own_puzzles(self) -> List<Entries> {
 
 // This is `before` with any changes that couldn't be saved, and other tabs have since saved
 // `after`. Returns `after` with those changes too.
-fn Progress.carried_over(self, before: Progress, after: Progress) -> Progress {
+pub fn Progress.carried_over(self, before: Progress, after: Progress) -> Progress {
   // No saved win is lost, nor one that's waiting to be saved, and no other is made up.
   claim every key: Text {
     result.solved.has(key)
@@ -128,71 +126,4 @@ fn Progress.carried_over(self, before: Progress, after: Progress) -> Progress {
   }
 
   merged
-}
-
-const storage_key = "progress"
-
-// This slot only writes, and knows when it can't. Its value isn't used, since a slot reads all of a
-// save or none, and stops following other tabs once a save has failed.
-live slot = storage.slot(storage_key, Progress {}, shows_notice: false)
-live other_tabs = storage.watch(storage_key, on.outside_change: follow_other_tabs())
-
-// The slot's own notice would lie over the toasts. One with a button goes when its task stops.
-task warn_while_unsaved {
-  run while @slot.has_failed
-
-  warning = "Your changes couldn't be saved on this device."
-  _ = await toasts.show_with_button(warning, "Dismiss", kind: :error, duration: 0s)
-}
-
-// What the browser held when this tab last looked, and the same with any changes that didn't fit.
-var stored = newest_save() else Progress {}
-var current = @stored
-
-// A level stays solved even if its cheats are rubbed out afterward.
-pub fn is_solved(id: LevelId) -> Bool { @current.solved.has(id.key()) }
-
-pub fn first_unsolved() -> Level {
-  levels.all.first_where(level => not is_solved(level.id)) else levels.all[0]
-}
-
-// The saved cheats are marked afresh, so any that the level doesn't allow are dropped.
-pub fn game_for(level: Level) -> Game { Game.after_marking(level, @current.cheats_at(level.key())) }
-
-pub fn save(game: Game) {
-  // A tab that was asleep may not have heard of the newest save.
-  take_up_newest()
-  @current.record(game)
-  @current.add_opened(game.level.id)
-  write()
-}
-
-pub fn own_puzzles() -> List<Entries> { @current.own_puzzles() }
-
-pub fn note_opened(id: LevelId) {
-  if id is not :own(_) { return }
-  follow_other_tabs()
-  if @current.add_opened(id) { write() }
-}
-
-fn write() {
-  @slot.set(@current)
-  if not @slot.has_failed { @stored = @current }
-}
-
-fn follow_other_tabs() {
-  before = game_for(play.level)
-  take_up_newest()
-  if game_for(play.level) != before { play.catch_up() }
-}
-
-// If the save can't be read at all, the tab keeps what it has.
-fn take_up_newest() {
-  newest = newest_save() else return
-  @current = @current.carried_over(@stored, newest)
-  @stored = newest
-}
-
-fn newest_save() -> Progress? {
-  read_progress(Storage.get(:local, storage_key) else return Progress {})
 }

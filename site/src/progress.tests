@@ -3,6 +3,7 @@ import ./helpers {
   accented, advice, ask, awkward, link_to, mark, rigged, solved, street, widest, win_our_street,
   word,
 }
+import ./levels
 import ./verse { Trick }
 
 with test_tabs

@@ -4,7 +4,7 @@ import icons { Icon }
 import widgets/toasts
 import ./hopscotch { address_of }
 import ./play
-import ./progress
+import ./saving
 import ./wording { isolated }
 
 action copy_link() {
@@ -23,7 +23,7 @@ pub view CopyLink() {
 
 // The names are there to tell apart two puzzles that have one title.
 pub view Shelf(on.choose) {
-  live puzzles = progress.own_puzzles()
+  live puzzles = saving.own_puzzles()
 
   if not @puzzles.is_empty() {
     <section class="shelf" aria-label="Your puzzles">
@@ -38,7 +38,7 @@ pub view Shelf(on.choose) {
               " "
               <small>{entries.names.map(name => isolated(name)).join(", ")}</small>
             </div>
-            if progress.is_solved(:own(entries)) { " "<span class="badge success">"Solved"</span> }
+            if saving.is_solved(:own(entries)) { " "<span class="badge success">"Solved"</span> }
           </li>
         }
       </ul>

@@ -24,7 +24,7 @@ pub view Tricks() {
     <Tool label="Undo" disabled={not play.history.can_undo()} on.click={play.undo()}>
       <Icon name={icons.undo_2}/>
     </Tool>
-    <Tool label="Rub out" disabled={play.game.cheats.is_empty()} on.click={play.start_again()}>
+    <Tool label="Rub out" disabled={play.game.cheats.is_empty()} on.click={play.rub_out()}>
       <Icon name={icons.eraser}/>
     </Tool>
   </div>
