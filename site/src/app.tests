@@ -1,6 +1,8 @@
 import json
 import test_tabs { css, open_blank_tab, open_tab }
-import ./helpers { advice, first_idle_by_queue, is_granted, outs, outs_by_queue, some_game, word }
+import ./helpers { advice, outs, word }
+import ./models { first_idle_by_queue, is_granted, outs_by_queue }
+import ./samples { some_game }
 import ./verse { Trick }
 
 with test_tabs

@@ -1,8 +1,7 @@
 // Asking Miss Finch to watch a verse.
 import test_tabs { BrowserTab, css, open_blank_tab, open_tab, wait }
-import ./helpers {
-  advice, ask, crowd, link_to, mark, outs, pocket, rigged, solved, street, watched, word,
-}
+import ./helpers { advice, ask, link_to, mark, outs, pocket, rigged, solved, watched, word }
+import ./samples { crowd, street }
 import ./verse { Trick }
 
 with test_tabs

@@ -1,4 +1,4 @@
-import ./helpers { outs_by_queue }
+import ./models { outs_by_queue }
 import ./verse { Trick }
 
 fn outs(count: Count) -> List<Int> { count.verses.map(verse => verse.out()) }

@@ -1,4 +1,4 @@
-import ./helpers { accented, awkward, crowd, street }
+import ./samples { accented, awkward, crowd, street }
 
 fn bad_field(entries: Entries) -> Field? { entries.tidied().first_bad_field() }
 

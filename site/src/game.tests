@@ -1,6 +1,7 @@
-import ./helpers { can_win, first_idle_by_queue, single_cheats, some_game }
+import ./models { can_win, first_idle_by_queue, single_cheats }
 import ./puzzle { Pocket, Puzzle }
 import ./rhymes { Traditional }
+import ./samples { some_game }
 
 // With an extra word in verse 1, the Suns are 3, 6 and 0, and 2 is the captain.
 const seven = Setup {

@@ -1,5 +1,7 @@
 import test_tabs { css, open_tab }
-import ./helpers { advice, can_win, some_game, word }
+import ./helpers { advice, word }
+import ./models { can_win }
+import ./samples { some_game }
 import ./verse { Trick }
 
 test "following the hints wins from wherever the player has got to, and wastes no good cheat" (

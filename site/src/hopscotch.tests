@@ -1,7 +1,8 @@
 import json
 import test_tabs { BrowserTab, css, open_blank_tab, open_tab, wait }
-import ./entries { Entries, Group }
-import ./helpers { advice, link_to, mark, outs, street, title, win_our_street, word }
+import ./entries { Group }
+import ./helpers { advice, link_to, mark, outs, title, win_our_street, word }
+import ./samples { street }
 import ./verse { Cheat }
 
 with test_tabs

@@ -1,5 +1,5 @@
-import ./helpers { fingerprint, single_cheats, some_level, street }
-import ./verse { Cheat }
+import ./models { single_cheats }
+import ./samples { fingerprint, some_level, street }
 
 // Wins and cheats are saved under a playtime's number, so a new playtime goes at the end.
 test "each playtime is the puzzle that its number has always meant" {

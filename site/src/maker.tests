@@ -1,10 +1,8 @@
 import json
 import test_tabs { BrowserTab, css, in_row, open_blank_tab, open_tab, role }
 import unicode
-import ./helpers {
-  accented, advice, awkward, crowd, link_to, mark, outs, pocket, street, title, win_our_street,
-  word,
-}
+import ./helpers { advice, link_to, mark, outs, pocket, title, win_our_street, word }
+import ./samples { accented, awkward, crowd, street }
 
 with test_tabs
 

@@ -3,10 +3,8 @@ import codec
 import json
 import test_tabs { BoundingBox, css, open_tab, wait }
 import ./entries { Bond, Entries, Group }
-import ./helpers {
-  advice, awkward, caption, crowd, link_to, mark, outs, pocket, street, title, widest,
-  win_our_street, word,
-}
+import ./helpers { advice, caption, link_to, mark, outs, pocket, title, win_our_street, word }
+import ./samples { awkward, crowd, street, widest }
 
 with test_tabs
 

@@ -1,6 +1,6 @@
 import random
-import ./helpers { is_granted, outs_by_queue }
 import ./levels
+import ./models { is_granted, outs_by_queue }
 
 // Mia, Noah, Zoë, Sam, Priya and Tom.
 const street = Setup {

@@ -1,9 +1,6 @@
 import test_tabs { BrowserTab, css, open_blank_tab, open_tab }
-import ./helpers {
-  accented, advice, ask, awkward, link_to, mark, rigged, solved, street, widest, win_our_street,
-  word,
-}
-import ./levels
+import ./helpers { advice, ask, link_to, mark, rigged, solved, win_our_street, word }
+import ./samples { accented, awkward, street, widest }
 import ./verse { Trick }
 
 with test_tabs

@@ -1,7 +1,8 @@
 // Hint and the keys bring their word into sight.
 import test_tabs { BrowserTab, css, open_blank_tab, wait }
 import ./entries { Entries }
-import ./helpers { advice, link_to, outs, widest, word }
+import ./helpers { advice, link_to, outs, word }
+import ./samples { widest }
 
 with test_tabs
 

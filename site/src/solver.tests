@@ -1,6 +1,7 @@
-import ./helpers { can_win, single_cheats, some_game }
 import ./levels
+import ./models { can_win, single_cheats }
 import ./puzzle { Pocket }
+import ./samples { some_game }
 
 const seven = Setup {
   children: 7,

@@ -1,5 +1,6 @@
 import test_tabs { css, open_tab }
-import ./helpers { advice, fingerprint, outs, summary, word }
+import ./helpers { advice, outs, word }
+import ./samples { fingerprint, summary }
 
 fn surprise(number: Int) -> Level { numbered(number) else panic("no such surprise") }
 

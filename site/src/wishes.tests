@@ -1,7 +1,8 @@
 import test_tabs { BrowserTab, css, open_blank_tab, wait }
 import ./entries { Entries }
-import ./helpers { crowd, link_to, mark, widest, word }
+import ./helpers { link_to, mark, word }
 import ./levels
+import ./samples { crowd, widest }
 
 with test_tabs
 
