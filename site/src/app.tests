@@ -1,6 +1,6 @@
 import json
-import test_tabs { css, open_blank_tab, open_tab }
-import ./helpers { advice, outs, word }
+import test_tabs { css, open_tab }
+import ./helpers { advice, follow_hint, is_won, open_with_save, outs, word }
 import ./models { first_idle_by_queue, is_granted, outs_by_queue }
 import ./samples { some_game }
 import ./verse { Trick }
@@ -28,12 +28,7 @@ test "Rub out is on the screen of a small phone, beside all three tricks" {
 test "no width from 320 up scrolls sideways or covers Hint, whatever the advice says" {
   set_time_limit(120s)
   tab = open_tab("/?playtime=12")
-  for _ in 0..each(0, 1, 4) {
-    tab.press("h")
-    tab.press("h")
-    tab.press_in(css(".ringed"), "enter")
-  }
-
+  for _ in 0..each(0, 1, 4) { follow_hint(tab) }
   tab.press("h")
 
   // The narrowest screen, and each side of every width at which the layout changes.
@@ -72,13 +67,10 @@ test "any level, with any saved cheats, is shown and judged as the queue counts 
   set_time_limit(120s)
   game = some_game(pick, good, others)
   setup = game.setup()
-  tab = open_blank_tab()
-  tab.store(
-    :local,
-    "progress",
+  tab = open_with_save(
     `{"marked": {"` + game.level.key() + `": ` + json.encode(game.cheats) + "}}",
+    "/?{game.level.key().replace("-", "=")}",
   )
-  tab.visit("/?{game.level.key().replace("-", "=")}")
 
   rhyme = game.level.rhyme.text
   for verse in 1..setup.children {
@@ -96,7 +88,7 @@ test "any level, with any saved cheats, is shown and judged as the queue counts 
     expect tab.count(css(".wish.met:nth-child({index + 1})")) == Int(is_met)
   }
 
-  expect advice(tab).starts_with("Rigged!") == not ticks.has(false)
+  expect is_won(tab) == not ticks.has(false)
   if ticks.has(false) and first_idle_by_queue(setup, game.cheats) is some(idle) {
     noun = ["extra word", "skip", "turn"][Int(idle.trick)]
     expect advice(tab) == "The {noun} in verse {idle.verse + 1} changes nobody’s fate."

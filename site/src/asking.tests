@@ -1,6 +1,9 @@
 // Asking Miss Finch to watch a verse.
-import test_tabs { BrowserTab, css, open_blank_tab, open_tab, wait }
-import ./helpers { advice, ask, link_to, mark, outs, pocket, rigged, solved, watched, word }
+import test_tabs { BrowserTab, css, open_tab, wait }
+import ./helpers {
+  advice, ask, is_won, link_to, mark, open_window, outs, pocket, press_tab_until, rigged, solved,
+  watched, word,
+}
 import ./samples { crowd, street }
 import ./verse { Trick }
 
@@ -18,8 +21,6 @@ fn follow_two_hints(tab: BrowserTab) -> List<Text> {
 
   given
 }
-
-fn is_won(tab: BrowserTab) -> Bool { advice(tab).starts_with("Rigged!") }
 
 test "asking takes a cheat out of a win, which stays solved and can be won another way" {
   tab = open_tab("/?playtime=5")
@@ -184,10 +185,7 @@ test "the buttons fit any screen, are big enough for a finger, and cover no word
 }
 
 test "a tap asks her, and another has her look away" {
-  tab = open_blank_tab()
-  tab.add_touch_screen()
-  tab.resize(320, 640)
-  tab.visit("/?playtime=12")
+  tab = open_window("/?playtime=12", (320, 640), has_touch: true)
   tab.tap(ask(2))
   expect watched(tab) == ["2", "3", "8"]
   tab.tap(ask(2))
@@ -197,10 +195,7 @@ test "a tap asks her, and another has her look away" {
 test "the keyboard alone asks her, and has her look away" {
   tab = open_tab("/?playtime=12")
   tab.resize(320, 640)
-  for _ in 0..40 {
-    if not tab.is_focused(ask(2)) { tab.press("tab") }
-  }
-
+  press_tab_until(tab, ask(2))
   tab.press("enter")
   expect watched(tab) == ["2", "3", "8"] and tab.is_focused(ask(2))
   tab.press("space")

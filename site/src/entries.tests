@@ -1,10 +1,6 @@
-import ./samples { accented, awkward, crowd, street }
+import ./samples { accented, awkward, crowd, renamed, street }
 
 fn bad_field(entries: Entries) -> Field? { entries.tidied().first_bad_field() }
-
-fn tom_renamed(name: Str) -> Entries {
-  Entries { ..street, names: street.names[..5] + [Text(name)] }
-}
 
 fn with_wish(bond: Bond, seats: List<Int>) -> Entries {
   Entries { ..crowd, wishes: [Group { bond: :friends, seats: [0, 1] }, Group { bond, seats }] }
@@ -26,17 +22,17 @@ test "a name has 1 to 10 characters as a reader counts them, once outer spaces a
     "e\u{308}".repeat(10),
     family.repeat(10),
   ] {
-    expect bad_field(tom_renamed(name)) is none
+    expect bad_field(renamed(street, "Tom", name)) is none
   }
 
   for name in ["", "   ", "\u{a0}", "Bartholomew", "小".repeat(11), "To\nm"] {
-    expect bad_field(tom_renamed(name)) == :name(5)
+    expect bad_field(renamed(street, "Tom", name)) == :name(5)
   }
 }
 
 test "no two names are the same but for capitals, though an accent tells them apart" {
-  expect bad_field(tom_renamed(each(" mia ", "ZOË", "Zoe\u{308}"))) == :name(5)
-  expect bad_field(tom_renamed("Zoe")) is none
+  expect bad_field(renamed(street, "Tom", each(" mia ", "ZOË", "Zoe\u{308}"))) == :name(5)
+  expect bad_field(renamed(street, "Tom", "Zoe")) is none
 }
 
 const zero_width: List<Text> = [
@@ -73,7 +69,7 @@ test "nothing that's unseen tells two names apart, or makes them one" (
 ) {
   one = disguised("Jo É", first)
   for (other, is_same) in [("jO e\u{301}", true), ("JoÉ", false), ("Jo E", false)] {
-    entries = Entries { ..street, names: [one, disguised(other, second)] + street.names[2..] }
+    entries = renamed(renamed(street, "Noah", disguised(other, second)), "Mia", one)
     expect entries.tidied().problem_at(:name(1))
       == (if is_same { some("Another child has this name.") } else { none })
   }
@@ -82,7 +78,7 @@ test "nothing that's unseen tells two names apart, or makes them one" (
 test "nothing that's unseen makes a title, a name or a word" (additions: [(u8, u8); 3]) {
   blank = disguised("", additions)
   expect bad_field(Entries { ..street, title: blank }) == :title
-  expect bad_field(tom_renamed(blank)) == :name(5)
+  expect bad_field(renamed(street, "Tom", blank)) == :name(5)
   expect bad_field(Entries { ..street, rhyme: "Ip dip {blank}" }) == :rhyme
 }
 
@@ -91,7 +87,7 @@ test "a character has up to 32 code points, wherever it is" {
     text = "x{accented(size)}y"
     for entries in [
       Entries { ..street, title: text },
-      tom_renamed(text),
+      renamed(street, "Tom", text),
       Entries { ..street, rhyme: "Ip {text} dip" },
     ] {
       expect (bad_field(entries) is none) == is_good
@@ -133,7 +129,7 @@ test "only verses that are said can be watched, and some trick is needed" {
 
 test "stray spaces and the order of ticks don't make another puzzle" {
   untidy = Entries {
-    ..tom_renamed(" Tom "),
+    ..renamed(street, "Tom", " Tom "),
     title: "Our street ",
     rhyme: " Eeny meeny  miny moe catch a tiger",
     wishes: [Group { bond: :friends, seats: [2, 0] }, Group { bond: :rivals, seats: [5, 1] }],

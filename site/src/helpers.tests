@@ -1,7 +1,37 @@
 // How the page tests open the page, play it and read it back.
-import test_tabs { BrowserTab, css, role }
+import json
+import test_tabs { BrowserTab, css, open_blank_tab, role }
 import ./entries { Entries }
+import ./levels { Level }
 import ./verse { Trick }
+
+// A window's width and height.
+pub type WindowSize = (Int, Int)
+
+pub const phone = (390, 800)
+pub const small_phone = (320, 568)
+
+// The window has its size before the page loads.
+pub fn open_window(address: Str, size: WindowSize, has_touch: Bool = false) -> BrowserTab {
+  tab = open_blank_tab()
+  if has_touch { tab.add_touch_screen() }
+  tab.resize(size.0, size.1)
+  tab.visit(address)
+  tab
+}
+
+pub fn open_with_save(save: Str, address: Str, browser: Str = "tab") -> BrowserTab {
+  tab = open_blank_tab(browser: browser)
+  tab.store(:local, "progress", save)
+  tab.visit(address)
+  tab
+}
+
+// The browser has won this many playtimes, from the first on.
+pub fn open_after_winning(wins: Int, address: Str, browser: Str = "tab") -> BrowserTab {
+  keys = levels.all[..wins].map(level => level.key())
+  open_with_save(`{"solved": ` + json.encode(keys) + "}", address, browser: browser)
+}
 
 // The names down the side of the chart: who goes out in each verse, and then the captain.
 pub fn outs(tab: BrowserTab) -> Text { tab.texts(css(".outcome b")).join(" ") }
@@ -10,6 +40,8 @@ pub fn outs(tab: BrowserTab) -> Text { tab.texts(css(".outcome b")).join(" ") }
 pub fn word(verse: Int, index: Int) -> Text { css("#verse-{verse}-word-{index}") }
 
 pub fn advice(tab: BrowserTab) -> Text { tab.texts(css(".advice")).join(" ") }
+
+pub fn is_won(tab: BrowserTab) -> Bool { advice(tab).starts_with("Rigged!") }
 
 pub fn caption(tab: BrowserTab) -> Text { tab.texts(css(".caption")).join(" ") }
 
@@ -38,4 +70,25 @@ pub fn solved(tab: BrowserTab) -> List<Text> { tab.texts(css(".solved")) }
 pub fn win_our_street(tab: BrowserTab) {
   mark(tab, :skip, 2, 0)
   mark(tab, :extra, 4, 0)
+}
+
+pub fn mark_solution(tab: BrowserTab, level: Level) {
+  for cheat in level.puzzle.solution { mark(tab, cheat.trick, cheat.verse + 1, cheat.word) }
+}
+
+// Asks for the very word, and picks it, by the keys.
+pub fn follow_hint(tab: BrowserTab) {
+  tab.press("h")
+  tab.press("h")
+  tab.press_in(css(".ringed"), "enter")
+}
+
+pub fn press_tab_until(tab: BrowserTab, target: Str) {
+  for _ in 0..40 {
+    if not tab.is_focused(target) { tab.press("tab") }
+  }
+}
+
+pub fn says_link_is_broken(tab: BrowserTab) -> Bool {
+  tab.is_visible("That link doesn’t lead to a puzzle.")
 }

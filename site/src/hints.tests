@@ -1,5 +1,5 @@
 import test_tabs { css, open_tab }
-import ./helpers { advice, word }
+import ./helpers { advice, is_won, word }
 import ./models { can_win }
 import ./samples { some_game }
 import ./verse { Trick }
@@ -40,7 +40,7 @@ test "a hint names a verse, and then rings a word" with test_tabs {
   tab.click("Hint")
   expect advice(tab) == "Try a turn in verse 2, on the ringed “white”."
   tab.click(css(".ringed"))
-  expect advice(tab).starts_with("Rigged!") and tab.is_disabled("Hint")
+  expect is_won(tab) and tab.is_disabled("Hint")
 }
 
 test "a hint rings a cheat that's in the way, and goes once that's taken back" with test_tabs {
@@ -70,5 +70,5 @@ test "the hints win a surprise, once a cheat that's in the way has gone" with te
     tab.click(css(".ringed"))
   }
 
-  expect advice(tab).starts_with("Rigged!")
+  expect is_won(tab)
 }

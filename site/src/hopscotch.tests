@@ -1,8 +1,11 @@
 import json
-import test_tabs { BrowserTab, css, open_blank_tab, open_tab, wait }
+import test_tabs { css, open_tab, wait }
 import ./entries { Group }
-import ./helpers { advice, link_to, mark, outs, title, win_our_street, word }
-import ./samples { street }
+import ./helpers {
+  is_won, link_to, mark_solution, open_after_winning, open_with_save, outs, says_link_is_broken,
+  title, win_our_street, word,
+}
+import ./samples { renamed, street }
 import ./verse { Cheat }
 
 with test_tabs
@@ -10,13 +13,9 @@ with test_tabs
 test "every level starts unsolved, and is won by marking its solution" {
   tab = open_tab("/")
   for index, level in levels.all {
-    expect title(tab) == level.title and not advice(tab).starts_with("Rigged!")
-    for cheat in level.puzzle.solution {
-      tab.click(css("#trick-{cheat.trick.name}"))
-      tab.click(word(cheat.verse + 1, cheat.word))
-    }
-
-    expect advice(tab).starts_with("Rigged!") and tab.count(css(".wish:not(.met)")) == 0
+    expect title(tab) == level.title and not is_won(tab)
+    mark_solution(tab, level)
+    expect is_won(tab) and tab.count(css(".wish:not(.met)")) == 0
     expect tab.count(css(".solved")) == index + 1
     if index + 1 < 12 { tab.click("Next playtime") }
   }
@@ -67,9 +66,7 @@ test "a playtime and a surprise with the same number keep their own cheats" {
 }
 
 test "a damaged save doesn't stop a level from being played and won" {
-  tab = open_blank_tab()
-  tab.store(:local, "progress", `{"marked": {"playtime-1": [{"verse": "one"`)
-  tab.visit("/")
+  tab = open_with_save(`{"marked": {"playtime-1": [{"verse": "one"`, "/")
   tab.click(word(2, 0))
   tab.reload()
   expect tab.texts(css(".solved")) == ["1"]
@@ -94,14 +91,12 @@ test "an address that names no level opens the first" {
 }
 
 test "saved cheats that the level doesn't allow are dropped" {
-  tab = open_blank_tab()
   cheats: List<Cheat> = [
     Cheat { verse: 1, word: 9, trick: :extra },
     Cheat { verse: 4, word: 0, trick: :extra },
     Cheat { verse: 0, word: 0, trick: :skip },
   ]
-  tab.store(:local, "progress", `{"marked": {"playtime-1": ` + json.encode(cheats) + "}}")
-  tab.visit("/")
+  tab = open_with_save(`{"marked": {"playtime-1": ` + json.encode(cheats) + "}}", "/")
   expect outs(tab) == "Eli Ben Ada Cleo Fay Dot"
 }
 
@@ -119,27 +114,15 @@ test "Back returns to the playtime that was just won, even if it was opened with
   tab.click(word(2, 0))
   tab.click("Next playtime")
   tab.back()
-  expect title(tab) == "One little um" and advice(tab).starts_with("Rigged!")
+  expect title(tab) == "One little um" and is_won(tab)
 }
 
 test "however a level was opened, its address opens it for someone with other wins" {
   wins = each(0, 1, 11, 12)
   query = each("", "?playtime=3", "?playtime=13", "?surprise=7", "?surprise=0", "?from=friend")
-  tab = open_after_winning(wins, "/{query}", "own")
-  friend = open_after_winning(5, tab.address(), "friend")
+  tab = open_after_winning(wins, "/{query}")
+  friend = open_after_winning(5, tab.address(), browser: "friend")
   expect title(friend) == title(tab)
-}
-
-fn open_after_winning(wins: Int, address: Str, browser: Str) -> BrowserTab {
-  solved = levels.all[..wins].map(level => level.key())
-  tab = open_blank_tab(browser: browser)
-  tab.store(:local, "progress", `{"solved": ` + json.encode(solved) + "}")
-  tab.visit(address)
-  tab
-}
-
-fn says_link_is_broken(tab: BrowserTab) -> Bool {
-  tab.is_visible("That link doesn’t lead to a puzzle.")
 }
 
 test "an address that asks for a puzzle and names none says so, until another level is opened" {
@@ -162,24 +145,21 @@ test "an own puzzle's address gets the maker's checks" {
   link = link_to(street)
   for address in [
     Text(link[..link.size - 4]),
-    link_to(Entries { ..street, names: street.names[..5] + ["MIA"] }),
+    link_to(renamed(street, "Tom", "MIA")),
     link_to(Entries { ..street, names: List.filled_by(5000, seat => "{seat}") }),
     link_to(Entries { ..street, smallest: 6 }),
     link_to(Entries { ..street, wishes: [Group { bond: :rivals, seats: [1] }] }),
     link_to(Entries { ..street, watched: [0, 1] }),
     link_to(Entries { ..street, smallest: 4, wishes: [] }),
   ] {
-    tab = open_after_winning(1, address, "own")
+    tab = open_after_winning(1, address)
     expect title(tab) == "Didn’t see you there" and says_link_is_broken(tab)
   }
 }
 
 test "a win on the last playtime or an own puzzle offers a surprise, and no next playtime" {
   (last, own) = (open_tab("/?playtime=12"), open_tab(link_to(street)))
-  for cheat in levels.all[11].puzzle.solution {
-    mark(last, cheat.trick, cheat.verse + 1, cheat.word)
-  }
-
+  mark_solution(last, levels.all[11])
   win_our_street(own)
   for tab in [last, own] {
     expect tab.is_visible("Try a surprise") and not tab.is_visible("Next playtime")
@@ -187,5 +167,5 @@ test "a win on the last playtime or an own puzzle offers a surprise, and no next
 }
 
 test "with every playtime solved, an address that names no level opens the first" {
-  expect open_after_winning(12, "/", "own").address() == "/?playtime=1"
+  expect open_after_winning(12, "/").address() == "/?playtime=1"
 }

@@ -1,5 +1,5 @@
 import test_tabs { css, open_tab, role, wait }
-import ./helpers { advice, caption, outs, word }
+import ./helpers { caption, is_won, outs, word }
 
 with test_tabs
 
@@ -10,7 +10,7 @@ test "a level can be won with the keyboard alone" {
   for key in ["down", "down", "right", "left", "left"] { tab.press(key) }
   expect tab.is_focused(word(3, 0))
   tab.press("enter")
-  expect advice(tab).starts_with("Rigged!")
+  expect is_won(tab)
 }
 
 test "Tab stops at one word of the chart, which is the last one visited" {
@@ -55,7 +55,7 @@ test "C counts it out and stops again, and H has nothing to say after a win" {
   expect not tab.is_visible("Stop")
   tab.click(word(2, 0))
   tab.press("h")
-  expect advice(tab).starts_with("Rigged!") and tab.count(css(".hinted")) == 0
+  expect is_won(tab) and tab.count(css(".hinted")) == 0
 }
 
 test "a number for a trick that isn't in the pocket does nothing" {

@@ -1,8 +1,11 @@
 import json
-import test_tabs { BrowserTab, css, in_row, open_blank_tab, open_tab, role }
+import test_tabs { BrowserTab, css, in_row, open_tab, role }
 import unicode
-import ./helpers { advice, link_to, mark, outs, pocket, title, win_our_street, word }
-import ./samples { accented, awkward, crowd, street }
+import ./helpers {
+  advice, is_won, link_to, mark, open_with_save, outs, pocket, says_link_is_broken, title,
+  win_our_street, word,
+}
+import ./samples { accented, awkward, crowd, renamed, street, twins }
 
 with test_tabs
 
@@ -91,7 +94,7 @@ test "the maker is filled in from a playtime, which stays as it was" {
   mark(tab, :reverse, 1, 0)
   mark(tab, :reverse, 4, 2)
   mark(tab, :extra, 7, 0)
-  expect advice(tab).starts_with("Rigged!") and tab.count(css(".solved")) == 0
+  expect is_won(tab) and tab.count(css(".solved")) == 0
   tab.click("12. The last day of term")
   expect pocket(tab) == "Extra word 2 left, Skip a child 1 left, Turn round 1 left"
 }
@@ -358,7 +361,7 @@ test "the maker lists each own puzzle once, newest first, and each keeps its che
   expect tab.address() != link_to(street) and tab.count(css(".cheat")) == 0
   expect listed(tab) == [with_tim, "{with_tom} Solved"]
   make(tab, street)
-  expect tab.address() == link_to(street) and advice(tab).starts_with("Rigged!")
+  expect tab.address() == link_to(street) and is_won(tab)
   expect pocket(tab) == "Extra word 0 left, Skip a child 0 left"
   tab.reload()
   expect listed(tab) == [with_tim, "{with_tom} Solved"]
@@ -377,14 +380,9 @@ test "a puzzle that's refused isn't listed, whether it came by the maker or by a
   expect listed(tab).is_empty()
 }
 
-fn renamed(first: Str, second: Str) -> Entries {
-  Entries { ..street, names: [Text(first), Text(second)] + street.names[2..] }
-}
-
 test "two names that differ only in a run of spaces are one name" {
-  twins = renamed("Jo Al", "Jo  Al")
   tab = open_tab(link_to(twins))
-  expect tab.is_visible("That link doesn’t lead to a puzzle.")
+  expect says_link_is_broken(tab)
   tab.visit(link_to(street))
   tab.click("Make your own")
   tab.type("Name 1", "Jo Al")
@@ -399,27 +397,26 @@ test "a name keeps its run of spaces or its joiners, and so the puzzle keeps its
   tab.click("Make your own")
   tab.type("Name 2", name)
   tab.click("Play it")
-  expect tab.address() == link_to(renamed("Mia", name))
+  expect tab.address() == link_to(renamed(street, "Noah", name))
 }
 
 test "a link opens with a character of 32 code points, and not with a larger one" {
   code_points = each(32, 33, 100_001)
   tab = open_tab(link_to(Entries { ..street, title: accented(code_points) }))
-  expect tab.is_visible("That link doesn’t lead to a puzzle.") == (code_points > 32)
+  expect says_link_is_broken(tab) == (code_points > 32)
   expect listed(tab).size == Int(code_points == 32)
 }
 
 test "a listed puzzle that's now refused is left out, and the others keep their wins" {
-  codes = [street, Entries { ..street, title: accented(100_001) }, renamed("Mia", "\u{200b}")].map(
-    entries => entries.code()
-  )
-  tab = open_blank_tab()
-  tab.store(
-    :local,
-    "progress",
+  codes = [
+    street,
+    Entries { ..street, title: accented(100_001) },
+    renamed(street, "Noah", "\u{200b}"),
+  ].map(entries => entries.code())
+  tab = open_with_save(
     `{"solved":["own-` + codes[0] + `"],"opened":` + json.encode(codes) + "}",
+    "/?playtime=1",
   )
-  tab.visit("/?playtime=1")
   expect listed(tab) == ["{with_tom} Solved"]
 }
 
@@ -464,10 +461,8 @@ test "random steps in the maker break nothing" {
 }
 
 test "a solved puzzle that's now refused is left out of the list, but stays in the save" {
-  code = renamed("Jo Al", "Jo  Al").code()
-  tab = open_blank_tab()
-  tab.store(:local, "progress", `{"solved":["own-` + code + `"],"opened":["` + code + `"]}`)
-  tab.visit("/?playtime=1")
+  code = twins.code()
+  tab = open_with_save(`{"solved":["own-` + code + `"],"opened":["` + code + `"]}`, "/?playtime=1")
   tab.click(word(2, 0))
   tab.click("Make your own")
   expect not tab.is_visible("Your puzzles")

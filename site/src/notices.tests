@@ -1,6 +1,6 @@
 // Where notices show.
-import test_tabs { BrowserTab, css, open_blank_tab, wait }
-import ./helpers { ask, rigged, word }
+import test_tabs { BrowserTab, css, wait }
+import ./helpers { ask, mark_solution, open_window, phone, rigged, small_phone, word }
 import ./levels
 
 with test_tabs
@@ -13,15 +13,6 @@ fn expect_clear_of_the_tricks(tab: BrowserTab) {
   for notice in tab.bounding_boxes(notices) { expect not notice.overlaps(dock) }
 }
 
-fn open_phone(address: Str) -> BrowserTab {
-  (width, height) = each((390, 800), (320, 568))
-  tab = open_blank_tab()
-  tab.add_touch_screen()
-  tab.resize(width, height)
-  tab.visit(address)
-  tab
-}
-
 fn expect_undo_in_reach(tab: BrowserTab, notice: Str) {
   wait(1s)
   expect tab.has_text(notices, notice) and rigged(tab) == ["1"]
@@ -31,21 +22,21 @@ fn expect_undo_in_reach(tab: BrowserTab, notice: Str) {
 }
 
 test "on a phone, Miss Finch's refusal leaves Undo in reach" {
-  tab = open_phone("/?playtime=1")
+  tab = open_window("/?playtime=1", each(phone, small_phone), has_touch: true)
   tab.tap(word(1, 0))
   tab.tap(ask(2))
   expect_undo_in_reach(tab, "If Miss Finch watched verse 2")
 }
 
 test "so does her Not now" {
-  tab = open_phone("/?playtime=6")
+  tab = open_window("/?playtime=6", each(phone, small_phone), has_touch: true)
   tab.tap(word(1, 0))
   tab.press_in(word(6, 0), "enter")
   expect_undo_in_reach(tab, "Not now!")
 }
 
 test "so does the notice that storage is full" {
-  tab = open_phone("/?playtime=1")
+  tab = open_window("/?playtime=1", each(phone, small_phone), has_touch: true)
   tab.set_storage_full(true)
   tab.tap(word(1, 0))
   expect_undo_in_reach(tab, "Your changes couldn't be saved on this device.")
@@ -55,17 +46,11 @@ test "so does the notice that storage is full" {
 test "in any window, however it's scrolled, notices are in sight and clear of the tricks" {
   set_time_limit(120s)
   (width, height) = each((320, 300), (320, 568), (800, 300), (1008, 500), (1009, 300), (1280, 400))
-  tab = open_blank_tab()
-  tab.resize(width, height)
-  tab.visit("/?playtime=12")
+  tab = open_window("/?playtime=12", (width, height))
   tab.set_storage_full(true)
 
   // A win has the tallest advice, and there are as many notices as can show at once.
-  for cheat in levels.all[11].puzzle.solution {
-    tab.press("{Int(cheat.trick) + 1}")
-    tab.press_in(word(cheat.verse + 1, cheat.word), "enter")
-  }
-
+  mark_solution(tab, levels.all[11])
   for verse in [8, 8, 3] { tab.press_in(word(verse, 0), "enter") }
   wait(1s)
   expect tab.count(notices) == 4
@@ -84,7 +69,7 @@ test "in any window, however it's scrolled, notices are in sight and clear of th
 }
 
 test "the notice that storage is full hides no other, and stays until it's dismissed" {
-  tab = open_phone("/?playtime=1")
+  tab = open_window("/?playtime=1", each(phone, small_phone), has_touch: true)
   tab.set_storage_full(true)
   tab.tap(word(1, 0))
   wait(1m)

@@ -3,8 +3,10 @@ import codec
 import json
 import test_tabs { BoundingBox, css, open_tab, wait }
 import ./entries { Bond, Entries, Group }
-import ./helpers { advice, caption, link_to, mark, outs, pocket, title, win_our_street, word }
-import ./samples { awkward, crowd, street, widest }
+import ./helpers {
+  advice, caption, follow_hint, is_won, link_to, mark, outs, pocket, title, win_our_street, word,
+}
+import ./samples { awkward, crowd, renamed, street, widest }
 
 with test_tabs
 
@@ -27,13 +29,8 @@ test "an own puzzle is played with its own names, rhyme and pocket" {
 
 test "following the hints by the keys wins an own puzzle" {
   tab = open_tab(link_to(street))
-  for _ in 0..2 {
-    tab.press("h")
-    tab.press("h")
-    tab.press_in(css(".ringed"), "enter")
-  }
-
-  expect advice(tab).starts_with("Rigged!")
+  for _ in 0..2 { follow_hint(tab) }
+  expect is_won(tab)
 }
 
 test "an own puzzle is counted out, and has its idle cheats" {
@@ -54,7 +51,7 @@ test "three extra words win if they're the only trick" {
   tab = open_tab(link_to(Entries { ..street, tricks: [:extra] }))
   expect pocket(tab) == "Extra word 3 left"
   for verse in [1, 2, 4] { tab.click(word(verse, 0)) }
-  expect advice(tab).starts_with("Rigged!")
+  expect is_won(tab)
 }
 
 test "any text is shown as it was typed" {
@@ -106,7 +103,7 @@ test "one skip wins the largest puzzle" {
   tab = open_tab(link_to(crowd))
   expect pocket(tab) == "Skip a child 1 left"
   tab.click(word(4, 0))
-  expect advice(tab).starts_with("Rigged!")
+  expect is_won(tab)
 }
 
 fn expect_apart(boxes: [BoundingBox]) {
@@ -117,8 +114,8 @@ test "long names and words never overlap or widen the page" {
   set_time_limit(120s)
   tab = open_tab(link_to(each(crowd, widest("W"), widest("😀"))))
   tab.set_reduced_motion(true)
-  for is_won in [false, true] {
-    if is_won { tab.click(word(4, 0)) }
+  for has_won in [false, true] {
+    if has_won { tab.click(word(4, 0)) }
     for width in [320, 641, 1009] {
       tab.resize(width, 800)
       wait(1s)
@@ -147,16 +144,15 @@ test "the playtimes' own names and words are never cut short" {
 }
 
 test "a name that reads from right to left keeps its place in a sentence" {
-  tab = open_tab(link_to(Entries { ..street, names: ["שרה"] + street.names[1..] }))
+  tab = open_tab(link_to(renamed(street, "Mia", "שרה")))
   expect tab.texts(css(".wish b"))[0] == "\u{2068}שרה\u{2069} and Zoë together"
   expect tab.texts(css(".head"))[0] == "שרה"
 }
 
 test "U+FEFF is dropped at the ends of a title or a name, and splits a rhyme" {
   tab = open_tab(link_to(Entries {
-    ..street,
+    ..renamed(street, "Mia", "\u{feff}Mia\u{feff}"),
     title: "\u{feff}Our\u{feff}street\u{feff}",
-    names: ["\u{feff}Mia\u{feff}"] + street.names[1..],
     rhyme: street.rhyme.replace("tiger", "ti\u{feff}ger"),
   }))
 

@@ -19,7 +19,7 @@ test "an extra word in the right verse redraws the chart and wins" {
   expect outs(tab) == "Eli Cleo Ben Fay Ada Dot"
   expect tab.texts(css(".wish small")) == ["Cleo: Moons · Fay: Moons", "Dot: captain"]
   expect tab.count(css(".wish.met")) == 2
-  expect advice(tab).starts_with("Rigged!")
+  expect helpers.is_won(tab)
 }
 
 test "it isn't enough for Dot to be captain" {

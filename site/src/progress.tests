@@ -1,6 +1,8 @@
 import test_tabs { BrowserTab, css, open_blank_tab, open_tab }
-import ./helpers { advice, ask, link_to, mark, rigged, solved, win_our_street, word }
-import ./samples { accented, awkward, street, widest }
+import ./helpers {
+  ask, is_won, link_to, mark, open_with_save, rigged, solved, win_our_street, word,
+}
+import ./samples { accented, awkward, renamed, street, widest }
 import ./verse { Trick }
 
 with test_tabs
@@ -211,19 +213,12 @@ fn expect_to_show(tab: BrowserTab, playtime: Int, kept: Pile, waiting: Pile) {
   expect Set.of(solved(tab)) == Set.of(kept.wins + waiting.wins)
 }
 
-fn open_with_save(save: Str, playtime: Int) -> BrowserTab {
-  tab = open_blank_tab()
-  tab.store(:local, "progress", save)
-  tab.visit("/?playtime={playtime}")
-  tab
-}
-
 test "a trick that the page doesn't know costs only its own level's cheats" {
   tab = open_with_save(
     `{"solved":["playtime-1","playtime-2","playtime-5"],"marked":{`
       + `"playtime-4":[{"verse":0,"word":0,"trick":"extra"}],`
       + `"playtime-5":[{"verse":0,"word":0,"trick":"hop"}]}}`,
-    4,
+    "/?playtime=4",
   )
   expect rigged(tab) == ["1"] and solved(tab) == ["1", "2", "5"]
   tab.click(word(2, 0))
@@ -237,7 +232,7 @@ test "a win or a level's cheats of the wrong type cost only themselves" {
   tab = open_with_save(
     `{"solved":["playtime-1",7,"playtime-2"],"marked":{"playtime-3":"oops",`
       + `"playtime-4":[{"verse":0,"word":0,"trick":"extra"}]}}`,
-    3,
+    "/?playtime=3",
   )
   expect rigged(tab).is_empty() and solved(tab) == ["1", "2"]
   go_to(tab, 4)
@@ -289,7 +284,10 @@ test "whatever can't be read in a save, all the rest is shown, and outlasts the 
 
   solved_text = all_wins.text("[{win_texts.join(",")}]")
   marked_text = all_cheats.text("\{{cheat_texts.join(",")}}")
-  tab = open_with_save(`{"solved":` + solved_text + `,"marked":` + marked_text + "}", 1)
+  tab = open_with_save(
+    `{"solved":` + solved_text + `,"marked":` + marked_text + "}",
+    "/?playtime=1",
+  )
   expect solved(tab) == shown
   tab.click(word(2, 0))
   tab.reload()
@@ -324,7 +322,7 @@ test "a save with every level in it loses nothing to a change" {
   cheats = List.filled_by(4, verse => Cheat { verse, word: 0, trick: :extra })
   keys = levels.all.map(level => level.key()) + List.filled_by(999, at => "surprise-{at + 1}")
   var full = Progress { solved: keys, marked: Map.of(keys, key => (key, cheats)) }
-  tab = open_with_save(json.encode(full), 12)
+  tab = open_with_save(json.encode(full), "/?playtime=12")
   tab.click("Rub out")
   full.marked["playtime-12"] = []
   expect tab.stored(:local, "progress") == json.encode(full)
@@ -337,7 +335,7 @@ fn saved_by(tab: BrowserTab) -> Progress {
 test "own puzzles that differ in anything share no cheats and no win" {
   other = each(
     Entries { ..street, title: "our street" },
-    Entries { ..street, names: street.names[..5] + ["Tim"] },
+    renamed(street, "Tom", "Tim"),
     Entries { ..street, rhyme: street.rhyme + "!" },
     Entries { ..street, wishes: street.wishes.reversed() },
     Entries { ..street, watched: [4] },
@@ -349,7 +347,7 @@ test "own puzzles that differ in anything share no cheats and no win" {
   expect tab.address() == link_to(other) and rigged(tab).is_empty()
   mark(tab, :skip, 1, 0)
   tab.visit(link_to(street))
-  expect rigged(tab) == ["2", "4"] and advice(tab).starts_with("Rigged!")
+  expect rigged(tab) == ["2", "4"] and is_won(tab)
   expect saved_by(tab).solved == [LevelId.own(street).key()]
   expect saved_by(tab).opened == [street.code(), other.code()]
 }
@@ -375,11 +373,14 @@ test "two tabs on one own puzzle show the same cheats, and list it once" {
   (first, second) = (open_tab(link_to(street)), open_tab(link_to(street)))
   mark(first, :skip, 2, 0)
   mark(second, :extra, 4, 0)
-  expect advice(first).starts_with("Rigged!") and saved_by(first).opened == [street.code()]
+  expect is_won(first) and saved_by(first).opened == [street.code()]
 }
 
 test "opening an own puzzle keeps all of a save from before there were any" {
-  tab = open_with_save(`{"solved":["playtime-2"],"marked":{"playtime-4":[` + good_cheat + "]}}", 4)
+  tab = open_with_save(
+    `{"solved":["playtime-2"],"marked":{"playtime-4":[` + good_cheat + "]}}",
+    "/?playtime=4",
+  )
   tab.visit(link_to(street))
   tab.visit("/?playtime=4")
   expect rigged(tab) == ["1"] and solved(tab) == ["2"]
@@ -399,7 +400,7 @@ test "the largest own puzzle stays in the save, and a huge one from an older pag
   four_bytes_each = "😀" + "\u{e0100}".repeat(31)
   kept = [street, widest(four_bytes_each)]
   huge = Entries { ..street, title: accented(100_001) }
-  tab = open_with_save(json.encode(with_all_won([kept[0], huge, kept[1]])), 1)
+  tab = open_with_save(json.encode(with_all_won([kept[0], huge, kept[1]])), "/?playtime=1")
   tab.click(word(1, 0))
   var expected = with_all_won(kept)
   expected.marked["playtime-1"] = [Cheat { verse: 0, word: 0, trick: :extra }]

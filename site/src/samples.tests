@@ -60,6 +60,22 @@ pub fn widest(character: Str) -> Entries {
 // One character of this many code points.
 pub fn accented(code_points: Int) -> Text { "a" + "\u{301}".repeat(code_points - 1) }
 
+// The widest text, with so few children that a verse goes round many times, and a skip to lengthen
+// it.
+pub fn tallest(character: Str) -> Entries {
+  most = widest(character)
+  Entries { ..most, names: most.names[..4], smallest: 3, wishes: [], tricks: [:skip] }
+}
+
+pub fn renamed(entries: Entries, from: Str, to: Str) -> Entries {
+  var changed = copy entries
+  changed.names[entries.names.find(from) else panic("no such child")] = to
+  changed
+}
+
+// Two of the names differ only in a run of spaces, which an older page allowed.
+pub const twins = renamed(renamed(street, "Mia", "Jo Al"), "Noah", "Jo  Al")
+
 // Half of the picks are playtimes, and half are surprises.
 pub fn some_level(pick: u16) -> Level {
   number = Int(pick) / 2

@@ -1,17 +1,9 @@
 // Hint and the keys bring their word into sight.
-import test_tabs { BrowserTab, css, open_blank_tab, wait }
-import ./entries { Entries }
-import ./helpers { advice, link_to, outs, word }
-import ./samples { widest }
+import test_tabs { BrowserTab, css, wait }
+import ./helpers { advice, is_won, link_to, open_window, outs, word }
+import ./samples { tallest, widest }
 
 with test_tabs
-
-fn open_window(address: Str, width: Int, height: Int) -> BrowserTab {
-  tab = open_blank_tab()
-  tab.resize(width, height)
-  tab.visit(address)
-  tab
-}
 
 // Once the chart has settled, all of the target is in the window, below the heads and clear of
 // the tricks.
@@ -23,16 +15,16 @@ fn expect_in_sight(tab: BrowserTab, target: Str, height: Int) {
 }
 
 test "in a short window, the hint's word is in sight, and a click on it wins" {
-  tab = open_window("/?playtime=1", 800, 300)
+  tab = open_window("/?playtime=1", (800, 300))
   tab.click("Hint")
   tab.click("Hint")
   expect_in_sight(tab, css("#verse-2-word-0.ringed"), 300)
   tab.click(word(2, 0))
-  expect outs(tab) == "Eli Cleo Ben Fay Ada Dot" and advice(tab).starts_with("Rigged!")
+  expect outs(tab) == "Eli Cleo Ben Fay Ada Dot" and is_won(tab)
 }
 
 test "in a short window, Down and Up keep the focus in sight" {
-  tab = open_window("/?playtime=1", 640, 300)
+  tab = open_window("/?playtime=1", (640, 300))
   tab.focus(word(1, 0))
   for (key, verses) in [("down", [2, 3, 4, 5]), ("up", [4, 3, 2, 1])] {
     for verse in verses {
@@ -51,9 +43,7 @@ const windows = [
 
 // Between them these have the tallest heads, the tallest advice and the tallest verses.
 fn tall_puzzle() -> Text {
-  most = widest("W")
-  few = Entries { ..most, names: most.names[..4], smallest: 3, wishes: [], tricks: [:skip] }
-  each("/?playtime=12", link_to(most), link_to(few))
+  each("/?playtime=12", link_to(widest("W")), link_to(tallest("W")))
 }
 
 // A skip that's to be taken back has a ring each time round.
@@ -62,7 +52,7 @@ const first_ringed = css(".ringed:not(.ringed ~ *)")
 test "in any window, every key and every hint leaves its word wholly in sight" {
   set_time_limit(120s)
   (width, height) = windows[each(0..windows.size)]
-  tab = open_window(tall_puzzle(), width, height)
+  tab = open_window(tall_puzzle(), (width, height))
   tab.focus(word(1, 0))
 
   // Enter and Delete move the word, and Shift+Tab goes to its verse's button.
@@ -72,7 +62,7 @@ test "in any window, every key and every hint leaves its word wholly in sight" {
   }
 
   // The hints take that cheat back if it was a mistake, and lead to a win.
-  while not advice(tab).starts_with("Rigged!") {
+  while not is_won(tab) {
     tab.press("h")
     if not advice(tab).starts_with("Take back") { tab.press("h") }
     expect_in_sight(tab, first_ringed, height)
@@ -86,7 +76,7 @@ test "in any window, every key and every hint leaves its word wholly in sight" {
 }
 
 test "a short window still shows which wishes are met" {
-  tab = open_window(link_to(widest("W")), 320, 300)
+  tab = open_window(link_to(widest("W")), (320, 300))
   tab.focus(word(8, 0))
   ticks = tab.bounding_boxes(css(".tally :is(.tick, .emblem)"))
   expect ticks.size == 10 and ticks.all(box => box.y >= 0.0 and box.x + box.width <= 320.0)

@@ -1,5 +1,5 @@
 import test_tabs { css, open_tab }
-import ./helpers { advice, outs, word }
+import ./helpers { is_won, mark_solution, outs }
 import ./samples { fingerprint, summary }
 
 fn surprise(number: Int) -> Level { numbered(number) else panic("no such surprise") }
@@ -51,12 +51,8 @@ test "a friend who's sent the address gets the same puzzle" with test_tabs {
 
 test "winning a surprise leads to another, and solves no playtime" with test_tabs {
   tab = open_tab("/?surprise=3")
-  for cheat in surprise(3).puzzle.solution {
-    tab.click(css("#trick-{cheat.trick.name}"))
-    tab.click(word(cheat.verse + 1, cheat.word))
-  }
-
-  expect advice(tab).starts_with("Rigged!") and tab.count(css(".solved")) == 0
+  mark_solution(tab, surprise(3))
+  expect is_won(tab) and tab.count(css(".solved")) == 0
   tab.click("Try a surprise")
   expect tab.address() != "/?surprise=3" and tab.count(css(".cheat")) == 0
 }

@@ -1,6 +1,6 @@
 // Where tooltips show.
 import test_tabs { BrowserTab, css, open_tab, role, wait }
-import ./helpers { ask, outs, word }
+import ./helpers { ask, outs, press_tab_until, word }
 
 with test_tabs
 
@@ -23,10 +23,7 @@ test "a click on a word marks it, after the mouse has rested on its verse's butt
 test "Tab to a verse's button on a phone covers no word, and the button keeps its name" {
   tab = open_tab("/?playtime=12")
   tab.resize(320, 800)
-  for _ in 0..40 {
-    if not tab.is_focused(ask(2)) { tab.press("tab") }
-  }
-
+  press_tab_until(tab, ask(2))
   expect_no_word_covered(tab)
   expect tab.name_of(css(":focus")) == "Ask Miss Finch to watch verse 2"
 }

@@ -1,5 +1,5 @@
 import test_tabs { css, open_tab }
-import ./helpers { advice, outs, word }
+import ./helpers { advice, mark, outs, word }
 
 with test_tabs
 
@@ -54,10 +54,8 @@ test "a cheat that changes only a later verse isn't idle" {
 
 test "of two idle cheats, the one in the earlier verse is named" {
   tab = open_tab("/?playtime=7")
-  tab.click(css("#trick-reverse"))
-  tab.click(word(6, 0))
-  tab.click(css("#trick-skip"))
-  tab.click(word(5, 2))
+  mark(tab, :reverse, 6, 0)
+  mark(tab, :skip, 5, 2)
   expect outs(tab) == "Ada Dot Fay Eli Ben Gus Cleo" and advice(tab) == idle_skip
   tab.click(word(5, 2))
   expect advice(tab) == "The turn in verse 6 changes nobody’s fate."

@@ -1,17 +1,9 @@
-import test_tabs { BrowserTab, css, open_blank_tab, wait }
-import ./entries { Entries }
-import ./helpers { link_to, mark, word }
+import test_tabs { BrowserTab, css, wait }
+import ./helpers { link_to, mark, mark_solution, open_window, phone, word }
 import ./levels
-import ./samples { crowd, widest }
+import ./samples { crowd, tallest, widest }
 
 with test_tabs
-
-fn open_phone(address: Str) -> BrowserTab {
-  tab = open_blank_tab()
-  tab.resize(390, 800)
-  tab.visit(address)
-  tab
-}
 
 // Whether all of it is between the heads of the chart and the tricks.
 fn is_in_view(tab: BrowserTab, target: Str) -> Bool {
@@ -23,7 +15,7 @@ fn is_in_view(tab: BrowserTab, target: Str) -> Bool {
 
 test "a phone opens every playtime on its first verse, even after a broken link" {
   set_time_limit(120s)
-  tab = open_phone("/?surprise=4")
+  tab = open_window("/?surprise=4", phone)
   expect is_in_view(tab, css("#verse-1"))
   for number in 1..=13 {
     tab.visit("/?playtime={number}")
@@ -33,17 +25,8 @@ test "a phone opens every playtime on its first verse, even after a broken link"
 
 test "so it does with the longest title, the most wishes or the tallest verse" {
   character = each("W", "😀")
-  longest = widest(character)
-  tallest = Entries {
-    ..longest,
-    names: longest.names[..4],
-    smallest: 3,
-    wishes: [],
-    tricks: [:skip],
-  }
-
-  for entries in [longest, tallest] {
-    tab = open_phone(link_to(entries))
+  for entries in [widest(character), tallest(character)] {
+    tab = open_window(link_to(entries), phone)
     expect tab.address() == link_to(entries) and is_in_view(tab, css("#verse-1"))
     mark(tab, :skip, 1, 0)
     tab.reload()
@@ -52,7 +35,7 @@ test "so it does with the longest title, the most wishes or the tallest verse" {
 }
 
 test "which wishes are met stays in sight down to the last verse, and follows the cheats" {
-  tab = open_phone("/?playtime=12")
+  tab = open_window("/?playtime=12", phone)
   tab.focus(word(8, 7))
   expect is_in_view(tab, css("#verse-8")) and tab.bounding_box(css("h1")).y < 0.0
   expect tab.texts(css(".tally li")) == [
@@ -62,10 +45,7 @@ test "which wishes are met stays in sight down to the last verse, and follows th
     "Dot as captain",
   ]
   expect tab.texts(css(".tally .met")) == ["Eli, Fay and Gus together"]
-  for cheat in levels.all[11].puzzle.solution {
-    mark(tab, cheat.trick, cheat.verse + 1, cheat.word)
-  }
-
+  mark_solution(tab, levels.all[11])
   expect tab.count(css(".tally .met")) == 4
   tab.resize(1280, 800)
   expect not tab.is_visible(css(".tally"))
@@ -73,7 +53,7 @@ test "which wishes are met stays in sight down to the last verse, and follows th
 
 test "the arrows and the hints never leave their word under the wishes" {
   set_time_limit(120s)
-  tab = open_phone(link_to(crowd))
+  tab = open_window(link_to(crowd), phone)
   tab.focus(word(8, 15))
   for verse in reverse 1..8 {
     tab.press("up")
