@@ -202,20 +202,6 @@ test "the keyboard alone asks her, and has her look away" {
   expect watched(tab) == ["3", "8"] and tab.is_focused(ask(2))
 }
 
-test "Tab never leaves a button under the heads or the tricks" {
-  tab = open_tab("/?playtime=12")
-  tab.resize(320, 640)
-  tab.focus(ask(2))
-  for (key, verses) in [("tab", [4, 5, 6, 7]), ("shift+tab", [6, 5, 4, 2])] {
-    for verse in verses {
-      tab.press(key)
-      (button, heads) = (tab.bounding_box(ask(verse)), tab.bounding_box(css(".heads")))
-      expect tab.is_focused(ask(verse)) and heads.y + heads.height <= button.y
-      expect button.y + button.height <= tab.bounding_box(css(".dock")).y
-    }
-  }
-}
-
 test "How to play explains the buttons" {
   tab = open_tab("/")
   tab.click("How to play")

@@ -92,3 +92,14 @@ pub fn press_tab_until(tab: BrowserTab, target: Str) {
 pub fn says_link_is_broken(tab: BrowserTab) -> Bool {
   tab.is_visible("That link doesn’t lead to a puzzle.")
 }
+
+// Whether all of the target is in the window, below the chart's heads and clear of the tricks.
+// Those are above the heads in two columns, and at the foot of the chart in one.
+pub fn is_in_sight(tab: BrowserTab, target: Str, window: WindowSize) -> Bool {
+  box = tab.bounding_box(target)
+  (heads, dock) = (tab.bounding_box(css(".heads")), tab.bounding_box(css(".dock")))
+  floor = if dock.y < heads.y and not dock.overlaps(box) { F64(window.1) } else { dock.y }
+  0.0 <= heads.y
+    and heads.y + heads.height <= box.y
+    and box.y + box.height <= min(floor, F64(window.1))
+}

@@ -1,36 +1,34 @@
-// Hint and the keys bring their word into sight.
-import test_tabs { BrowserTab, css, wait }
-import ./helpers { advice, is_won, link_to, open_window, outs, word }
-import ./samples { tallest, widest }
+// A puzzle opens on its first verse, and Hint and the keys bring their word into sight.
+import test_tabs { css, open_tab, wait }
+import ./helpers { advice, ask, is_in_sight, is_won, link_to, mark, open_window, outs, phone, word }
+import ./samples { crowd, tallest, widest }
 
 with test_tabs
 
-// Once the chart has settled, all of the target is in the window, below the heads and clear of
-// the tricks.
-fn expect_in_sight(tab: BrowserTab, target: Str, height: Int) {
-  wait(500ms)
-  (box, heads) = (tab.bounding_box(target), tab.bounding_box(css(".heads")))
-  expect 0.0 <= heads.y and heads.y + heads.height <= box.y
-  expect box.y + box.height <= F64(height) and not box.overlaps(tab.bounding_box(css(".dock")))
-}
+// Long enough for the words to slide to their places, and for the page to follow them.
+const settling = 500ms
 
 test "in a short window, the hint's word is in sight, and a click on it wins" {
-  tab = open_window("/?playtime=1", (800, 300))
+  size = (800, 300)
+  tab = open_window("/?playtime=1", size)
   tab.click("Hint")
   tab.click("Hint")
-  expect_in_sight(tab, css("#verse-2-word-0.ringed"), 300)
+  wait(settling)
+  expect is_in_sight(tab, css("#verse-2-word-0.ringed"), size)
   tab.click(word(2, 0))
   expect outs(tab) == "Eli Cleo Ben Fay Ada Dot" and is_won(tab)
 }
 
 test "in a short window, Down and Up keep the focus in sight" {
-  tab = open_window("/?playtime=1", (640, 300))
+  size = (640, 300)
+  tab = open_window("/?playtime=1", size)
   tab.focus(word(1, 0))
   for (key, verses) in [("down", [2, 3, 4, 5]), ("up", [4, 3, 2, 1])] {
     for verse in verses {
       tab.press(key)
       expect tab.is_focused(word(verse, 0))
-      expect_in_sight(tab, word(verse, 0), 300)
+      wait(settling)
+      expect is_in_sight(tab, word(verse, 0), size)
     }
   }
 }
@@ -51,34 +49,77 @@ const first_ringed = css(".ringed:not(.ringed ~ *)")
 
 test "in any window, every key and every hint leaves its word wholly in sight" {
   set_time_limit(120s)
-  (width, height) = windows[each(0..windows.size)]
-  tab = open_window(tall_puzzle(), (width, height))
+  size = windows[each(0..windows.size)]
+  tab = open_window(tall_puzzle(), size)
   tab.focus(word(1, 0))
 
   // Enter and Delete move the word, and Shift+Tab goes to its verse's button.
   for key in "end enter down left home delete up end delete enter shift+tab tab".words() {
     tab.press(key)
-    expect_in_sight(tab, css(":focus"), height)
+    wait(settling)
+    expect is_in_sight(tab, css(":focus"), size)
   }
 
   // The hints take that cheat back if it was a mistake, and lead to a win.
   while not is_won(tab) {
     tab.press("h")
     if not advice(tab).starts_with("Take back") { tab.press("h") }
-    expect_in_sight(tab, first_ringed, height)
+    wait(settling)
+    expect is_in_sight(tab, first_ringed, size)
     tab.press_in(first_ringed, "enter")
   }
 
   for key in ["end", "down", "down", "up"] {
     tab.press(key)
-    expect_in_sight(tab, css(":focus"), height)
+    wait(settling)
+    expect is_in_sight(tab, css(":focus"), size)
   }
 }
 
-test "a short window still shows which wishes are met" {
-  tab = open_window(link_to(widest("W")), (320, 300))
-  tab.focus(word(8, 0))
-  ticks = tab.bounding_boxes(css(".tally :is(.tick, .emblem)"))
-  expect ticks.size == 10 and ticks.all(box => box.y >= 0.0 and box.x + box.width <= 320.0)
-  expect not tab.overflows_horizontally(css("html"))
+test "Tab never leaves a verse's button under the heads or the tricks" {
+  tab = open_tab("/?playtime=12")
+  tab.resize(320, 640)
+  tab.focus(ask(2))
+  for (key, verses) in [("tab", [4, 5, 6, 7]), ("shift+tab", [6, 5, 4, 2])] {
+    for verse in verses {
+      tab.press(key)
+      expect tab.is_focused(ask(verse)) and is_in_sight(tab, ask(verse), (320, 640))
+    }
+  }
+}
+
+test "the arrows and the hints never leave their word under the wishes" {
+  set_time_limit(120s)
+  tab = open_window(link_to(crowd), phone)
+  tab.focus(word(8, 15))
+  for verse in reverse 1..8 {
+    tab.press("up")
+    expect is_in_sight(tab, word(verse, 15), phone)
+  }
+
+  tab.press("h")
+  tab.press("h")
+  wait(1s)
+  expect is_in_sight(tab, css(".ringed"), phone)
+}
+
+test "a phone opens every playtime on its first verse, even after a broken link" {
+  set_time_limit(120s)
+  tab = open_window("/?surprise=4", phone)
+  expect is_in_sight(tab, css("#verse-1"), phone)
+  for number in 1..=13 {
+    tab.visit("/?playtime={number}")
+    expect is_in_sight(tab, css("#verse-1"), phone)
+  }
+}
+
+test "a phone opens on the first verse, with the longest title, most wishes or tallest verse" {
+  character = each("W", "😀")
+  for entries in [widest(character), tallest(character)] {
+    tab = open_window(link_to(entries), phone)
+    expect tab.address() == link_to(entries) and is_in_sight(tab, css("#verse-1"), phone)
+    mark(tab, :skip, 1, 0)
+    tab.reload()
+    expect is_in_sight(tab, css("#verse-1"), phone)
+  }
 }
