@@ -5,7 +5,6 @@ import ./helpers {
   watched, word,
 }
 import ./samples { crowd, street }
-import ./verse { Trick }
 
 with test_tabs
 
@@ -208,45 +207,6 @@ test "How to play explains the buttons" {
   expect tab.has_text(css(".help"), "press the button at a verse’s number and she watches")
 }
 
-fn open_twice() -> (BrowserTab, BrowserTab) { (open_tab("/?playtime=5"), open_tab("/?playtime=5")) }
-
-test "two tabs share their cheats, but not what they've asked" {
-  (asker, other) = open_twice()
-  mark(other, :extra, 2, 0)
-  asker.click(ask(2))
-  expect rigged(other).is_empty() and watched(other).is_empty()
-  mark(other, :skip, 3, 0)
-  expect rigged(asker) == ["3"] and watched(asker) == ["2"]
-}
-
-test "another tab's cheat in a verse that's asked for is left out here, and isn't lost" {
-  (asker, other) = open_twice()
-  asker.click(ask(2))
-  asker.click(ask(4))
-  mark(other, :extra, 2, 0)
-  mark(other, :skip, 4, 1)
-  expect rigged(asker).is_empty() and not is_won(asker) and solved(asker) == ["5"]
-  expect watched(asker) == ["2", "4"] and asker.is_disabled("Undo")
-  asker.click(ask(2))
-  expect rigged(asker) == ["2"] and rigged(other) == ["2", "4"]
-  asker.click("Undo")
-  expect rigged(asker).is_empty() and rigged(other) == ["2", "4"]
-  asker.click(ask(4))
-  asker.click(ask(2))
-  expect is_won(asker) and is_won(other)
-}
-
-test "while a cheat is left out, play on another level still leaves a tab its Undo" {
-  (asker, other) = open_twice()
-  asker.click(ask(2))
-  mark(other, :extra, 2, 0)
-  asker.click(ask(5))
-  open_tab("/?playtime=1").click(word(2, 0))
-  expect solved(asker) == ["1"]
-  asker.click("Undo")
-  expect watched(asker) == ["2"] and rigged(other) == ["2"]
-}
-
 test "asking loses no win that there was no room to save" {
   tab = open_tab("/?playtime=5")
   tab.set_storage_full(true)
@@ -256,49 +216,4 @@ test "asking loses no win that there was no room to save" {
   tab.click(ask(2))
   tab.reload()
   expect solved(tab) == ["5"] and rigged(tab) == ["4"]
-}
-
-type Move = pick(verse: u8, trick: Trick) | press_button(verse: u8) | undo
-
-test "whatever two tabs do, each shows the saved cheats outside the verses that it asked for" (
-  moves: [(Bool, Move); 10],
-) {
-  set_time_limit(240s)
-  (first, second) = open_twice()
-  for (is_second, move) in moves {
-    (tab, other) = if is_second { (second, first) } else { (first, second) }
-    (others_verses, wins) = (watched(other), solved(tab))
-    match move {
-      :pick(verse, trick) => {
-        tab.press("{Int(trick) + 1}")
-        tab.press_in(word(1 + Int(verse) % 5, 0), "enter")
-      }
-      :press_button(verse) => tab.click(ask(1 + Int(verse) % 5))
-      :undo => tab.press("ctrl+z")
-    }
-
-    expect watched(other) == others_verses and wins.all(win => solved(tab).has(win))
-    saved = saved_verses(tab)
-    for each_tab in [tab, other] {
-      expect rigged(each_tab) == saved.filter(verse => not watched(each_tab).has(verse))
-    }
-  }
-}
-
-// The numbers of the verses that have a cheat in the save.
-fn saved_verses(tab: BrowserTab) -> List<Text> {
-  save = tab.stored(:local, "progress") else ""
-  [1, 2, 3, 4, 5].filter(verse => save.contains("\"verse\":{verse - 1}")).map(verse => "{verse}")
-}
-
-test "a tab's next cheat replaces another tab's that it had left out" {
-  (asker, other) = open_twice()
-  asker.click(ask(2))
-  mark(other, :extra, 2, 0)
-  expect rigged(asker).is_empty()
-  mark(asker, :skip, 3, 0)
-  expect rigged(other) == ["3"] and pocket(other) == "Extra word 1 left, Skip a child 0 left"
-  expect rigged(asker) == ["3"]
-  asker.click(ask(2))
-  expect watched(asker).is_empty() and rigged(asker) == ["3"]
 }

@@ -3,6 +3,7 @@ import json
 import test_tabs { BrowserTab, css, open_blank_tab, role }
 import ./entries { Entries }
 import ./levels { Level }
+import ./progress { Progress, read_progress }
 import ./verse { Trick }
 
 // A window's width and height.
@@ -102,4 +103,12 @@ pub fn is_in_sight(tab: BrowserTab, target: Str, window: WindowSize) -> Bool {
   0.0 <= heads.y
     and heads.y + heads.height <= box.y
     and box.y + box.height <= min(floor, F64(window.1))
+}
+
+pub fn go_to(tab: BrowserTab, playtime: Int) {
+  tab.click(css(".hopscotch a:nth-child({playtime})"))
+}
+
+pub fn saved_by(tab: BrowserTab) -> Progress {
+  read_progress(tab.stored(:local, "progress") else "\{}") else panic("unreadable")
 }

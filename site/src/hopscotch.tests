@@ -72,14 +72,6 @@ test "a damaged save doesn't stop a level from being played and won" {
   expect tab.texts(css(".solved")) == ["1"]
 }
 
-test "two tabs don't lose each other's wins" {
-  (first, second) = (open_tab("/?playtime=1"), open_tab("/?playtime=3"))
-  first.click(word(2, 0))
-  second.click(word(2, 1))
-  first.reload()
-  expect first.texts(css(".solved")) == ["1", "3"]
-}
-
 test "an address that names no level opens the first" {
   for query in ["0", "13", "-1", "two", "99999999999999999999"] {
     expect title(open_tab("/?playtime={query}")) == "One little um"

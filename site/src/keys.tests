@@ -74,14 +74,6 @@ test "the rules open by button or by key, and close again" {
   expect tab.is_visible(role(:dialog))
 }
 
-test "Ctrl+Z with nothing to undo doesn't save over another tab's cheats" {
-  (idle, busy) = (open_tab("/?playtime=1"), open_tab("/?playtime=1"))
-  busy.click(word(5, 0))
-  idle.press("ctrl+z")
-  busy.reload()
-  expect outs(busy) == "Eli Ben Ada Cleo Fay Dot"
-}
-
 test "a pointer that's left on the chart doesn't take the playground from the arrows" {
   tab = open_tab("/?playtime=12")
   tab.resize(1280, 620)

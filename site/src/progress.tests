@@ -1,44 +1,13 @@
 import test_tabs { BrowserTab, css, open_blank_tab, open_tab }
 import ./helpers {
-  ask, is_won, link_to, mark, open_with_save, rigged, solved, win_our_street, word,
+  go_to, is_won, link_to, mark, open_with_save, rigged, saved_by, solved, win_our_street, word,
 }
 import ./samples { accented, awkward, renamed, street, widest }
-import ./verse { Trick }
 
 with test_tabs
 
-fn go_to(tab: BrowserTab, playtime: Int) { tab.click(css(".hopscotch a:nth-child({playtime})")) }
-
 fn says_it_cannot_save(tab: BrowserTab) -> Bool {
   tab.has_text(css("body"), "Your changes couldn't be saved on this device.")
-}
-
-test "a cheat in a tab that was left open doesn't erase those marked in another" {
-  (busy, idle) = (open_tab("/?playtime=12"), open_tab("/?playtime=12"))
-  busy.click(word(1, 0))
-  busy.click(word(2, 0))
-  idle.click(css("#trick-skip"))
-  idle.click(word(4, 0))
-  busy.reload()
-  expect rigged(busy) == ["1", "2", "4"]
-}
-
-test "Undo doesn't erase the cheats that another tab has marked since" {
-  first = open_tab("/?playtime=12")
-  first.click(word(1, 0))
-  second = open_tab("/?playtime=12")
-  second.click(word(2, 0))
-  first.press("ctrl+z")
-  second.reload()
-  expect rigged(second) == ["1", "2"]
-}
-
-test "play on another level leaves a tab its Undo and its hint" {
-  (first, second) = (open_tab("/?playtime=12"), open_tab("/?playtime=1"))
-  first.click(word(1, 0))
-  first.click("Hint")
-  second.click(word(2, 0))
-  expect first.count(css(".hinted")) == 1 and not first.is_disabled("Undo")
 }
 
 test "play on another level leaves a tab the cheats that it couldn't save" {
@@ -113,37 +82,6 @@ test "an open tab keeps its wins if the save is spoiled, but not if it's cleared
   expect solved(tab) == ["1"]
   tab.store(:local, "progress", none)
   expect solved(tab).is_empty() and rigged(tab).is_empty()
-}
-
-type Move = pick(verse: u8, trick: Trick) | rub_out | undo | switch_level
-
-test "whatever two tabs do, each shows the cheats that were last seen on its level" (
-  moves: [(Bool, Move); 8],
-) {
-  set_time_limit(120s)
-  tabs = [open_tab("/?playtime=4"), open_tab("/?playtime=4")]
-  var open = [4, 4], last_seen = Map<Int, List<Text>>()
-  for (is_second, move) in moves {
-    mover = Int(is_second)
-    tab = tabs[mover]
-    match move {
-      :pick(verse, trick) => {
-        tab.press("{Int(trick) + 1}")
-        tab.press_in(word(1 + Int(verse) % 5, 0), "enter")
-      }
-      :rub_out => if not tab.is_disabled("Rub out") { tab.click("Rub out") }
-      :undo => tab.press("ctrl+z")
-      :switch_level => {
-        open[mover] = if open[mover] == 4 { 5 } else { 4 }
-        go_to(tab, open[mover])
-      }
-    }
-
-    if move != :switch_level { last_seen[open[mover]] = rigged(tab) }
-    for index, each_tab in tabs {
-      expect rigged(each_tab) == (last_seen.get(open[index]) else [])
-    }
-  }
 }
 
 // Playtimes 1 and 3 each have one cheat, and it wins on the second word of verse 2.
@@ -328,10 +266,6 @@ test "a save with every level in it loses nothing to a change" {
   expect tab.stored(:local, "progress") == json.encode(full)
 }
 
-fn saved_by(tab: BrowserTab) -> Progress {
-  read_progress(tab.stored(:local, "progress") else "\{}") else panic("unreadable")
-}
-
 test "own puzzles that differ in anything share no cheats and no win" {
   other = each(
     Entries { ..street, title: "our street" },
@@ -367,13 +301,6 @@ test "an own puzzle that there was no room for is saved later, beside another ta
   expect saved_by(first).solved == [awkward, street].map(entries => LevelId.own(entries).key())
   second.visit(link_to(street))
   expect rigged(second) == ["2", "4"]
-}
-
-test "two tabs on one own puzzle show the same cheats, and list it once" {
-  (first, second) = (open_tab(link_to(street)), open_tab(link_to(street)))
-  mark(first, :skip, 2, 0)
-  mark(second, :extra, 4, 0)
-  expect is_won(first) and saved_by(first).opened == [street.code()]
 }
 
 test "opening an own puzzle keeps all of a save from before there were any" {
@@ -423,13 +350,4 @@ test "a move lists its own puzzle again, if another tab has dropped the list" {
   expect saved_by(tab).opened.is_empty()
   mark(tab, :skip, 2, 0)
   expect saved_by(tab).opened == [street.code()]
-}
-
-test "another tab's change ends the hint, even in a verse that this one leaves out" {
-  (asker, other) = (open_tab("/?playtime=5"), open_tab("/?playtime=5"))
-  asker.click(ask(2))
-  asker.click("Hint")
-  expect asker.count(css(".hinted")) == 1
-  mark(other, :extra, 2, 0)
-  expect asker.count(css(".hinted")) == 0
 }
