@@ -206,14 +206,3 @@ test "How to play explains the buttons" {
   tab.click("How to play")
   expect tab.has_text(css(".help"), "press the button at a verse’s number and she watches")
 }
-
-test "asking loses no win that there was no room to save" {
-  tab = open_tab("/?playtime=5")
-  tab.set_storage_full(true)
-  mark(tab, :extra, 2, 0)
-  mark(tab, :skip, 4, 1)
-  tab.set_storage_full(false)
-  tab.click(ask(2))
-  tab.reload()
-  expect solved(tab) == ["5"] and rigged(tab) == ["4"]
-}

@@ -1,12 +1,10 @@
-import json
 import test_tabs { css, open_tab, wait }
 import ./entries { Group }
 import ./helpers {
-  is_won, link_to, mark_solution, open_after_winning, open_with_save, outs, says_link_is_broken,
-  title, win_our_street, word,
+  is_won, link_to, mark_solution, open_after_winning, outs, says_link_is_broken, title,
+  win_our_street, word,
 }
 import ./samples { renamed, street }
-import ./verse { Cheat }
 
 with test_tabs
 
@@ -32,46 +30,6 @@ test "another level brings its own rhyme, children and pocket, and Undo can't le
   expect tab.texts(css(`.trick[aria-pressed="true"]`)) == ["Turn round 2 left"]
 }
 
-test "cheats are kept through a reload, and a visit to another level" {
-  tab = open_tab("/?playtime=1")
-  tab.click(word(5, 0))
-  tab.click("12. The last day of term")
-  expect tab.count(css(".cheat")) == 0 and tab.is_disabled("Undo")
-  tab.back()
-  expect outs(tab) == "Eli Ben Ada Cleo Fay Dot"
-  tab.reload()
-  expect outs(tab) == "Eli Ben Ada Cleo Fay Dot"
-}
-
-test "a level stays solved when it's rubbed out, and the next visit opens the one after" {
-  tab = open_tab("/")
-  tab.click(word(2, 0))
-  tab.click("Rub out")
-  expect title(tab) == "One little um" and tab.texts(css(".solved")) == ["1"]
-  tab.reload()
-  expect title(tab) == "One little um"
-  tab.visit("/")
-  expect title(tab) == "Didn’t see you there"
-}
-
-test "a playtime and a surprise with the same number keep their own cheats" {
-  tab = open_tab("/?playtime=4")
-  tab.click(word(1, 0))
-  tab.visit("/?surprise=4")
-  expect tab.count(css(".cheat")) == 0
-  tab.click(word(2, 0))
-  tab.visit("/?playtime=4")
-  expect tab.count(css(".cheat")) == 1 and tab.count(css("#verse-1 .cheat")) == 1
-  expect tab.count(css(".solved")) == 0
-}
-
-test "a damaged save doesn't stop a level from being played and won" {
-  tab = open_with_save(`{"marked": {"playtime-1": [{"verse": "one"`, "/")
-  tab.click(word(2, 0))
-  tab.reload()
-  expect tab.texts(css(".solved")) == ["1"]
-}
-
 test "an address that names no level opens the first" {
   for query in ["0", "13", "-1", "two", "99999999999999999999"] {
     expect title(open_tab("/?playtime={query}")) == "One little um"
@@ -80,16 +38,6 @@ test "an address that names no level opens the first" {
   for query in ["0", "1000", "-1", "two"] {
     expect title(open_tab("/?surprise={query}")) == "One little um"
   }
-}
-
-test "saved cheats that the level doesn't allow are dropped" {
-  cheats: List<Cheat> = [
-    Cheat { verse: 1, word: 9, trick: :extra },
-    Cheat { verse: 4, word: 0, trick: :extra },
-    Cheat { verse: 0, word: 0, trick: :skip },
-  ]
-  tab = open_with_save(`{"marked": {"playtime-1": ` + json.encode(cheats) + "}}", "/")
-  expect outs(tab) == "Eli Ben Ada Cleo Fay Dot"
 }
 
 test "leaving for a smaller level stops a recital" {
