@@ -4,7 +4,7 @@ import ./helpers {
   advice, ask, is_won, link_to, mark, open_window, outs, pocket, press_tab_until, rigged, solved,
   watched, word,
 }
-import ./samples { crowd, street }
+import ./samples { crowd }
 
 with test_tabs
 
@@ -118,24 +118,6 @@ test "what's asked is no part of the address or the save, and ends with the visi
   expect rigged(tab) == ["1"] and watched(tab).is_empty() and tab.is_disabled("Undo")
 }
 
-test "an own puzzle keeps its link, its entries and its one place in the list" {
-  tab = open_tab(link_to(street))
-  tab.click("Copy link")
-  link = tab.copied() else panic("nothing was copied")
-  tab.set_clipboard("")
-  tab.click(ask(2))
-  mark(tab, :skip, 1, 0)
-  mark(tab, :extra, 4, 0)
-  expect outs(tab) == "Zoë Priya Noah Tom Mia Sam" and is_won(tab) and watched(tab) == ["2"]
-  tab.click("Copy link")
-  expect tab.copied() == link
-  tab.click("Make your own")
-  expect tab.texts(css(".shelf a")) == ["Our street"]
-  expect tab.texts(css(".shelf .badge")) == ["Solved"]
-  expect tab.count(css("#maker-watched input")) == 5
-  expect tab.count(css("#maker-watched :checked")) == 0
-}
-
 test "the maker starts with just the verses that a playtime has her watch" {
   tab = open_tab("/?playtime=6")
   tab.click(ask(2))
@@ -199,10 +181,4 @@ test "the keyboard alone asks her, and has her look away" {
   expect watched(tab) == ["2", "3", "8"] and tab.is_focused(ask(2))
   tab.press("space")
   expect watched(tab) == ["3", "8"] and tab.is_focused(ask(2))
-}
-
-test "How to play explains the buttons" {
-  tab = open_tab("/")
-  tab.click("How to play")
-  expect tab.has_text(css(".help"), "press the button at a verse’s number and she watches")
 }

@@ -1,10 +1,11 @@
 // How the page tests open the page, play it and read it back.
 import json
-import test_tabs { BrowserTab, css, open_blank_tab, role }
+import test_tabs { BrowserTab, css, in_row, open_blank_tab, role }
 import ./entries { Entries }
 import ./levels { Level }
 import ./progress { Progress, read_progress }
 import ./verse { Trick }
+import ./wording { trick_title }
 
 // A window's width and height.
 pub type WindowSize = (Int, Int)
@@ -111,4 +112,38 @@ pub fn go_to(tab: BrowserTab, playtime: Int) {
 
 pub fn saved_by(tab: BrowserTab) -> Progress {
   read_progress(tab.stored(:local, "progress") else "\{}") else panic("unreadable")
+}
+
+// Opens the maker, and enters everything as a player would.
+pub fn enter(tab: BrowserTab, entries: Entries) {
+  tab.click("Make your own")
+  tab.type("Title", entries.title)
+  while tab.count(css(".group")) > 0 { tab.click("Remove wish 1") }
+  while tab.count(css(".child")) > entries.names.size { tab.click("Remove child 1") }
+  while tab.count(css(".child")) < entries.names.size { tab.click("Add a child") }
+  for seat, name in entries.names { tab.type("Name {seat + 1}", name) }
+  if entries.smallest is some(seat) { tab.click("Child {seat + 1} is the smallest") }
+  tab.type("Rhyme", entries.rhyme)
+  for index, wish in entries.wishes {
+    tab.click("Add a wish")
+    tab.type("Kind of wish {index + 1}", wish.bond.name)
+    for seat in wish.seats { tab.click(in_row("Wish {index + 1}", entries.names[seat])) }
+  }
+
+  for verse in 0..entries.names.size - 1 {
+    set_tick(tab, "Verse {verse + 1}", entries.watched.has(verse))
+  }
+
+  for trick in Trick.all {
+    set_tick(tab, role(:checkbox, trick_title(trick)), entries.tricks.has(trick))
+  }
+}
+
+fn set_tick(tab: BrowserTab, target: Str, is_ticked: Bool) {
+  if tab.is_checked(target) != is_ticked { tab.click(target) }
+}
+
+pub fn make(tab: BrowserTab, entries: Entries) {
+  enter(tab, entries)
+  tab.click("Play it")
 }

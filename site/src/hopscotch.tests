@@ -1,10 +1,9 @@
 import test_tabs { css, open_tab, wait }
-import ./entries { Group }
 import ./helpers {
   is_won, link_to, mark_solution, open_after_winning, outs, says_link_is_broken, title,
   win_our_street, word,
 }
-import ./samples { renamed, street }
+import ./samples { street }
 
 with test_tabs
 
@@ -40,15 +39,6 @@ test "an address that names no level opens the first" {
   }
 }
 
-test "leaving for a smaller level stops a recital" {
-  tab = open_tab("/?playtime=12")
-  tab.click("Count it out")
-  wait(25s)
-  tab.click("1. One little um")
-  wait(2s)
-  expect tab.is_visible("Count it out") and tab.count(css(".kid.aside")) == 0
-}
-
 test "Back returns to the playtime that was just won, even if it was opened with no address" {
   tab = open_tab("/")
   tab.click(word(2, 0))
@@ -79,22 +69,6 @@ test "an address that asks for a puzzle and names none says so, until another le
 test "any other address says no such thing" {
   query = each("", "?from=friend", "#top", "?playtime=1", "?playtime=13&surprise=7")
   expect not says_link_is_broken(open_tab("/{query}"))
-}
-
-test "an own puzzle's address gets the maker's checks" {
-  link = link_to(street)
-  for address in [
-    Text(link[..link.size - 4]),
-    link_to(renamed(street, "Tom", "MIA")),
-    link_to(Entries { ..street, names: List.filled_by(5000, seat => "{seat}") }),
-    link_to(Entries { ..street, smallest: 6 }),
-    link_to(Entries { ..street, wishes: [Group { bond: :rivals, seats: [1] }] }),
-    link_to(Entries { ..street, watched: [0, 1] }),
-    link_to(Entries { ..street, smallest: 4, wishes: [] }),
-  ] {
-    tab = open_after_winning(1, address)
-    expect title(tab) == "Didn’t see you there" and says_link_is_broken(tab)
-  }
 }
 
 test "a win on the last playtime or an own puzzle offers a surprise, and no next playtime" {

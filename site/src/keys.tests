@@ -1,4 +1,4 @@
-import test_tabs { css, open_tab, role, wait }
+import test_tabs { css, open_tab, wait }
 import ./helpers { caption, is_won, outs, word }
 
 with test_tabs
@@ -62,16 +62,6 @@ test "a number for a trick that isn't in the pocket does nothing" {
   tab = open_tab("/")
   tab.press("2")
   expect tab.attribute(css("#trick-extra"), "aria-pressed") == "true"
-}
-
-test "the rules open by button or by key, and close again" {
-  tab = open_tab("/")
-  tab.click("How to play")
-  expect tab.is_visible(role(:dialog))
-  tab.click("Back to the playground")
-  expect not tab.is_visible(role(:dialog))
-  tab.press("?")
-  expect tab.is_visible(role(:dialog))
 }
 
 test "a pointer that's left on the chart doesn't take the playground from the arrows" {

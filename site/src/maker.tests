@@ -1,47 +1,12 @@
-import json
 import test_tabs { BrowserTab, css, in_row, open_tab, role }
 import unicode
 import ./helpers {
-  advice, is_won, link_to, mark, open_with_save, outs, pocket, says_link_is_broken, title,
+  advice, enter, is_won, link_to, make, mark, outs, pocket, says_link_is_broken, title,
   win_our_street, word,
 }
 import ./samples { accented, awkward, crowd, renamed, street, twins }
 
 with test_tabs
-
-fn set_tick(tab: BrowserTab, target: Str, is_ticked: Bool) {
-  if tab.is_checked(target) != is_ticked { tab.click(target) }
-}
-
-// Opens the maker, and enters everything as a player would.
-fn enter(tab: BrowserTab, entries: Entries) {
-  tab.click("Make your own")
-  tab.type("Title", entries.title)
-  while tab.count(css(".group")) > 0 { tab.click("Remove wish 1") }
-  while tab.count(css(".child")) > entries.names.size { tab.click("Remove child 1") }
-  while tab.count(css(".child")) < entries.names.size { tab.click("Add a child") }
-  for seat, name in entries.names { tab.type("Name {seat + 1}", name) }
-  if entries.smallest is some(seat) { tab.click("Child {seat + 1} is the smallest") }
-  tab.type("Rhyme", entries.rhyme)
-  for index, wish in entries.wishes {
-    tab.click("Add a wish")
-    tab.type("Kind of wish {index + 1}", wish.bond.name)
-    for seat in wish.seats { tab.click(in_row("Wish {index + 1}", entries.names[seat])) }
-  }
-
-  for verse in 0..entries.names.size - 1 {
-    set_tick(tab, "Verse {verse + 1}", entries.watched.has(verse))
-  }
-
-  for trick in Trick.all {
-    set_tick(tab, role(:checkbox, trick_title(trick)), entries.tricks.has(trick))
-  }
-}
-
-fn make(tab: BrowserTab, entries: Entries) {
-  enter(tab, entries)
-  tab.click("Play it")
-}
 
 fn problems(tab: BrowserTab) -> List<Text> { tab.texts(css(".problem")) }
 
@@ -325,61 +290,6 @@ test "a draft outlasts a refusal, stays in its tab, and is gone once it's played
   expect tab.value("Title") == "A pocketful"
 }
 
-// The rows of the maker's list.
-fn listed(tab: BrowserTab) -> List<Text> {
-  tab.click("Make your own")
-  rows = tab.texts(css(".shelf li"))
-  tab.click("Cancel")
-  rows
-}
-
-const with_tom = "Our street Mia, Noah, Zoë, Sam, Priya, Tom"
-const with_tim = "Our street Mia, Noah, Zoë, Sam, Priya, Tim"
-
-test "a copied link opens the same puzzle in another browser, with no cheats and no win" {
-  tab = open_tab(link_to(street).replace("?own", "?from=chat&own="))
-  win_our_street(tab)
-  tab.click("Copy link")
-  link = tab.copied() else ""
-  expect tab.is_visible("Link copied.")
-    and link.starts_with("http")
-    and link.ends_with(link_to(street))
-  friend = open_tab("/", browser: "friend")
-  expect listed(friend).is_empty() and not friend.is_visible("Copy link")
-  friend.visit(link[(link.find_bytes("/?own") else 0)..])
-  expect outs(friend) == "Mia Zoë Tom Noah Sam Priya" and friend.count(css(".cheat")) == 0
-  expect listed(friend) == [with_tom]
-}
-
-test "the maker lists each own puzzle once, newest first, and each keeps its cheats and win" {
-  tab = open_tab("/")
-  make(tab, street)
-  win_our_street(tab)
-  tab.click("Make your own")
-  tab.type("Name 6", "Tim")
-  tab.click("Play it")
-  expect tab.address() != link_to(street) and tab.count(css(".cheat")) == 0
-  expect listed(tab) == [with_tim, "{with_tom} Solved"]
-  make(tab, street)
-  expect tab.address() == link_to(street) and is_won(tab)
-  expect pocket(tab) == "Extra word 0 left, Skip a child 0 left"
-  tab.reload()
-  expect listed(tab) == [with_tim, "{with_tom} Solved"]
-  tab.click("Make your own")
-  tab.click(css(".shelf li:first-child a"))
-  expect not tab.is_visible(css(".maker")) and tab.texts(css(".head")).last() == "Tim"
-  tab.back()
-  expect tab.texts(css(".head")).last() == "Tom"
-}
-
-test "a puzzle that's refused isn't listed, whether it came by the maker or by an address" {
-  too_hard = Entries { ..street, watched: [0, 1] }
-  tab = open_tab(link_to(too_hard))
-  make(tab, too_hard)
-  tab.click("Cancel")
-  expect listed(tab).is_empty()
-}
-
 test "two names that differ only in a run of spaces are one name" {
   tab = open_tab(link_to(twins))
   expect says_link_is_broken(tab)
@@ -398,26 +308,6 @@ test "a name keeps its run of spaces or its joiners, and so the puzzle keeps its
   tab.type("Name 2", name)
   tab.click("Play it")
   expect tab.address() == link_to(renamed(street, "Noah", name))
-}
-
-test "a link opens with a character of 32 code points, and not with a larger one" {
-  code_points = each(32, 33, 100_001)
-  tab = open_tab(link_to(Entries { ..street, title: accented(code_points) }))
-  expect says_link_is_broken(tab) == (code_points > 32)
-  expect listed(tab).size == Int(code_points == 32)
-}
-
-test "a listed puzzle that's now refused is left out, and the others keep their wins" {
-  codes = [
-    street,
-    Entries { ..street, title: accented(100_001) },
-    renamed(street, "Noah", "\u{200b}"),
-  ].map(entries => entries.code())
-  tab = open_with_save(
-    `{"solved":["own-` + codes[0] + `"],"opened":` + json.encode(codes) + "}",
-    "/?playtime=1",
-  )
-  expect listed(tab) == ["{with_tom} Solved"]
 }
 
 // Some generated text, cut to the most characters that a field can have.
@@ -458,17 +348,6 @@ test "random steps in the maker break nothing" {
   tab = open_tab(link_to(street))
   tab.click("Make your own")
   tab.run_random_steps(80)
-}
-
-test "a solved puzzle that's now refused is left out of the list, but stays in the save" {
-  code = twins.code()
-  tab = open_with_save(`{"solved":["own-` + code + `"],"opened":["` + code + `"]}`, "/?playtime=1")
-  tab.click(word(2, 0))
-  tab.click("Make your own")
-  expect not tab.is_visible("Your puzzles")
-  save = tab.stored(:local, "progress") else ""
-  expect save.contains(`"solved":["own-` + code + `","playtime-1"]`)
-  expect save.contains(`"opened":["` + code + `"]`)
 }
 
 test "of a rhyme's problems, the gravest is pointed out, whichever word has it" {

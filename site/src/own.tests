@@ -4,7 +4,8 @@ import json
 import test_tabs { BoundingBox, css, open_tab, wait }
 import ./entries { Bond, Entries, Group }
 import ./helpers {
-  advice, caption, follow_hint, is_won, link_to, mark, outs, pocket, title, win_our_street, word,
+  advice, caption, follow_hint, is_won, link_to, mark, open_after_winning, outs, pocket,
+  says_link_is_broken, title, win_our_street, word,
 }
 import ./samples { awkward, crowd, renamed, street, widest }
 
@@ -163,4 +164,20 @@ test "U+FEFF is dropped at the ends of a title or a name, and splits a rhyme" {
     title: "Our\u{feff}street",
     rhyme: "Eeny meeny miny moe catch a ti ger",
   })
+}
+
+test "an own puzzle's address gets the maker's checks" {
+  link = link_to(street)
+  for address in [
+    Text(link[..link.size - 4]),
+    link_to(renamed(street, "Tom", "MIA")),
+    link_to(Entries { ..street, names: List.filled_by(5000, seat => "{seat}") }),
+    link_to(Entries { ..street, smallest: 6 }),
+    link_to(Entries { ..street, wishes: [Group { bond: :rivals, seats: [1] }] }),
+    link_to(Entries { ..street, watched: [0, 1] }),
+    link_to(Entries { ..street, smallest: 4, wishes: [] }),
+  ] {
+    tab = open_after_winning(1, address)
+    expect title(tab) == "Didn’t see you there" and says_link_is_broken(tab)
+  }
 }

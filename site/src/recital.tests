@@ -69,3 +69,12 @@ test "the sound stays off after a reload" {
   tab.reload()
   expect tab.is_visible("Turn sound on")
 }
+
+test "leaving for a smaller level stops a recital" {
+  tab = open_tab("/?playtime=12")
+  tab.click("Count it out")
+  wait(25s)
+  tab.click("1. One little um")
+  wait(2s)
+  expect tab.is_visible("Count it out") and tab.count(css(".kid.aside")) == 0
+}
