@@ -34,7 +34,7 @@ test "asking takes a cheat out of a win, which stays solved and can be won anoth
   expect outs(tab) == "Fay Eli Cleo Ada Ben Dot" and is_won(tab)
 }
 
-test "a win that has no cheat in the verse stands, and the one that she spoils stays solved" {
+test "a win that has no cheat in the asked verse stands, and one that asking spoils stays solved" {
   tab = open_tab("/?playtime=5")
   mark(tab, :extra, 2, 0)
   mark(tab, :skip, 4, 1)
@@ -60,7 +60,7 @@ test "a verse that's asked for plays like any watched verse, and the hints go by
   expect is_won(tab) and solved(tab) == ["5"]
 }
 
-test "she watches several verses beside the puzzle's own, and looks away from one at a time" {
+test "Miss Finch watches several verses beside the puzzle's own, and looks away from one at a time" {
   tab = open_tab("/?playtime=6")
   expect tab.texts(css(".ask")) == ["1", "2", "3", "4", "5"]
   tab.click(ask(2))
@@ -74,7 +74,7 @@ test "she watches several verses beside the puzzle's own, and looks away from on
   expect watched(tab) == ["2", "6"] and rigged(tab) == ["1", "3"]
 }
 
-test "Undo takes back a press, and Rub out clears only the cheats" {
+test "Undo takes back asking Miss Finch, and Rub out clears only the cheats" {
   tab = open_tab("/?playtime=5")
   mark(tab, :extra, 2, 0)
   tab.click(ask(2))
@@ -91,7 +91,7 @@ test "Undo takes back a press, and Rub out clears only the cheats" {
   expect watched(tab) == ["2"]
 }
 
-test "a hint goes when she's asked, looks away, or has either undone" {
+test "a hint goes when Miss Finch is asked, looks away, or has either undone" {
   tab = open_tab("/?playtime=5")
   for target in [ask(2), ask(2), "Undo", "Undo"] {
     tab.click("Hint")
@@ -118,14 +118,14 @@ test "what's asked is no part of the address or the save, and ends with the visi
   expect rigged(tab) == ["1"] and watched(tab).is_empty() and tab.is_disabled("Undo")
 }
 
-test "the maker starts with just the verses that a playtime has her watch" {
+test "the maker starts with just the verses that a playtime has Miss Finch watch" {
   tab = open_tab("/?playtime=6")
   tab.click(ask(2))
   tab.click("Make your own")
   expect tab.texts(css("#maker-watched label:has(:checked)")) == ["Verse 6"]
 }
 
-test "she won't watch the verse that every win needs, and nothing changes" {
+test "Miss Finch won't watch the verse that every win needs, and nothing changes" {
   tab = open_tab("/?playtime=1")
   tab.click(word(2, 0))
   tab.click(ask(2))
@@ -136,7 +136,7 @@ test "she won't watch the verse that every win needs, and nothing changes" {
   expect rigged(tab).is_empty() and tab.is_disabled("Undo")
 }
 
-test "she won't watch two verses that leave no win, though she would watch either" {
+test "Miss Finch won't watch two verses that leave no win, though she would watch either" {
   tab = open_tab("/?playtime=5")
   tab.click(ask(2))
   tab.click(ask(1))
@@ -147,7 +147,7 @@ test "she won't watch two verses that leave no win, though she would watch eithe
   expect watched(tab) == ["1"]
 }
 
-test "the buttons fit any screen, are big enough for a finger, and cover no word" {
+test "the verses' buttons fit any screen, are big enough for a finger, and cover no word" {
   set_time_limit(120s)
   (address, numbers) = each(("/?playtime=12", "1 2 4 5 6 7"), (link_to(crowd), "1 2 3 4 5 6 7 8"))
   tab = open_tab(address)
@@ -165,7 +165,7 @@ test "the buttons fit any screen, are big enough for a finger, and cover no word
   }
 }
 
-test "a tap asks her, and another has her look away" {
+test "a tap asks Miss Finch, and another has her look away" {
   tab = open_window("/?playtime=12", (320, 640), has_touch: true)
   tab.tap(ask(2))
   expect watched(tab) == ["2", "3", "8"]
@@ -173,7 +173,7 @@ test "a tap asks her, and another has her look away" {
   expect watched(tab) == ["3", "8"]
 }
 
-test "the keyboard alone asks her, and has her look away" {
+test "the keyboard alone asks Miss Finch, and has her look away" {
   tab = open_tab("/?playtime=12")
   tab.resize(320, 640)
   press_tab_until(tab, ask(2))

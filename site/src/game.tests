@@ -51,7 +51,7 @@ test "a cheat is refused while the teacher watches, or if the pocket never had i
   expect after([extra(1), extra(4), reverse]).cheats == [extra(1)]
 }
 
-test "a verse that's asked for gives up its cheat, and takes none until she looks away" {
+test "a verse that's asked for gives up its cheat, and takes none until Miss Finch looks away" {
   skip = Cheat { verse: 2, word: 0, trick: :skip }
   var game = after([extra(3), extra(0), skip])
   expect game.ask_to_watch(0) and game.cheats == [extra(3), skip] and game.left(:extra) == 1
@@ -60,14 +60,14 @@ test "a verse that's asked for gives up its cheat, and takes none until she look
   expect game == after([extra(3), skip]) and game.mark(extra(0))
 }
 
-test "a verse that the puzzle has her watch can't be asked for, or looked away from" {
+test "a verse that the puzzle has Miss Finch watch can't be asked for, or looked away from" {
   var game = after([])
   expect not game.ask_to_watch(4)
   game.look_away(4)
   expect game == after([]) and not game.mark(extra(4))
 }
 
-test "she watches a verse just when trying everything still finds a win" (
+test "Miss Finch watches a verse just when trying everything still finds a win" (
   pick: u16,
   good: u8,
   others: List<(u8, u8, Trick)>,
@@ -99,7 +99,7 @@ test "the first idle cheat is the one that the queue finds" (
 }
 
 // Drawn cheats are seldom idle, and pairs have those that are only idle beside another.
-test "so it is for every pair of cheats in playtime 7" {
+test "for every pair of cheats in playtime 7, the first idle one is the one that the queue finds" {
   set_time_limit(120s)
   level = levels.all[6]
   singles = single_cheats(level.puzzle.setup)

@@ -66,7 +66,7 @@ test "an address that asks for a puzzle and names none says so, until another le
   expect not says_link_is_broken(tab)
 }
 
-test "any other address says no such thing" {
+test "an address that names a level, or asks for none, isn't called a broken link" {
   query = each("", "?from=friend", "#top", "?playtime=1", "?playtime=13&surprise=7")
   expect not says_link_is_broken(open_tab("/{query}"))
 }

@@ -28,14 +28,14 @@ test "on a phone, Miss Finch's refusal leaves Undo in reach" {
   expect_undo_in_reach(tab, "If Miss Finch watched verse 2")
 }
 
-test "so does her Not now" {
+test "on a phone, Miss Finch's Not now leaves Undo in reach" {
   tab = open_window("/?playtime=6", each(phone, small_phone), has_touch: true)
   tab.tap(word(1, 0))
   tab.press_in(word(6, 0), "enter")
   expect_undo_in_reach(tab, "Not now!")
 }
 
-test "so does the notice that storage is full" {
+test "on a phone, the notice that storage is full leaves Undo in reach" {
   tab = open_window("/?playtime=1", each(phone, small_phone), has_touch: true)
   tab.set_storage_full(true)
   tab.tap(word(1, 0))

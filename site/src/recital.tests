@@ -25,7 +25,7 @@ test "Dot says every word in turn, and each child walks to their side" {
   ]
 }
 
-test "the chart follows along" {
+test "the chart rings the word that the recital has reached" {
   tab = open_tab("/")
   tab.click("Count it out")
   wait(1100ms)

@@ -108,7 +108,7 @@ test "another tab's change ends the hint, even in a verse that this one leaves o
   expect asker.count(css(".hinted")) == 0
 }
 
-test "while a cheat is left out, play on another level still leaves a tab its Undo" {
+test "while another tab's cheat is left out, play on another level still leaves a tab its Undo" {
   (asker, other) = open_twice()
   asker.click(ask(2))
   mark(other, :extra, 2, 0)

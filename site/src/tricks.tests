@@ -15,7 +15,7 @@ test "the advice says that a cheat is idle, after a reload too, until there's a 
   expect advice(tab) == "Take back the skip in verse 5."
 }
 
-test "a small phone has the whole sentence on its screen" {
+test "a small phone has all of the advice about an idle cheat on its screen" {
   tab = open_tab("/?playtime=2")
   tab.resize(320, 640)
   tab.click(word(5, 0))
@@ -35,7 +35,7 @@ test "an idle cheat is still spent and drawn, and another tab says that it's idl
   }
 }
 
-test "the sentence goes when the cheat moves to where it matters, and Undo brings it back" {
+test "the advice about an idle cheat goes when it moves to where it matters, until Undo" {
   tab = open_tab("/?playtime=2")
   tab.click(word(5, 0))
   tab.click(word(5, 1))
