@@ -3,15 +3,13 @@ import codec
 import json { Json }
 import unicode
 import ./puzzle { Pocket, Setup, Wish }
+import ./readable { Flaw, comparable, gravest_flaw, is_readable_in }
 import ./rhymes { Rhyme }
 import ./verse { Trick }
 
 pub const fewest_children = 4
 pub const most_children = 9
 pub const most_wishes = 4
-
-// A character with thousands of accents takes a browser many seconds to draw.
-const most_code_points = 32
 
 pub type Bond = friends | rivals
 
@@ -95,10 +93,6 @@ pub fn Entries.setup(self) -> Setup {
   }
 }
 
-// No puzzle that follows the rules has a code, or a key in the save, as long as this. Its 290
-// characters of up to 128 bytes come to about 50,000 in base64.
-pub const too_long_for_a_code = 60_000
-
 // The entries in letters, digits, "-" and "_", which nothing that passes a link on will alter.
 pub fn Entries.code(self) -> Text {
   claim Entries.from_code(result) == self
@@ -132,13 +126,11 @@ fn Entries.first_bad_of(self, fields: [Field]) -> Field? {
 // The entries should have been tidied.
 pub fn Entries.problem_at(self, field: Field) -> Str? {
   match field {
-    :title if has_huge_character(@title) => huge_character
-    :title if not fits(@title, 40) => "A title has 1 to 40 characters."
+    :title if gravest_flaw(@title, 40) is some(flaw) => problem_with_text(field, flaw)
     :children if not (fewest_children <= @names.size <= most_children) =>
       "A circle has 4 to 9 children."
     :children if not (@smallest is some(seat) and @has_seat(seat)) => "Choose the smallest child."
-    :name(seat) if has_huge_character(@names[seat]) => huge_character
-    :name(seat) if not fits(@names[seat], 10) => "A name has 1 to 10 characters."
+    :name(seat) if gravest_flaw(@names[seat], 10) is some(flaw) => problem_with_text(field, flaw)
     :name(seat) if is_among(@names[seat], @names[..seat]) => "Another child has this name."
     :rhyme => @problem_with_rhyme()
     :wishes if @wishes.size > most_wishes => "There can be up to four wishes."
@@ -150,15 +142,20 @@ pub fn Entries.problem_at(self, field: Field) -> Str? {
   }
 }
 
-const huge_character = "A character has too many accents or joined parts."
+table problem_with_text(field: Field, flaw: Flaw) -> Str {
+  _        | :huge_character => "A character has too many accents or joined parts."
+  :title   | _               => "A title has 1 to 40 characters."
+  :name(_) | _               => "A name has 1 to 10 characters."
+  _        | :invisible      => "A word can’t be invisible."
+  _        | _               => "A word has up to 10 characters."
+}
 
+// The gravest flaw is pointed out, whichever word has it.
 fn Entries.problem_with_rhyme(self) -> Str? {
   words = @own_rhyme().words()
   if not (3 <= words.size <= 16) { return "A rhyme has 3 to 16 words." }
-  if words.any(word => has_huge_character(word)) { return huge_character }
-  if not words.all(word => can_be_seen(word)) { return "A word can’t be invisible." }
-  if not words.all(word => fits(word, 10)) { return "A word has up to 10 characters." }
-  none
+  flaws = words.filter_map(word => gravest_flaw(word, 10))
+  problem_with_text(:rhyme, try flaws.min_by(flaw => Int(flaw)))
 }
 
 fn Entries.problem_with_wish(self, index: Int) -> Str? {
@@ -183,37 +180,9 @@ fn has_repeats(numbers: [Int]) -> Bool {
   any later in 0..numbers.size { numbers[..later].has(numbers[later]) }
 }
 
-// A character is what a reader sees as one. The maker's fields can't hold a line break.
-fn fits(text: Str, most: Int) -> Bool {
-  1 <= unicode.grapheme_count(text) <= most
-    and can_be_seen(text)
-    and not text.has('\n')
-    and not text.has('\r')
-}
-
-fn has_huge_character(text: Str) -> Bool {
-  unicode.graphemes(text).list().any(character => character.char_count() > most_code_points)
-}
-
-fn is_zero_width(point: Char) -> Bool { unicode.is_default_ignorable(point) }
-
-fn can_be_seen(text: Str) -> Bool {
-  text.chars.list().any(point => not point.is_space() and not is_zero_width(point))
-}
-
 fn is_among(name: Str, others: [Text]) -> Bool {
-  key = name_key(name)
-  others.any(other => name_key(other) == key)
-}
-
-// Names have one key if they differ only in capitals, runs of spaces and zero-width characters.
-fn name_key(name: Str) -> Text {
-  var seen = ""
-  for point in name.chars {
-    if not is_zero_width(point) { seen.push_char(point) }
-  }
-
-  unicode.name_key(unicode.words(seen).join(" "))
+  wanted = comparable(name)
+  others.any(other => comparable(other) == wanted)
 }
 
 // The maker's rules as README.md gives them, apart from the code that points out what's wrong.
@@ -226,7 +195,7 @@ pub spec fn Entries.follow_the_rules(self) -> Bool {
     and 0 <= smallest < children
     and (every later, name in @names {
       is_readable_in(10, name)
-        and every other in @names[..later] { name_key(other) != name_key(name) }
+        and every other in @names[..later] { comparable(other) != comparable(name) }
     })
     and 3 <= words.size <= 16
     and (every word in words { is_readable_in(10, word) })
@@ -241,15 +210,6 @@ pub spec fn Entries.follow_the_rules(self) -> Bool {
     })
     and are_different_and_below(children - 1, @watched)
     and @tricks.size >= 1
-}
-
-spec fn is_readable_in(characters: Int, text: Str) -> Bool {
-  1 <= unicode.grapheme_count(text) <= characters
-    and not (text.has('\n') or text.has('\r'))
-    and (every character in unicode.graphemes(text).list() { character.char_count() <= 32 })
-    and any point in text.chars.list() {
-      not (point.is_space() or unicode.is_default_ignorable(point))
-    }
 }
 
 spec fn are_different_and_below(limit: Int, numbers: [Int]) -> Bool {

@@ -1,4 +1,4 @@
-import ./samples { accented, awkward, crowd, renamed, street }
+import ./samples { awkward, crowd, renamed, street }
 
 fn bad_field(entries: Entries) -> Field? { entries.tidied().first_bad_field() }
 
@@ -33,66 +33,6 @@ test "a name has 1 to 10 characters as a reader counts them, once outer spaces a
 test "no two names are the same but for capitals, though an accent tells them apart" {
   expect bad_field(renamed(street, "Tom", each(" mia ", "ZOË", "Zoe\u{308}"))) == :name(5)
   expect bad_field(renamed(street, "Tom", "Zoe")) is none
-}
-
-const zero_width: List<Text> = [
-  "\u{200b}",
-  "\u{200c}",
-  "\u{200d}",
-  "\u{200e}",
-  "\u{2060}",
-  "\u{feff}",
-  "\u{ad}",
-  "\u{fe0f}",
-  "\u{3164}",
-  "\u{e0041}",
-]
-
-const spaces: List<Text> = [" ", "\t", "\u{a0}", "\u{2003}", "\u{3000}"]
-
-// Puts zero-width characters anywhere in a text, and spaces at the ends or beside a space.
-fn disguised(plain: Str, additions: [(u8, u8)]) -> Text {
-  var text = plain.chars.list().map(point => "{point}")
-  for (place, pick) in additions {
-    at = Int(place) % (text.size + 1)
-    can_be_space = at == 0 or at == text.size or spaces.has(text[at])
-    choices = if can_be_space { zero_width + spaces } else { zero_width }
-    text.insert(at, choices[Int(pick) % choices.size])
-  }
-
-  text.join("")
-}
-
-test "nothing that's unseen tells two names apart, or makes them one" (
-  first: [(u8, u8); 4],
-  second: [(u8, u8); 4],
-) {
-  one = disguised("Jo É", first)
-  for (other, is_same) in [("jO e\u{301}", true), ("JoÉ", false), ("Jo E", false)] {
-    entries = renamed(renamed(street, "Noah", disguised(other, second)), "Mia", one)
-    expect entries.tidied().problem_at(:name(1))
-      == (if is_same { some("Another child has this name.") } else { none })
-  }
-}
-
-test "nothing that's unseen makes a title, a name or a word" (additions: [(u8, u8); 3]) {
-  blank = disguised("", additions)
-  expect bad_field(Entries { ..street, title: blank }) == :title
-  expect bad_field(renamed(street, "Tom", blank)) == :name(5)
-  expect bad_field(Entries { ..street, rhyme: "Ip dip {blank}" }) == :rhyme
-}
-
-test "a character has up to 32 code points, wherever it is" {
-  for (size, is_good) in [(32, true), (33, false)] {
-    text = "x{accented(size)}y"
-    for entries in [
-      Entries { ..street, title: text },
-      renamed(street, "Tom", text),
-      Entries { ..street, rhyme: "Ip {text} dip" },
-    ] {
-      expect (bad_field(entries) is none) == is_good
-    }
-  }
 }
 
 test "a circle has 4 to 9 children, and one of them is the smallest" {

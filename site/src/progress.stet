@@ -1,7 +1,7 @@
 // What the browser remembers between visits, and how that's read, added to and merged. Levels are
 // known by their keys.
 import json { Json }
-import ./entries { Entries, too_long_for_a_code }
+import ./entries { Entries }
 import ./game { Game }
 import ./levels { LevelId }
 import ./verse { Cheat }
@@ -16,6 +16,10 @@ pub Progress is Json
 
 // A repeated name or a deep value would otherwise spoil the whole text.
 const lenient = json.Options { allow_duplicates: true, keep_deeper_raw: true }
+
+// No puzzle that follows the rules has a code, or a key in the save, as long as this. Its 290
+// characters of up to 128 bytes come to about 50,000 in base64.
+const too_long_for_a_code = 60_000
 
 // Reads a save an entry at a time, so that one that can't be read costs only itself. Returns none
 // if the text isn't a JSON object.
