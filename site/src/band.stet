@@ -14,11 +14,13 @@ pub data Mark { kind: Kind, beat: Int, seat: Int, line: Int, direction: Directio
 // A word keeps its id when a cheat moves it, so that it can slide to its new place.
 pub fn Mark.id(self) -> Text {
   match @kind {
-    :word(word) => "word-{word}"
+    :word(word) => word_id(word)
     :extra => "extra"
     :skipped => "skipped-{@beat}"
   }
 }
+
+pub fn word_id(word: Int) -> Text { "word-{word}" }
 
 // The word of the rhyme that a mark shows, or else the one that comes straight after it.
 pub fn Mark.word(self) -> Int {

@@ -7,32 +7,21 @@ import ./keys
 import ./layout
 import ./play
 import ./recital
+import ./sight
 import ./tricks { TrickIcon }
 import ./verse { Verse }
 import ./wishes { Tally }
 
 fn name_at(seat: Int) -> Text { play.level.names[seat] }
 
-// A little longer than the transitions in chart.css.
-const slide_time = 400ms
-
-fn keep_in_sight() {
-  if play.hint is not none { return play.show_hint() }
-  for (id, _) in Window.find(".word:focus-visible", "id") { Window.scroll_into_view(id) }
-}
-
 pub view Chart() {
   // The verse and the word where Tab stops, so that it doesn't have to go through them all.
   var tab_stop = (0, 0)
 
-  // A change slides the words to new places, unless the player has asked for less motion.
   task follow_words {
     restart on play.count
 
-    await next_draw()
-    keep_in_sight()
-    await sleep(slide_time)
-    keep_in_sight()
+    await sight.follow_words()
   }
 
   <section class="chart" aria-label="The whole count" style.--columns={play.setup.children}>
@@ -76,7 +65,7 @@ view VerseRow(index: Int, verse: Verse, edit tab_stop: (Int, Int)) {
     class="verse {@side.name}"
     class.watched={@is_watched}
     class.hinted={play.hint?.cheat().verse == index}
-    id="verse-{index + 1}"
+    id={sight.verse_id(index)}
     aria-label="Verse {index + 1}"
   >
     <div class="number">
@@ -182,7 +171,7 @@ fn label_of(mark: Mark) -> Text {
 view Word(verse: Int, mark: Mark, is_last: Bool, edit tab_stop: (Int, Int)) {
   fn pick() {
     play.press(verse, mark)
-    if mark.kind is not :word(_) { keys.focus_word(verse, mark.word()) }
+    if mark.kind is not :word(_) { sight.focus_word(verse, mark.word()) }
   }
 
   <button
@@ -193,7 +182,7 @@ view Word(verse: Int, mark: Mark, is_last: Bool, edit tab_stop: (Int, Int)) {
     class.ringed={play.is_ringed(verse, mark)}
     class.long={text_of(mark).size >= 5}
     class.silent={mark.kind == :skipped}
-    id="verse-{verse + 1}-{mark.id()}"
+    id={sight.mark_id(verse, mark)}
     aria-label={label_of(mark)}
     style.--seat={mark.seat}
     style.--line={mark.line}

@@ -4,6 +4,7 @@ import widgets/shortcuts { Command }
 import ./help
 import ./play
 import ./recital
+import ./sight
 import ./verse { Trick }
 import ./wording { trick_title }
 
@@ -27,7 +28,7 @@ var listener = shortcuts.Listener()
 pub fn press_on_page(event: KeyEvent) {
   match @listener.press(event, @commands) else return {
     :hold(trick) => play.hold(trick)
-    :hint => play.ask_for_hint()
+    :hint => sight.show_next_hint()
     :undo => play.undo()
     :recite => recital.toggle()
     :help => help.open()
@@ -39,11 +40,11 @@ pub fn press_on_word(event: KeyEvent, verse: Int, word: Int) {
   if event.alt or event.ctrl or event.meta { return }
   if event.key is "Delete" | "Backspace" {
     play.take_back(verse)
-    focus_word(verse, word)
+    sight.focus_word(verse, word)
   } else if list_keys.move_for(event.key, :row) is some(move) {
-    focus_word(verse, moved(move, word, play.setup.words))
+    sight.focus_word(verse, moved(move, word, play.setup.words))
   } else if list_keys.move_for(event.key, :column) is some(move) {
-    focus_word(moved(move, verse, play.count.verses.size), word)
+    sight.focus_word(moved(move, verse, play.count.verses.size), word)
   } else {
     return
   }
@@ -54,5 +55,3 @@ pub fn press_on_word(event: KeyEvent, verse: Int, word: Int) {
 fn moved(move: list_keys.Move, from: Int, count: Int) -> Int {
   list_keys.item_after(move, from, count, :stop, _ => true) else from
 }
-
-pub fn focus_word(verse: Int, word: Int) { Window.focus("verse-{verse + 1}-word-{word}") }

@@ -3,7 +3,7 @@ import router
 import storage
 import extra/undo
 import widgets/toasts
-import ./band { Band, Mark }
+import ./band { Mark }
 import ./count { Count }
 import ./game { Game }
 import ./hints { Hint, hint_for }
@@ -102,21 +102,10 @@ pub fn hold(trick: Trick) {
   if @tricks.has(trick) { @held = trick }
 }
 
-pub fn ask_for_hint() {
+pub fn next_hint() {
   @is_hint_exact = @hint is not none
   @hint = hint_for(@game)
   if @hint is some(:mark(cheat)) { hold(cheat.trick) }
-  show_hint()
-}
-
-pub fn show_hint() {
-  verse = @hint?.cheat().verse else return
-  Window.scroll_into_view("verse-{verse + 1}")
-
-  // A verse can be taller than the room between the heads and the tricks.
-  if Band(@count.verses[verse]).marks.first_where(mark => is_ringed(verse, mark)) is some(ringed) {
-    Window.scroll_into_view("verse-{verse + 1}-{ringed.id()}")
-  }
 }
 
 pub fn is_ringed(verse: Int, mark: Mark) -> Bool {

@@ -2,6 +2,7 @@
 import icons { Icon }
 import ./hopscotch { NextLink }
 import ./play
+import ./sight
 import ./verse { Trick }
 import ./wording { hint_text, idle_text, trick_effect, trick_title }
 
@@ -18,7 +19,7 @@ pub view Tricks() {
     <div class="pocket" role="group" aria-label="{play.counter}’s cheats">
       for trick in play.tricks { <TrickButton trick={trick}/> }
     </div>
-    <Tool label="Hint" disabled={play.is_won} on.click={play.ask_for_hint()}>
+    <Tool label="Hint" disabled={play.is_won} on.click={sight.show_next_hint()}>
       <Icon name={icons.lightbulb}/>
     </Tool>
     <Tool label="Undo" disabled={not play.history.can_undo()} on.click={play.undo()}>
