@@ -43,8 +43,11 @@ html, body { background: var(--table); color: var(--ink) }
 .toast button ~ .toast-dismiss { display: none }
 
 /* In one column they take the half of the window that the tricks aren't in, less half of the tallest
-   that those can be. Toasts that haven't room run off the window's edge, oldest first. */
+   that those can be, which is --below in chart.css. Toasts that haven't room run off the window's
+   edge, oldest first.
+   63rem is also in layout.stet and the other sheets that it lists. Change them all together. */
 @media (max-width: 63rem) {
+  /* The list of toasts has a max-height in its style attribute, which only !important overrides. */
   .toasts, #notices { --toasts-inset: 0 0 auto; margin-inline: auto; max-height: calc(50dvh - 4.75rem) !important }
   .toasts { display: flex; flex-direction: column-reverse }
 

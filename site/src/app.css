@@ -31,7 +31,8 @@ main {
 }
 
 /* In one column the chart comes first, and the tricks stay at the bottom of the screen, where a thumb
-   can reach them. */
+   can reach them.
+   63rem is also in layout.stet and the other sheets that it lists. Change them all together. */
 @media (max-width: 63rem) {
   h1 { flex: 1; line-height: 1.1 }
   main { grid-template: "story" "desk" "playground" / minmax(0, 1fr); gap: 0.75rem }

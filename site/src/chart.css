@@ -158,8 +158,11 @@ button.word:hover { z-index: 1; scale: 1.12 }
 .would-be > div { display: flex; flex-direction: column; align-items: center; width: 1.9rem }
 .would-be span { max-width: 2.5rem }
 
-/* In one column the heads have the wishes above them, which can take six lines if there's room. */
+/* In one column the heads have the wishes above them, which can take six lines if there's room.
+   63rem is also in layout.stet and the other sheets that it lists. Change them all together. */
 @media (max-width: 63rem) {
+  /* The tricks and the advice are at the window's foot. 9.5rem clears them at their tallest, which is
+     after a win at 320 pixels. The notices in style.css allow for half of it. */
   .chart { --above: min(13rem, 100dvh - var(--below) - 2.5rem); --below: 9.5rem }
   .heads :global(.tally) { max-height: calc(var(--above) - 5rem); overflow: hidden }
 }

@@ -25,6 +25,7 @@
 
 .next { flex: none; margin-left: auto; background: var(--good); color: var(--on-side); font-weight: 700; animation: pop 0.4s }
 
+/* 63rem is also in layout.stet and the other sheets that it lists. Change them all together. */
 @media (max-width: 63rem) {
   .hopscotch { order: 1; width: 100%; gap: 0.2rem }
   .hopscotch > * { flex: 1; width: auto; min-width: 0; font-size: 0.9rem }

@@ -39,6 +39,7 @@ h3, .wish b { white-space: pre-wrap; overflow-wrap: anywhere }
 .tally .tick :global(svg) { width: 0.7rem; height: 0.7rem; stroke-width: 3 }
 .emblem { flex: none; width: 0.75rem; fill: var(--worn) }
 
+/* 63rem is also in layout.stet and the other sheets that it lists. Change them all together. */
 @media (max-width: 63rem) {
   .tally { display: flex }
 }
