@@ -1,4 +1,5 @@
 import ./models { can_win, first_idle_by_queue, single_cheats }
+import ./playtimes
 import ./puzzle { Pocket, Puzzle }
 import ./rhymes { Traditional }
 import ./samples { some_game }
@@ -101,7 +102,7 @@ test "the first idle cheat is the one that the queue finds" (
 // Drawn cheats are seldom idle, and pairs have those that are only idle beside another.
 test "for every pair of cheats in playtime 7, the first idle one is the one that the queue finds" {
   set_time_limit(120s)
-  level = levels.all[6]
+  level = playtimes.all[6]
   singles = single_cheats(level.puzzle.setup)
   for turn in singles.filter(cheat => cheat.trick == :reverse) {
     for skip in singles.filter(cheat => cheat.trick == :skip) {

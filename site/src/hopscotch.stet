@@ -4,11 +4,12 @@ import router
 import ./entries { Entries }
 import ./levels { Level, LevelId }
 import ./play
+import ./playtimes
 import ./saving
 import ./surprises
 
 // This is a live value, since working out an own puzzle's pocket can take a moment.
-live named_level: Level? = levels.numbered(number_in_address("playtime"))
+live named_level: Level? = playtimes.numbered(number_in_address("playtime"))
   else surprises.numbered(number_in_address("surprise"))
   else own_level_in_address()
 
@@ -60,7 +61,7 @@ fn open_surprise() {
 
 pub view Hopscotch() {
   <nav class="hopscotch" aria-label="Playtimes">
-    for index, level in levels.all key index {
+    for index, level in playtimes.all key index {
       is_solved = saving.is_solved(level.id)
       <a
         href={address_of(level.id)}
@@ -84,7 +85,7 @@ pub view Hopscotch() {
 }
 
 pub view NextLink() {
-  if play.level.id is :playtime(number) and levels.numbered(number + 1) is some(next) {
+  if play.level.id is :playtime(number) and playtimes.numbered(number + 1) is some(next) {
     <a class="button primary next" href={address_of(next.id)}>
       "Next playtime"<Icon name={icons.arrow_right}/>
     </a>

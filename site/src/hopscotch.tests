@@ -9,7 +9,7 @@ with test_tabs
 
 test "every level starts unsolved, and is won by marking its solution" {
   tab = open_tab("/")
-  for index, level in levels.all {
+  for index, level in playtimes.all {
     expect title(tab) == level.title and not is_won(tab)
     mark_solution(tab, level)
     expect is_won(tab) and tab.count(css(".wish:not(.met)")) == 0
@@ -73,7 +73,7 @@ test "an address that names a level, or asks for none, isn't called a broken lin
 
 test "a win on the last playtime or an own puzzle offers a surprise, and no next playtime" {
   (last, own) = (open_tab("/?playtime=12"), open_tab(link_to(street)))
-  mark_solution(last, levels.all[11])
+  mark_solution(last, playtimes.all[11])
   win_our_street(own)
   for tab in [last, own] {
     expect tab.is_visible("Try a surprise") and not tab.is_visible("Next playtime")

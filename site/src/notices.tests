@@ -1,7 +1,7 @@
 // Where notices show.
 import test_tabs { BrowserTab, css, wait }
 import ./helpers { ask, mark_solution, open_window, phone, rigged, small_phone, word }
-import ./levels
+import ./playtimes
 
 with test_tabs
 
@@ -50,7 +50,7 @@ test "in any window, however it's scrolled, notices are in sight and clear of th
   tab.set_storage_full(true)
 
   // A win has the tallest advice, and there are as many notices as can show at once.
-  mark_solution(tab, levels.all[11])
+  mark_solution(tab, playtimes.all[11])
   for verse in [8, 8, 3] { tab.press_in(word(verse, 0), "enter") }
   wait(1s)
   expect tab.count(notices) == 4

@@ -1,6 +1,6 @@
 import random
-import ./levels
 import ./models { is_granted, outs_by_queue }
+import ./playtimes
 
 // Mia, Noah, Zoë, Sam, Priya and Tom.
 const street = Setup {
@@ -17,7 +17,7 @@ test "the pocket is the fewest cheats of the tricks that may be used" {
   expect best(street, Trick.all) == Pocket { extra: 1, skip: 1 }
   expect best(street, [:skip, :reverse]) == Pocket { skip: 2 }
   expect best(street, [:extra]) == Pocket { extra: 3 }
-  expect best(levels.all[11].puzzle.setup, Trick.all) == Pocket { extra: 1, reverse: 2 }
+  expect best(playtimes.all[11].puzzle.setup, Trick.all) == Pocket { extra: 1, reverse: 2 }
 }
 
 test "there's no pocket if honesty wins, or if four cheats can't" {

@@ -1,6 +1,7 @@
 // Reading a save, which may be damaged, old or large.
 import test_tabs { css, open_tab }
 import ./helpers { go_to, link_to, open_with_save, outs, rigged, solved, word }
+import ./playtimes
 import ./samples { accented, awkward, street, widest }
 
 with test_tabs
@@ -82,9 +83,9 @@ test "whatever can't be read in a save, all the rest is shown, and outlasts the 
   all_cheats: Entry,
 ) {
   set_time_limit(120s)
-  playtimes = [4, 5, 6]
+  numbers = [4, 5, 6]
   var win_texts = List<Text>(), cheat_texts = List<Text>(), shown = List<Text>()
-  for index, playtime in playtimes {
+  for index, playtime in numbers {
     key = json.quote("playtime-{playtime}")
     win_texts.push(wins[index].text(key))
     cheat_texts.push("{key}:{cheats[index].text("[{good_cheat}]")}")
@@ -101,7 +102,7 @@ test "whatever can't be read in a save, all the rest is shown, and outlasts the 
   tab.click(word(2, 0))
   tab.reload()
   expect solved(tab) == ["1"] + shown
-  for index, playtime in playtimes {
+  for index, playtime in numbers {
     go_to(tab, playtime)
     has_cheat = all_cheats == :readable and cheats[index] == :readable
     expect rigged(tab) == (if has_cheat { ["1"] } else { [] })
@@ -129,7 +130,7 @@ test "a bad entry that arrives while a tab is open costs only itself too" {
 test "a save with every level in it loses nothing to a change" {
   set_time_limit(120s)
   cheats = List.filled_by(4, verse => Cheat { verse, word: 0, trick: :extra })
-  keys = levels.all.map(level => level.key()) + List.filled_by(999, at => "surprise-{at + 1}")
+  keys = playtimes.all.map(level => level.key()) + List.filled_by(999, at => "surprise-{at + 1}")
   var full = Progress { solved: keys, marked: Map.of(keys, key => (key, cheats)) }
   tab = open_with_save(json.encode(full), "/?playtime=12")
   tab.click("Rub out")

@@ -4,6 +4,7 @@ import sha256
 import ./entries { Entries, Group }
 import ./game { Game }
 import ./levels { Level }
+import ./playtimes
 import ./surprises
 import ./verse { Cheat, Trick }
 
@@ -79,7 +80,7 @@ pub const twins = renamed(renamed(street, "Mia", "Jo Al"), "Noah", "Jo  Al")
 // Half of the picks are playtimes, and half are surprises.
 pub fn some_level(pick: u16) -> Level {
   number = Int(pick) / 2
-  if pick % 2 == 0 { return levels.all[number % levels.all.size] }
+  if pick % 2 == 0 { return playtimes.all[number % playtimes.all.size] }
   surprises.numbered(1 + number % surprises.how_many) else panic("no such surprise")
 }
 

@@ -5,6 +5,7 @@ import widgets/toasts
 import ./entries { Entries }
 import ./game { Game }
 import ./levels { Level, LevelId }
+import ./playtimes
 import ./progress { Progress, read_progress }
 
 pub const storage_key = "progress"
@@ -29,7 +30,7 @@ var current = @stored
 pub fn is_solved(id: LevelId) -> Bool { @current.solved.has(id.key()) }
 
 pub fn first_unsolved() -> Level {
-  levels.all.first_where(level => not is_solved(level.id)) else levels.all[0]
+  playtimes.all.first_where(level => not is_solved(level.id)) else playtimes.all[0]
 }
 
 // The saved cheats are marked afresh, so any that the level doesn't allow are dropped.

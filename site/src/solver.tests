@@ -1,5 +1,5 @@
-import ./levels
 import ./models { can_win, single_cheats }
+import ./playtimes
 import ./puzzle { Pocket }
 import ./samples { some_game }
 
@@ -74,7 +74,7 @@ test "the solver agrees with trying everything on real puzzles, whichever cheats
 
 test "the solver agrees with trying everything after each first cheat of each playtime" {
   set_time_limit(480s)
-  for level in levels.all {
+  for level in playtimes.all {
     setup = level.puzzle.setup
     for cheat in single_cheats(setup) { expect_solved_like_trying_everything(setup, [cheat]) }
   }

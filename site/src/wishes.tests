@@ -1,6 +1,6 @@
 import test_tabs { css }
 import ./helpers { is_in_sight, link_to, mark_solution, open_window, phone, word }
-import ./levels
+import ./playtimes
 import ./samples { widest }
 
 with test_tabs
@@ -16,7 +16,7 @@ test "which wishes are met stays in sight down to the last verse, and follows th
     "Dot as captain",
   ]
   expect tab.texts(css(".tally .met")) == ["Eli, Fay and Gus together"]
-  mark_solution(tab, levels.all[11])
+  mark_solution(tab, playtimes.all[11])
   expect tab.count(css(".tally .met")) == 4
   tab.resize(1280, 800)
   expect not tab.is_visible(css(".tally"))
