@@ -21,7 +21,7 @@ view Page() {
     if play.is_from_broken_link {
       <p class="alert warning" role="alert">"That link doesn’t lead to a puzzle."</p>
     }
-    <main key={play.level.key()}>
+    <main key={play.level.id}>
       <div class="story">
         <hgroup><h2 dir="auto">{play.level.title}</h2><p>{play.level.story}</p></hgroup>
         if play.level.id is :own(_) { <CopyLink/> }

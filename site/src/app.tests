@@ -2,6 +2,7 @@ import json
 import test_tabs { css, open_tab }
 import ./helpers { advice, follow_hint, is_won, open_with_save, outs, word }
 import ./models { first_idle_by_queue, is_granted, outs_by_queue }
+import ./progress { key_of }
 import ./samples { some_game }
 import ./verse { Trick }
 
@@ -68,8 +69,8 @@ test "any level, with any saved cheats, is shown and judged as the queue counts 
   game = some_game(pick, good, others)
   setup = game.setup()
   tab = open_with_save(
-    `{"marked": {"` + game.level.key() + `": ` + json.encode(game.cheats) + "}}",
-    "/?{game.level.key().replace("-", "=")}",
+    `{"marked": {"` + key_of(game.level.id) + `": ` + json.encode(game.cheats) + "}}",
+    "/?{key_of(game.level.id).replace("-", "=")}",
   )
 
   rhyme = game.level.rhyme.text

@@ -4,7 +4,7 @@ import test_tabs { BrowserTab, css, in_row, open_blank_tab, role }
 import ./entries { Entries }
 import ./levels { Level }
 import ./playtimes
-import ./progress { Progress, read_progress }
+import ./progress { Progress, key_of, read_progress }
 import ./verse { Trick }
 import ./wording { trick_title }
 
@@ -32,7 +32,7 @@ pub fn open_with_save(save: Str, address: Str, browser: Str = "tab") -> BrowserT
 
 // The browser has won this many playtimes, from the first on.
 pub fn open_after_winning(wins: Int, address: Str, browser: Str = "tab") -> BrowserTab {
-  keys = playtimes.all[..wins].map(level => level.key())
+  keys = playtimes.all[..wins].map(level => key_of(level.id))
   open_with_save(`{"solved": ` + json.encode(keys) + "}", address, browser: browser)
 }
 

@@ -67,7 +67,7 @@ pub view Hopscotch() {
         href={address_of(level.id)}
         class.solved={is_solved}
         aria-label="{index + 1}. {level.title}{if is_solved { " (solved)" } else { "" }}"
-        aria-current={if level.key() == play.level.key() { "page" }}
+        aria-current={if level.id == play.level.id { "page" }}
         data-tip={level.title}
       >
         {index + 1}

@@ -81,25 +81,6 @@ pub fn Level.entries(self) -> Entries {
   }
 }
 
-pub fn LevelId.key(self) -> Text {
-  match self {
-    :playtime(number) => "playtime-{number}"
-    :surprise(number) => "surprise-{number}"
-    :own(entries) => "own-{entries.code()}"
-  }
-}
-
-pub fn Level.key(self) -> Text { @id.key() }
-
-// No level is saved over another, or taken for the one that's open. Own puzzles have different keys
-// because each one's code reads back as its entries.
-pub proof fn each_level_has_its_own_key(one: Level, other: Level) {
-  claim if one.key() returns key and other.key() returns other_key {
-    (if one.id is :own(entries) { Entries.from_code(entries.code()) == entries })
-      and (key == other_key) == (one.id == other.id)
-  }
-}
-
 // However it was reached, an own puzzle can't be won honestly, and can be won with its pocket. No
 // fewer cheats of its tricks would do, whatever pocket they came from.
 pub proof fn an_own_puzzle_is_fair(level: Level, entries: Entries, cheats: [Cheat]) {

@@ -65,7 +65,7 @@ task follow_address {
   restart on router.url
 
   wanted = wanted_level()
-  if wanted.key() != @level.key() { open(wanted) }
+  if wanted.id != @level.id { open(wanted) }
   if is_address_broken() { @is_from_broken_link = true }
   name_in_address(wanted)
   if wanted.id is :own(_) { sync(:own_puzzle_opened) }

@@ -3,7 +3,7 @@
 import json { Json }
 import ./entries { Entries }
 import ./game { Game }
-import ./levels { LevelId }
+import ./levels { Level, LevelId }
 import ./verse { Cheat }
 
 pub data Progress {
@@ -13,6 +13,24 @@ pub data Progress {
 }
 
 pub Progress is Json
+
+// What a level's cheats and win are saved under.
+pub fn key_of(id: LevelId) -> Text {
+  match id {
+    :playtime(number) => "playtime-{number}"
+    :surprise(number) => "surprise-{number}"
+    :own(entries) => "own-{entries.code()}"
+  }
+}
+
+// No level is saved over another. Own puzzles have different keys because each one's code reads
+// back as its entries.
+pub proof fn each_level_has_its_own_key(one: Level, other: Level) {
+  claim if key_of(one.id) returns key and key_of(other.id) returns other_key {
+    (if one.id is :own(entries) { Entries.from_code(entries.code()) == entries })
+      and (key == other_key) == (one.id == other.id)
+  }
+}
 
 // A repeated name or a deep value would otherwise spoil the whole text.
 const lenient = json.Options { allow_duplicates: true, keep_deeper_raw: true }
@@ -63,7 +81,7 @@ pub fn Progress.add_opened(edit self, id: LevelId) -> ignorable Bool {
 }
 
 pub fn Progress.record(edit self, game: Game) {
-  spec own = game.level.key()
+  spec own = key_of(game.level.id)
 
   // Only a win solves a level, and only its own. No earlier win is lost.
   claim every other: Text {
@@ -77,7 +95,7 @@ pub fn Progress.record(edit self, game: Game) {
 
   claim @opened == old @opened
 
-  key = game.level.key()
+  key = key_of(game.level.id)
   @marked[key] = game.cheats
   if game.is_won() and not @solved.has(key) { @solved.push(key) }
 }

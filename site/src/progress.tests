@@ -130,7 +130,8 @@ test "a bad entry that arrives while a tab is open costs only itself too" {
 test "a save with every level in it loses nothing to a change" {
   set_time_limit(120s)
   cheats = List.filled_by(4, verse => Cheat { verse, word: 0, trick: :extra })
-  keys = playtimes.all.map(level => level.key()) + List.filled_by(999, at => "surprise-{at + 1}")
+  keys =
+    playtimes.all.map(level => key_of(level.id)) + List.filled_by(999, at => "surprise-{at + 1}")
   var full = Progress { solved: keys, marked: Map.of(keys, key => (key, cheats)) }
   tab = open_with_save(json.encode(full), "/?playtime=12")
   tab.click("Rub out")
@@ -171,7 +172,7 @@ test "the largest own puzzle stays in the save, and a huge one from an older pag
 }
 
 fn with_all_won(puzzles: [Entries]) -> Progress {
-  keys = puzzles.map(entries => LevelId.own(entries).key())
+  keys = puzzles.map(entries => key_of(:own(entries)))
   Progress {
     solved: keys,
     marked: Map.of(keys, key => (key, [Cheat { verse: 1, word: 0, trick: :skip }])),

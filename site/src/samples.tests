@@ -5,6 +5,7 @@ import ./entries { Entries, Group }
 import ./game { Game }
 import ./levels { Level }
 import ./playtimes
+import ./progress { key_of }
 import ./surprises
 import ./verse { Cheat, Trick }
 
@@ -105,7 +106,7 @@ pub fn summary(level: Level) -> Text {
   )
 
   [
-    "{level.key()}: {level.rhyme.text} ({setup.words})",
+    "{key_of(level.id)}: {level.rhyme.text} ({setup.words})",
     "Dot {setup.smallest} of {setup.children}",
     wishes.join(" "),
     "pocket {setup.pocket.extra} {setup.pocket.skip} {setup.pocket.reverse}",

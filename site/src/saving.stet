@@ -6,7 +6,7 @@ import ./entries { Entries }
 import ./game { Game }
 import ./levels { Level, LevelId }
 import ./playtimes
-import ./progress { Progress, read_progress }
+import ./progress { Progress, key_of, read_progress }
 
 pub const storage_key = "progress"
 
@@ -27,14 +27,16 @@ var stored = newest_save() else Progress {}
 var current = @stored
 
 // A level stays solved even if its cheats are rubbed out afterward.
-pub fn is_solved(id: LevelId) -> Bool { @current.solved.has(id.key()) }
+pub fn is_solved(id: LevelId) -> Bool { @current.solved.has(key_of(id)) }
 
 pub fn first_unsolved() -> Level {
   playtimes.all.first_where(level => not is_solved(level.id)) else playtimes.all[0]
 }
 
 // The saved cheats are marked afresh, so any that the level doesn't allow are dropped.
-pub fn game_for(level: Level) -> Game { Game.after_marking(level, @current.cheats_at(level.key())) }
+pub fn game_for(level: Level) -> Game {
+  Game.after_marking(level, @current.cheats_at(key_of(level.id)))
+}
 
 pub fn own_puzzles() -> List<Entries> { @current.own_puzzles() }
 

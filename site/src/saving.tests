@@ -56,7 +56,7 @@ test "own puzzles that differ in anything share no cheats and no win" {
   mark(tab, :skip, 1, 0)
   tab.visit(link_to(street))
   expect rigged(tab) == ["2", "4"] and is_won(tab)
-  expect saved_by(tab).solved == [LevelId.own(street).key()]
+  expect saved_by(tab).solved == [key_of(:own(street))]
   expect saved_by(tab).opened == [street.code(), other.code()]
 }
 
@@ -142,7 +142,7 @@ test "an own puzzle that there was no room for is saved later, beside another ta
   go_to(first, 4)
   first.click(word(1, 0))
   expect saved_by(first).opened == [awkward.code(), street.code()]
-  expect saved_by(first).solved == [awkward, street].map(entries => LevelId.own(entries).key())
+  expect saved_by(first).solved == [awkward, street].map(entries => key_of(:own(entries)))
   second.visit(link_to(street))
   expect rigged(second) == ["2", "4"]
 }
