@@ -4,7 +4,7 @@ import ./entries { Entries, Field, Group }
 import ./pocket { Refusal, has_best_pocket, rigs, with_best_pocket }
 import ./puzzle { Puzzle, Setup }
 import ./rhymes { Rhyme }
-import ./verse { Cheat, Trick }
+import ./verse { Cheat }
 
 part own
 

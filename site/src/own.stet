@@ -49,6 +49,6 @@ pub fn Level.entries(self) -> Entries {
     rhyme: @rhyme.text,
     wishes: setup.wishes.map(wish => Group.of(wish)),
     watched: setup.watched,
-    tricks: Trick.all.filter(trick => setup.pocket.holds(trick) > 0),
+    tricks: setup.pocket.tricks(),
   }
 }

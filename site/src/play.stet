@@ -21,9 +21,6 @@ pub var history = undo.History<Game>.new()
 // Whether the level was opened in place of one that a link failed to name.
 pub var is_from_broken_link = false
 
-// The trick that a click on a word plays.
-pub var held = first_trick(@game)
-
 // The marks on the chart that the focus and the pointer are on, with their verses. Words can scroll
 // under a pointer that's at rest, so the focus comes first until the pointer moves.
 var focused: (Int, Mark)? = none
@@ -41,7 +38,10 @@ pub live words = @level.rhyme.words()
 pub live count = @game.count()
 pub live is_won = @game.is_won()
 pub live idle_cheat = @game.first_idle_cheat()
-pub live tricks = Trick.all.filter(trick => @setup.pocket.holds(trick) > 0)
+pub live tricks = @setup.pocket.tricks()
+
+// The trick that a click on a word plays. No pocket is empty, since no honest count wins.
+pub var held = @tricks[0]
 
 // The moment that the playground shows.
 pub live cue = recital.cue else cue_at_rest()
@@ -74,14 +74,10 @@ task follow_address {
 fn open(level: Level) {
   forget_old_count()
   @game = saving.game_for(level)
-  @held = first_trick(@game)
+  @held = @tricks[0]
   @is_from_broken_link = false
   @history.clear()
   Window.scroll_into_view("top")
-}
-
-fn first_trick(game: Game) -> Trick {
-  Trick.all.first_where(trick => game.setup().pocket.holds(trick) > 0) else :extra
 }
 
 pub fn focus_on(verse: Int, mark: Mark) {

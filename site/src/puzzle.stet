@@ -33,6 +33,9 @@ pub fn Pocket.holds(self, trick: Trick) -> Int {
   }
 }
 
+// The tricks that it has any of, in the order that the page shows them.
+pub fn Pocket.tricks(self) -> List<Trick> { Trick.all.filter(trick => @holds(trick) > 0) }
+
 pub fn Pocket.without_one(self, trick: Trick) -> Pocket {
   require @holds(trick) > 0
 
