@@ -15,7 +15,7 @@ pub table Child | title: Str | hair: Hair | hair_color: Literal | skin: Literal 
   dot           | "Dot"      | :bunches   | "#d9582b"           | "#fcd9bf"
 }
 
-// Dot has her own seat, and the others fill the rest in alphabetical order.
+// The smallest child is drawn as Dot, and the others fill the rest in alphabetical order.
 pub fn child_at(setup: Setup, seat: Int) -> Child {
   if seat == setup.smallest { return :dot }
   Child.all[if seat < setup.smallest { seat } else { seat - 1 }]

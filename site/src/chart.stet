@@ -12,7 +12,8 @@ import ./tricks { TrickIcon }
 import ./verse { Verse }
 import ./wishes { Tally }
 
-fn name_at(seat: Int) -> Text { play.level.names[seat] }
+// A name just as it was entered. wording.stet has it as it goes into a sentence.
+fn bare_name(seat: Int) -> Text { play.level.names[seat] }
 
 pub view Chart() {
   // The verse and the word where Tab stops, so that it doesn't have to go through them all.
@@ -52,7 +53,7 @@ view Head(seat: Int) {
 
   <div class="head" class.content={is_well_placed == true}>
     <Portrait setup={play.setup} seat={seat} mood={mood}/>
-    <span dir="auto">{name_at(seat)}</span>
+    <span dir="auto">{bare_name(seat)}</span>
   </div>
 }
 
@@ -157,8 +158,8 @@ fn text_of(mark: Mark) -> Text {
 
 // What a screen reader says for a mark, since it can't see which column that's in.
 fn label_of(mark: Mark) -> Text {
-  if mark.kind == :skipped { return "{name_at(mark.seat)} is skipped" }
-  said = "“{text_of(mark)}” on {name_at(mark.seat)}"
+  if mark.kind == :skipped { return "{bare_name(mark.seat)} is skipped" }
+  said = "“{text_of(mark)}” on {bare_name(mark.seat)}"
   if mark.kind == :extra {
     "Extra word {said}"
   } else if mark.is_cheat {
@@ -208,12 +209,12 @@ view Word(verse: Int, mark: Mark, is_last: Bool, edit tab_stop: (Int, Int)) {
 view Outcome(seat: Int, would_be: Int?, role: Str) {
   <div class="outcome" key={seat}>
     <Portrait setup={play.setup} seat={seat}/>
-    <div><b dir="auto">{name_at(seat)}</b><small>{role}</small></div>
+    <div><b dir="auto">{bare_name(seat)}</b><small>{role}</small></div>
     if would_be is some(other) and other != seat {
       <div class="would-be" aria-hidden="true">
         <Icon name={icons.arrow_right}/>
         <div>
-          <Portrait setup={play.setup} seat={other}/><span dir="auto">{name_at(other)}</span>
+          <Portrait setup={play.setup} seat={other}/><span dir="auto">{bare_name(other)}</span>
         </div>
       </div>
     }

@@ -170,7 +170,7 @@ view WishList() {
         </div>
         <div class="ticks">
           for seat, name in @tidy.names key seat {
-            <Tick
+            <Checkbox
               item={seat}
               ticked={edit @draft.wishes[index].seats}
               label={if name.is_empty() { "Child {seat + 1}" } else { name }}
@@ -189,14 +189,14 @@ view Limits() {
   <Part field={:watched} legend="Miss Finch watches">
     <div class="ticks">
       for verse in 0..@draft.names.size - 1 {
-        <Tick item={verse} ticked={edit @draft.watched} label="Verse {verse + 1}"/>
+        <Checkbox item={verse} ticked={edit @draft.watched} label="Verse {verse + 1}"/>
       }
     </div>
   </Part>
   <Part field={:tricks} legend="Tricks that may be used">
     <div class="ticks">
       for trick in Trick.all {
-        <Tick item={trick} ticked={edit @draft.tricks} label={trick_title(trick)}/>
+        <Checkbox item={trick} ticked={edit @draft.tricks} label={trick_title(trick)}/>
       }
     </div>
   </Part>
@@ -226,7 +226,7 @@ view Problem(field: Field) {
   if problem_at(field) is some(text) { <p class="problem" id="{id_of(field)}-problem">{text}</p> }
 }
 
-view Tick<T: Copy + Equal + Owned>(item: T, edit ticked: List<T>, label: Str) {
+view Checkbox<T: Copy + Equal + Owned>(item: T, edit ticked: List<T>, label: Str) {
   <label>
     <input
       type="checkbox"

@@ -1,4 +1,4 @@
-// What the smallest child wants, and which cheats she may use to get it.
+// What the smallest child wants, and which cheats may be used to get it.
 import ./count { ChildCount, Count, count_out, times_out }
 import ./verse { Cheat, Trick, WordCount }
 
@@ -69,7 +69,7 @@ pub fn Setup.is_goal_met(self, count: Count) -> Bool {
   count.captain == @smallest and @wishes.all(wish => wish.is_met(count))
 }
 
-// Whether a child gets what Dot wants for them, which is none if she doesn't mind where they go.
+// Whether a child ends up where the smallest wants them, which is none if anywhere will do.
 pub fn Setup.is_well_placed(self, count: Count, seat: Int) -> Bool? {
   if seat == @smallest { return count.captain == seat }
   (try @wishes.first_where(wish => wish.seats().has(seat))).is_met(count)
@@ -113,7 +113,7 @@ pub spec fn Setup.takes_every_cheat(self) -> Bool {
   }
 }
 
-// Dot is in the circle, and her wishes are about other children who are in it.
+// The smallest child is in the circle, and the wishes are about other children who are in it.
 pub spec fn Setup.makes_sense(self) -> Bool {
   0 <= @smallest < @children and every wish in @wishes {
     every seat in wish.seats() { 0 <= seat < @children and seat != @smallest }
@@ -135,9 +135,10 @@ pub fn Puzzle.checked(take setup: Setup, take solution: List<Cheat>) -> Puzzle? 
   Puzzle { setup, solution }
 }
 
-// Allowed cheats win just when they give Dot all that she wants. This goes by the order in which
-// the children go out, and shares nothing with the code that puts them on sides and judges wishes.
-pub proof fn a_win_is_all_that_dot_wants(setup: Setup, cheats: [Cheat]) {
+// Allowed cheats win just when they give the smallest child all that's wanted. This goes by the
+// order in which the children go out, and shares nothing with the code that puts them on sides and
+// judges wishes.
+pub proof fn a_win_is_all_that_is_wanted(setup: Setup, cheats: [Cheat]) {
   require setup.allows(cheats)
 
   spec count = setup.count(cheats)
@@ -182,7 +183,8 @@ spec fn goes_out_on(parity: Int, seat: Int, count: Count) -> Bool {
   any index, verse in count.verses { verse.out() == seat and index % 2 == parity }
 }
 
-// Whatever else a win means, it never sends Dot out, parts two friends or puts rivals together.
+// Whatever else a win means, it never sends the smallest out, parts two friends or puts rivals
+// together.
 pub proof fn a_win_lets_nobody_down(setup: Setup, cheats: [Cheat]) {
   require setup.is_won_by(cheats)
 
@@ -197,5 +199,5 @@ pub proof fn a_win_lets_nobody_down(setup: Setup, cheats: [Cheat]) {
     }
   }
 
-  a_win_is_all_that_dot_wants(setup, cheats)
+  a_win_is_all_that_is_wanted(setup, cheats)
 }

@@ -1,4 +1,4 @@
-// Dot counts out loud, a beat at a time.
+// The smallest child counts out loud, a beat at a time.
 import ./play
 import ./scene { Cue, cues }
 import ./sound

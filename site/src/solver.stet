@@ -234,8 +234,8 @@ proof fn starts_on_the_way(setup: Setup, start: Position, win: [Cheat]) {
   }
 }
 
-// A win's next cheat is one that the search tries, and the search doesn't stop at it for Dot's
-// sake.
+// A win's next cheat is one that the search tries, and the search doesn't stop at it for sending
+// the smallest child out.
 proof fn every_win_is_a_choice(setup: Setup, position: Position, verse: Int) {
   require position.circle.seats.size > 1
   claim every win: List<Cheat> {
@@ -339,7 +339,7 @@ proof fn wins_at_the_end(setup: Setup, position: Position, verse: Int) {
   if setup.makes_sense() and position.is_reached_in(count, verse) and position.is_hopeful(setup) {
     prove every seat in 0..setup.children { position.sides[seat] == count.side_of(seat) }
 
-    // Dot is on neither side, so she's the one who is left.
+    // The smallest child is on neither side, and so is the one who is left.
     prove count.captain == setup.smallest
     prove every seat in 0..setup.children {
       seat == setup.smallest or count.side_of(seat) is not none

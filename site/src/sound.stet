@@ -1,4 +1,4 @@
-// Dot's sing-song voice, as a few soft notes.
+// The smallest child's sing-song voice, as a few soft notes.
 import browser
 import storage
 import ./count { Count }

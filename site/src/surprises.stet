@@ -30,8 +30,8 @@ pub fn numbered(number: Int) -> Level? {
   }
 }
 
-// Cheats at random, and then makes Dot wish for just what came of it. That's no good if fewer
-// cheats would have done.
+// Cheats at random, and then makes the smallest child wish for just what came of it. That's no good
+// if fewer cheats would have done.
 fn attempt(edit rng: Rng, children: Int, words: Int) -> Puzzle? {
   claim if result is some(puzzle) {
     puzzle.setup.words == words and puzzle.setup.takes_every_cheat()

@@ -25,7 +25,7 @@ pub view Wishes() {
 
 view WishRow(seats: List<Int>, is_met: Bool, children: view()) {
   <li class="wish" class.met={is_met}>
-    <Tick is_met={is_met}/>
+    <TickOrCross is_met={is_met}/>
     <div><b>children()</b><small>{fates(play.level, play.count, seats)}</small></div>
     <span class="faces">
       for seat in seats {
@@ -60,7 +60,7 @@ pub view Tally() {
 
 view TallyItem(badge: Badge, who: Str, what: Str, is_met: Bool) {
   <li class="wears-{badge.name}" class.met={is_met}>
-    <Tick is_met={is_met}/>
+    <TickOrCross is_met={is_met}/>
     <span class="who">{who}</span>" "<span class="what">{what}</span>
     <svg class="emblem" viewBox="-9 -9 18 18" aria-hidden="true">
       <path d={badge_shape(badge)}/>
@@ -68,7 +68,7 @@ view TallyItem(badge: Badge, who: Str, what: Str, is_met: Bool) {
   </li>
 }
 
-view Tick(is_met: Bool) {
+view TickOrCross(is_met: Bool) {
   <span class="tick" role="img" aria-label={if is_met { "Met" } else { "Not met" }}>
     <Icon name={if is_met { icons.check } else { icons.x }}/>
   </span>

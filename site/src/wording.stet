@@ -53,14 +53,14 @@ fn turns_text_round(character: Char) -> Bool {
     | '\u{2066}'..='\u{2068}'
 }
 
-fn name_at(level: Level, seat: Int) -> Text { isolated(level.names[seat]) }
+fn name_in_sentence(level: Level, seat: Int) -> Text { isolated(level.names[seat]) }
 
 // The name of the smallest child, who does the counting.
-pub fn counter(level: Level) -> Text { name_at(level, level.puzzle.setup.smallest) }
+pub fn counter(level: Level) -> Text { name_in_sentence(level, level.puzzle.setup.smallest) }
 
 // As in "Ada, Ben and Cleo".
 pub fn names(level: Level, seats: [Int]) -> Text {
-  all = seats.map(seat => name_at(level, seat))
+  all = seats.map(seat => name_in_sentence(level, seat))
   if all.size < 2 {
     all.join("")
   } else {
@@ -79,11 +79,11 @@ pub fn wish_word(wish: Wish) -> Str {
 // Where a count leaves some children, as in "Ada: Suns · Ben: captain".
 pub fn fates(level: Level, count: Count, seats: [Int]) -> Text {
   seats
-    .map(seat => "{name_at(level, seat)}: {count.side_of(seat)?.title else "captain"}")
+    .map(seat => "{name_in_sentence(level, seat)}: {count.side_of(seat)?.title else "captain"}")
     .join(" · ")
 }
 
-// The word that Dot is saying, if she's saying one.
+// The word that's being said at this moment, if there is one.
 pub fn spoken(rhyme: Rhyme, count: Count, cue: Cue) -> Text? {
   :beat(verse, beat) = cue else return none
   if count.verses[verse].word_on(beat) is some(word) {
@@ -98,13 +98,18 @@ pub fn caption(level: Level, count: Count, cue: Cue) -> Text {
     :start => "Whoever gets the last word of the rhyme goes out."
     :beat(verse, index) => {
       beat = count.verses[verse].beats[index]
-      hop = if beat.skipped is some(seat) { "skips {name_at(level, seat)} and " } else { "" }
+      hop = if beat.skipped is some(seat) {
+        "skips {name_in_sentence(level, seat)} and "
+      } else {
+        ""
+      }
+
       word = isolated(spoken(level.rhyme, count, cue) else never)
-      "Verse {verse + 1}: “{word}” {hop}lands on {name_at(level, beat.child)}."
+      "Verse {verse + 1}: “{word}” {hop}lands on {name_in_sentence(level, beat.child)}."
     }
     :out(verse) =>
-      "{name_at(level, count.verses[verse].out())} goes to the {side_after(verse).title}."
-    :end => "{name_at(level, count.captain)} is the last one standing, and is captain."
+      "{name_in_sentence(level, count.verses[verse].out())} goes to the {side_after(verse).title}."
+    :end => "{name_in_sentence(level, count.captain)} is the last one standing, and is captain."
   }
 }
 

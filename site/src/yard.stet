@@ -83,9 +83,9 @@ fn position(place: Place, seat: Int) -> (F64, F64) {
 }
 
 fn mood_of(seat: Int, cue: Cue) -> Mood {
-  is_dot = seat == play.setup.smallest
+  is_smallest = seat == play.setup.smallest
   if cue == :end {
-    if is_dot {
+    if is_smallest {
       return if play.is_won { :glad } else { :glum }
     }
 
@@ -93,7 +93,7 @@ fn mood_of(seat: Int, cue: Cue) -> Mood {
   }
 
   beat = cue.beat_of(play.count)
-  if is_dot and (cue == :start or cue.is_cheat(play.count)) { return :sly }
+  if is_smallest and (cue == :start or cue.is_cheat(play.count)) { return :sly }
   if beat?.skipped == seat { return :glum }
   if beat?.child == seat and cue.is_last_beat(play.count) { :startled } else { :calm }
 }
