@@ -186,15 +186,11 @@ pub fn Game.look_away(edit self, verse: Int) {
 // one that was marked last moves here. Returns false if the cheat could never be allowed.
 pub fn Game.mark(edit self, cheat: Cheat) -> ignorable Bool {
   claim result == (@setup().has_moment_for(cheat) and @setup().pocket.holds(cheat.trick) > 0)
-  claim if result { @cheats.has(cheat) } else { @cheats == old @cheats }
+  claim result or @cheats == old @cheats
   claim @asked == old @asked
 
-  // Nothing else is lost if there's room.
-  claim if result and old @left(cheat.trick) > 0 {
-    @cheats == (old @cheats).filter(other => other.verse != cheat.verse) + [cheat]
-  }
-
-  // Otherwise just one more goes, which is the last of its kind, unless its own verse freed one.
+  // Its verse's cheat goes. If the pocket then has none of its kind, so does the last of that kind.
+  // No other is lost.
   spec others = (old @cheats).filter(other => other.verse != cheat.verse)
   claim if result {
     if times_played(others, cheat.trick) < @setup().pocket.holds(cheat.trick) {
@@ -206,11 +202,6 @@ pub fn Game.mark(edit self, cheat: Cheat) -> ignorable Bool {
           and @cheats == others[..index] + others[index + 1..] + [cheat]
       }
     }
-  }
-
-  // However full the pocket is, no cheat of another kind in another verse is lost.
-  claim every other in old @cheats {
-    if other.trick != cheat.trick and other.verse != cheat.verse { @cheats.has(other) }
   }
 
   if not @setup().has_moment_for(cheat) or @setup().pocket.holds(cheat.trick) == 0 { return false }

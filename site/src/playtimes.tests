@@ -25,8 +25,8 @@ fn changes_nothing(setup: Setup, cheat: Cheat) -> Bool {
     == setup.count([]).verses.map(verse => verse.out())
 }
 
-// README.md gives these figures.
-test "a few cheats leave the whole order as it was" {
+// This guards the rule that an idle cheat isn't refused. README.md gives these figures.
+test "a cheat is allowed though it leaves the whole order as it was" {
   expect changes_nothing(all[1].puzzle.setup, Cheat { verse: 4, word: 0, trick: :skip })
 
   idle = all.flat_map(
@@ -36,7 +36,10 @@ test "a few cheats leave the whole order as it was" {
   expect idle.size == 806 and idle.count(is_idle => is_idle) == 47
 }
 
-test "many cheats leave some later verse with the same child" {
+// This guards README.md's rule that later verses are only counted afresh. Of the 724 single cheats
+// that have a verse after them, 178 leave some later verse with the same child. The figures would
+// fall if such a cheat were refused, or made to change "every later round".
+test "a cheat is allowed though some later verse still sends out the same child" {
   var tried = 0, partly_idle = 0
   for level in all {
     setup = level.puzzle.setup
