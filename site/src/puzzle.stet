@@ -184,8 +184,9 @@ spec fn goes_out_on(parity: Int, seat: Int, count: Count) -> Bool {
 }
 
 // Whatever else a win means, it never sends the smallest out, parts two friends or puts rivals
-// together. This follows from `a_win_is_all_that_is_wanted`, but it stays, since the solver's proof
-// needs it in this form: `every_win_is_a_choice` uses it to show that no win is passed over.
+// together. This follows from `a_win_is_all_that_is_wanted`, but the solver's proof rests on it:
+// `every_win_is_a_choice` uses it to show that no win is passed over, and has a longer search with
+// the general one.
 pub proof fn a_win_lets_nobody_down(setup: Setup, cheats: [Cheat]) {
   require setup.is_won_by(cheats)
 
